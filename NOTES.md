@@ -1,0 +1,31 @@
+# Notes
+
+## Open questions
+SPEC.md is a brief, so these were decided here. The owner may want another answer.
+
+- **What does credit buy?** The brief only orders pictures with equal credit. If more credit always
+  won, the well-off could take every turn. So posting is free, a picture holds at most 3 credits,
+  and credit is only a head start (rule 3).
+- **When has a critique "never arrived"?** When its reviewer has let 48 hours pass, or when the
+  credit has waited 7 days for a reviewer. Either way the credit goes back to the member's balance,
+  and not onto the picture.
+- **How firmly are pairs avoided?** Two members who have each reviewed the other 3 times in 14 days
+  aren't eligible for each other's pictures, even if that leaves a hand empty. A circle of two or
+  three people will notice.
+- **Who may join?** Anyone. So one person with two accounts can earn credit from themselves, and
+  rule 3 is all that limits what they gain.
+- **What is "the same picture"?** The same reference, letter for letter, whoever posts it. The
+  service never fetches a picture, so it can't tell that two references show one photograph, or
+  that the member who posts one really took it.
+
+## Rules that must always hold
+1. I'm never dealt my own picture, or the same picture twice.
+2. Among the pictures that a reviewer could be dealt, mine goes before any with equal credit and
+   more critiques, counting both the finished and the pending ones.
+3. Nobody can buy my hearing away. If my picture has no critique, finished or pending, it goes
+   before every picture that has one, and it never waits behind one with over 3 more than it has.
+4. If I spend credit on a critique that never arrives, I get all of it back.
+5. I earn one credit for each critique that its recipient finds useful, and in no other way. Nobody
+   else can spend it, and I can't spend it twice.
+6. If a reviewer ignores my picture, it's dealt again.
+7. A critique is read only by its writer and its recipient, and is never lost or rewritten.
