@@ -1,0 +1,31 @@
+// What the scenes share. They run the real server on a simulated network, disk and clock.
+import json
+import server/scenarios { Reply, TestClient, anonymous, as_user }
+import ./main
+
+pub fn with_server(scene: fn()) { scenarios.run(main.main, scene) }
+
+pub fn sign_up(name: Str) -> TestClient {
+  as_user(name).with_login(anonymous().post("/join", "name={name}&password={name}+password", :form))
+}
+
+pub fn log_in(name: Str) -> TestClient {
+  as_user(name)
+    .with_login(anonymous().post("/login", "name={name}&password={name}+password", :form))
+}
+
+pub fn try_post(member: TestClient, reference: Str, caption: Str = "At dawn") -> Reply {
+  member.post(
+    "/pictures",
+    json.object().put("reference", reference).put("caption", caption).finish(),
+  )
+}
+
+// Posts a picture, and returns its id.
+pub fn post(member: TestClient, reference: Str) -> Text {
+  try_post(member, reference).text_at("id")
+}
+
+pub fn is_refused(reply: Reply, code: Str) -> Bool {
+  reply.status() == 409 and reply.text_at("error") == code
+}

@@ -1,0 +1,33 @@
+// These tests break each rule on purpose. The routes never do, so nothing else would notice if a
+// rule were weakened.
+
+const noon = Moment.from_ms(1_800_000_000_000)
+
+fn picture_by(photographer: Str, reference: Reference) -> Picture {
+  Picture { photographer, reference, caption: "At dawn", posted_at: noon }
+}
+
+// Ann has posted the picture "heron".
+fn sample() -> State {
+  var state = State {}
+  state.pictures.insert("heron", picture_by("ann", "heron.jpg"))
+  state
+}
+
+// Returns the name of the rule that refuses this edit of the sample, or "" if none does.
+fn broken_rule(member: Str, make_edit: fn(edit State)) -> Text {
+  before = sample()
+  var after = copy before, tx = saved_state.fake_tx(member, noon)
+  make_edit(edit after)
+  saved_state.run_rules(before, after, edit tx)
+  if tx.broken_rule is some(broken) { "{broken.text()}" } else { "" }
+}
+
+test "a picture stays with the member who posted it" {
+  rule = "a picture stays with the member who posted it"
+  expect broken_rule("bo", s => s.pictures.put("gull", picture_by("bo", "gull.jpg"))) == ""
+  expect broken_rule("bo", s => s.pictures.put("gull", picture_by("ann", "gull.jpg"))) == rule
+  expect broken_rule("bo", s => s.pictures.put("heron", picture_by("bo", "heron.jpg"))) == rule
+  expect broken_rule("ann", s => s.pictures.put("heron", picture_by("ann", "gull.jpg"))) == rule
+  expect broken_rule("ann", s => s.pictures.remove("heron")) == rule
+}
