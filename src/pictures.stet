@@ -3,12 +3,26 @@ import error
 import json { Json }
 import server/http { Created, Reply, Request, Response, SignedIn }
 import server/verbs { Verbs }
-import ./state { Caption, database, Picture, Reference }
+import ./access
+import ./paging { Listing, Wanted }
+import ./state { Caption, database, Picture, Reference, State }
 
-pub fn add_routes(edit router: http.Router<Text>) { router.write("POST /pictures", create) }
+pub fn add_routes(edit router: http.Router<Text>) {
+  router.write("POST /pictures", create)
+  router.read("GET /pictures", list)
+  router.read("GET /pictures/:id", show)
+  router.write("POST /pictures/:id/close", close)
+  router.write("POST /pictures/:id/reopen", reopen)
+}
 
 // What a picture's photographer sees of it.
-data PictureView is Json { id: Text, reference: Text, caption: Text, posted_at: Moment }
+data PictureView is Json {
+  id: Text,
+  reference: Text,
+  caption: Text,
+  posted_at: Moment,
+  is_open: Bool,
+}
 
 fn view(id: Str, picture: Picture) -> PictureView {
   PictureView {
@@ -16,10 +30,23 @@ fn view(id: Str, picture: Picture) -> PictureView {
     reference: picture.reference,
     caption: picture.caption,
     posted_at: picture.posted_at,
+    is_open: picture.is_open,
   }
 }
 
-const max_pictures = 10_000  // for each member
+// These are for each member. Every new picture goes to the front of the line, so without the second
+// limit, one member could take every turn.
+const max_pictures = 10_000
+const max_open_pictures = 20
+
+fn check_room_to_open(state: State, member: Str) {
+  if state.pictures.count_by(it => it.open_by, member) >= max_open_pictures {
+    fail error.conflict(
+      "Close one of your {max_open_pictures} open pictures first.",
+      code: "too_many_open",
+    )
+  }
+}
 
 data NewPicture is Json { reference: Reference, caption: Caption }
 
@@ -33,6 +60,7 @@ fn create(caller: SignedIn<Text>, request: Request, new: NewPicture) -> Response
       fail error.conflict("A member can post {max_pictures} pictures.", code: "too_many_pictures")
     }
 
+    check_room_to_open(state, tx.user_id)
     id = tx.new_id()
     picture = Picture {
       photographer: tx.user_id,
@@ -43,5 +71,36 @@ fn create(caller: SignedIn<Text>, request: Request, new: NewPicture) -> Response
 
     state.pictures.insert(id, picture)
     Created(view(id, picture)).respond()
+  })
+}
+
+fn list(caller: SignedIn<Text>, request: Request, wanted: Wanted) -> Listing<PictureView> {
+  database.read(request, state => {
+    newest_first = state.pictures.all_with_key(it => it.photographer, caller.id).reversed()
+    page = newest_first.page(wanted.from, wanted.limit, (id, picture) => view(id, picture))
+    Listing { items: page.items, next: page.next }
+  })
+}
+
+fn show(caller: SignedIn<Text>, request: Request, id: Str) -> PictureView {
+  database.read(request, state => view(id, access.own_picture(state, caller.id, id)))
+}
+
+fn close(caller: SignedIn<Text>, request: Request, id: Str) -> Response {
+  database.write(request, caller, (state, tx) => {
+    var picture = access.own_picture(state, tx.user_id, id)
+    picture.is_open = false
+    state.pictures.put(id, picture)
+    http.json_of(200, view(id, picture))
+  })
+}
+
+fn reopen(caller: SignedIn<Text>, request: Request, id: Str) -> Response {
+  database.write(request, caller, (state, tx) => {
+    var picture = access.own_picture(state, tx.user_id, id)
+    if not picture.is_open { check_room_to_open(state, tx.user_id) }
+    picture.is_open = true
+    state.pictures.put(id, picture)
+    http.json_of(200, view(id, picture))
   })
 }

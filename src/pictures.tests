@@ -37,3 +37,36 @@ test "nobody can post a picture a second time, even after a crash" {
     expect is_refused(try_post(bo, "heron"), "already_posted")
   })
 }
+
+test "a member lists their own pictures, newest first, in pages" {
+  with_server(() => {
+    (ann, bo) = (sign_up("ann"), sign_up("bo"))
+    ids = ["heron", "gull", "tern"].map(name => post(ann, name))
+    first = ann.get("/pictures?limit=2")
+    expect first.text_at("items.0.id") == ids[2] and first.text_at("items.1.id") == ids[1]
+    last = ann.get("/pictures?limit=2&from={first.text_at("next")}")
+    expect last.text_at("items.0.id") == ids[0] and last.json_at("next") == "null"
+    expect ann.get("/pictures/{ids[0]}").text_at("reference") == "heron"
+
+    expect bo.get("/pictures").int_at("items.size") == 0
+    expect bo.get("/pictures/{ids[0]}").status() == 404
+    expect bo.post("/pictures/{ids[0]}/close", "").status() == 404
+    expect bo.post("/pictures/{ids[0]}/reopen", "").status() == 404
+  })
+}
+
+test "a member has at most 20 open pictures" {
+  with_server(() => {
+    ann = sign_up("ann")
+    first = post(ann, "first")
+    for i in 1..20 { _ = post(ann, "bird-{i}") }
+    expect is_refused(try_post(ann, "extra"), "too_many_open")
+    expect ann.post("/pictures/{first}/reopen", "").status() == 200  // It was open already.
+
+    expect ann.post("/pictures/{first}/close", "").json_at("is_open") == "false"
+    extra = post(ann, "extra")
+    expect is_refused(ann.post("/pictures/{first}/reopen", ""), "too_many_open")
+    _ = ann.post("/pictures/{extra}/close", "")
+    expect ann.post("/pictures/{first}/reopen", "").json_at("is_open") == "true"
+  })
+}

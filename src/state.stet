@@ -18,13 +18,24 @@ fn is_reference(text: Str) -> Bool {
   scheme == "http" or scheme == "https"
 }
 
-pub data Picture { photographer: Text, reference: Reference, caption: Caption, posted_at: Moment }
+pub data Picture {
+  photographer: Text,
+  reference: Reference,
+  caption: Caption,
+  posted_at: Moment,
+  is_open: Bool = true,  // Only an open picture is dealt.
+}
 
-pub data PictureIndexes { photographer: store.Index<Text>, reference: store.Index<Text> }
+pub data PictureIndexes {
+  photographer: store.Index<Text>,
+  open_by: store.Index<Text>,
+  reference: store.Index<Text>,
+}
 
 pub PictureIndexes is store.Indexes<Text, Picture> {
   fn add_keys(edit self, _id: Text, picture: Picture) {
     @photographer.add(picture.photographer)
+    if picture.is_open { @open_by.add(picture.photographer) }
 
     // A second copy would let a reviewer be dealt the same picture twice, or their own.
     @reference.add_unique(picture.reference)
@@ -55,5 +66,14 @@ pub State is saved_state.Stored {
     kept_pictures_stay =
       tx.keeps_rule("a picture stays with the member who posted it", pictures_stay)
     proved require kept_pictures_stay
+
+    own_choice = pictures.all_changes(before.pictures, (_, was, now) => match (was, now) {
+      (some(a), some(b)) =>
+        a.photographer == tx.user_id or (a.is_open == b.is_open and a.caption == b.caption)
+      else => true
+    })
+
+    kept_own_choice = tx.keeps_rule("only its photographer edits a picture", own_choice)
+    proved require kept_own_choice
   }
 }

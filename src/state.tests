@@ -31,3 +31,14 @@ test "a picture stays with the member who posted it" {
   expect broken_rule("ann", s => s.pictures.put("heron", picture_by("ann", "gull.jpg"))) == rule
   expect broken_rule("ann", s => s.pictures.remove("heron")) == rule
 }
+
+fn edit_heron(edit state: State, make_edit: fn(edit Picture)) {
+  expect state.pictures.update("heron", make_edit)
+}
+
+test "only its photographer edits a picture" {
+  rule = "only its photographer edits a picture"
+  expect broken_rule("ann", s => edit_heron(edit s, it => { it.is_open = false })) == ""
+  expect broken_rule("bo", s => edit_heron(edit s, it => { it.is_open = false })) == rule
+  expect broken_rule("bo", s => edit_heron(edit s, it => { it.caption = "Mine" })) == rule
+}

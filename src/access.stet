@@ -1,0 +1,14 @@
+// Who may see what. Handlers find rows by an id from outside only through these functions. Someone
+// else's row gets 404, as if it didn't exist.
+import error
+import ./state { Picture, State }
+
+pub fn own_picture(state: State, member: Str, id: Str) -> Picture {
+  claim if succeeds {
+    state.pictures.row(id) == some(result) and result.photographer == member
+  }
+
+  picture = error.found(state.pictures.get(id))
+  if picture.photographer != member { fail error.not_found() }
+  picture
+}
