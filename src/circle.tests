@@ -29,3 +29,10 @@ pub fn post(member: TestClient, reference: Str) -> Text {
 pub fn is_refused(reply: Reply, code: Str) -> Bool {
   reply.status() == 409 and reply.text_at("error") == code
 }
+
+// Returns the ids of the pictures in a hand, oldest first.
+pub fn cards_in(hand: Reply) -> List<Text> {
+  List.filled_by(hand.int_at("cards.size"), i => hand.text_at("cards.{i}.picture"))
+}
+
+pub fn deal_to(reviewer: TestClient) -> List<Text> { cards_in(reviewer.post("/hand", "")) }

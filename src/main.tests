@@ -14,7 +14,15 @@ fn set_up_member(name: Str) -> Customer {
 
 test "each route keeps members apart" {
   set_time_limit(5m)
-  access_test.run(with_server, set_up_member)
+
+  access_test.run(with_server, set_up_member, [
+    // A hand is made of other members' pictures. hands.tests tests who is dealt what.
+    :shared("/hand"),
+
+    // These count other members' critiques. pictures.tests tests that they show only one's own.
+    :shared_reply("GET /pictures"),
+    :shared_reply("GET /pictures/:id"),
+  ])
 }
 
 test "no sequence of requests breaks a rule" (seed: request_search.Seed) {

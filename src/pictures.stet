@@ -22,6 +22,8 @@ data PictureView is Json {
   caption: Text,
   posted_at: Moment,
   is_open: Bool,
+  finished: Int,
+  pending: Int,
 }
 
 fn view(id: Str, picture: Picture) -> PictureView {
@@ -31,6 +33,8 @@ fn view(id: Str, picture: Picture) -> PictureView {
     caption: picture.caption,
     posted_at: picture.posted_at,
     is_open: picture.is_open,
+    finished: picture.finished,
+    pending: picture.pending,
   }
 }
 

@@ -4,6 +4,8 @@ import url
 import server/saved_state { Tx }
 import server/store
 
+pub const hand_size = 3
+
 pub type Caption = Text
   where not unicode.trim(it).is_empty() and it.char_count() <= 500, "must be 1 to 500 characters"
 
@@ -24,10 +26,13 @@ pub data Picture {
   caption: Caption,
   posted_at: Moment,
   is_open: Bool = true,  // Only an open picture is dealt.
+  finished: Size = 0,    // how many critiques it has had
+  pending: Size = 0,     // how many hands it's in
 }
 
 pub data PictureIndexes {
   photographer: store.Index<Text>,
+  is_open: store.Index<Bool>,
   open_by: store.Index<Text>,
   reference: store.Index<Text>,
 }
@@ -35,6 +40,7 @@ pub data PictureIndexes {
 pub PictureIndexes is store.Indexes<Text, Picture> {
   fn add_keys(edit self, _id: Text, picture: Picture) {
     @photographer.add(picture.photographer)
+    @is_open.add(picture.is_open)
     if picture.is_open { @open_by.add(picture.photographer) }
 
     // A second copy would let a reviewer be dealt the same picture twice, or their own.
@@ -42,8 +48,20 @@ pub PictureIndexes is store.Indexes<Text, Picture> {
   }
 }
 
+// One picture, dealt to one reviewer. It's kept for good, which is what stops a second deal.
+pub data Deal { reviewer: Text, picture: Text, photographer: Text, dealt_at: Moment }
+
+pub type DealKey = (Text, Text)  // the reviewer and the picture
+
+pub data DealIndexes { in_hand: store.Index<Text> }
+
+pub DealIndexes is store.Indexes<DealKey, Deal> {
+  fn add_keys(edit self, _key: DealKey, deal: Deal) { @in_hand.add(deal.reviewer) }
+}
+
 pub type State {
   pub pictures: store.Table<Text, Picture, store.InMemory, PictureIndexes> = store.Table(),
+  pub deals: store.Table<DealKey, Deal, store.InMemory, DealIndexes> = store.Table(),
 }
 
 pub State is store.Tables
@@ -55,7 +73,7 @@ pub State is saved_state.Stored {
 
   // These are proved for every route and job, including any that's added later.
   fn rules(before: State, after: State, edit tx: Tx) {
-    State { pictures } = after  // A new table won't compile until it's listed here.
+    State { pictures, deals } = after  // A new table won't compile until it's listed here.
 
     pictures_stay = pictures.all_changes(before.pictures, (_, was, now) => match (was, now) {
       (_, none) => false
@@ -75,5 +93,33 @@ pub State is saved_state.Stored {
 
     kept_own_choice = tx.keeps_rule("only its photographer edits a picture", own_choice)
     proved require kept_own_choice
+
+    not_own = deals.all_changes(before.deals, ((reviewer, id), was, now) => match (was, now) {
+      (none, some(new)) => new.reviewer == reviewer
+        and new.picture == id
+        and reviewer == tx.user_id
+        and pictures.get(id) is some(picture)
+        and picture.photographer == new.photographer
+        and picture.photographer != reviewer
+      else => true
+    })
+
+    kept_not_own = tx.keeps_rule("a member is dealt only other members' pictures", not_own)
+    proved require kept_not_own
+
+    dealt_once = deals.all_old_rows(before.deals, _ => false)
+    kept_dealt_once = tx.keeps_rule("nobody is dealt the same picture twice", dealt_once)
+    proved require kept_dealt_once
+
+    pending_adds_up = deals.totals_match(
+      before.deals,
+      key: deal => deal.picture,
+      amount: _ => 1,
+      totals: pictures,
+      totals_before: before.pictures,
+      total: picture => picture.pending,
+    )
+    kept_pending = tx.keeps_rule("a picture counts the hands that it's in", pending_adds_up)
+    proved require kept_pending
   }
 }

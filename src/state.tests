@@ -7,10 +7,22 @@ fn picture_by(photographer: Str, reference: Reference) -> Picture {
   Picture { photographer, reference, caption: "At dawn", posted_at: noon }
 }
 
-// Ann has posted the picture "heron".
+fn add_deal(edit state: State, reviewer: Str) {
+  state.deals.put((reviewer, "heron"), Deal {
+    reviewer,
+    picture: "heron",
+    photographer: "ann",
+    dealt_at: noon,
+  })
+
+  edit_heron(edit state, it => { it.pending += 1 })
+}
+
+// Ann has posted the picture "heron", and it's in Di's hand.
 fn sample() -> State {
   var state = State {}
   state.pictures.insert("heron", picture_by("ann", "heron.jpg"))
+  add_deal(edit state, "di")
   state
 }
 
@@ -41,4 +53,26 @@ test "only its photographer edits a picture" {
   expect broken_rule("ann", s => edit_heron(edit s, it => { it.is_open = false })) == ""
   expect broken_rule("bo", s => edit_heron(edit s, it => { it.is_open = false })) == rule
   expect broken_rule("bo", s => edit_heron(edit s, it => { it.caption = "Mine" })) == rule
+}
+
+test "a member is dealt only other members' pictures" {
+  rule = "a member is dealt only other members' pictures"
+  expect broken_rule("bo", s => add_deal(edit s, "bo")) == ""
+  expect broken_rule("ann", s => add_deal(edit s, "ann")) == rule
+  expect broken_rule("ann", s => add_deal(edit s, "bo")) == rule
+}
+
+fn edit_deal(edit state: State, make_edit: fn(edit Deal)) {
+  expect state.deals.update(("di", "heron"), make_edit)
+}
+
+test "nobody is dealt the same picture twice" {
+  rule = "nobody is dealt the same picture twice"
+  expect broken_rule("di", s => s.deals.remove(("di", "heron"))) == rule
+  expect broken_rule("di", s => edit_deal(edit s, it => { it.dealt_at += 1h })) == rule
+}
+
+test "a picture counts the hands that it's in" {
+  rule = "a picture counts the hands that it's in"
+  expect broken_rule("ann", s => edit_heron(edit s, it => { it.pending = 0 })) == rule
 }
