@@ -1,7 +1,7 @@
 // Who may see what. Handlers find rows by an id from outside only through these functions. Someone
 // else's row gets 404, as if it didn't exist.
 import error
-import ./state { Picture, State }
+import ./state { Critique, Picture, State }
 
 pub fn own_picture(state: State, member: Str, id: Str) -> Picture {
   claim if succeeds {
@@ -11,4 +11,8 @@ pub fn own_picture(state: State, member: Str, id: Str) -> Picture {
   picture = error.found(state.pictures.get(id))
   if picture.photographer != member { fail error.not_found() }
   picture
+}
+
+pub fn may_read(member: Str, critique: Critique) -> Bool {
+  member == critique.reviewer or member == critique.photographer
 }

@@ -36,3 +36,12 @@ pub fn cards_in(hand: Reply) -> List<Text> {
 }
 
 pub fn deal_to(reviewer: TestClient) -> List<Text> { cards_in(reviewer.post("/hand", "")) }
+
+pub fn try_critique(reviewer: TestClient, picture: Str, text: Str = "Crop it tighter.") -> Reply {
+  reviewer.post("/pictures/{picture}/critiques", json.object().put("text", text).finish())
+}
+
+// Writes a critique, and returns its id.
+pub fn critique(reviewer: TestClient, picture: Str) -> Text {
+  try_critique(reviewer, picture).text_at("id")
+}

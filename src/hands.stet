@@ -16,7 +16,7 @@ data Hand is Json { cards: List<Card> }
 
 fn hand_of(state: State, reviewer: Str) -> Hand {
   cards = state.deals.all_with_key(it => it.in_hand, reviewer).values().map(deal => {
-    picture = state.pictures.get(deal.picture) else panic("a picture is never removed")
+    picture = state.picture(deal.picture)
     Card { picture: deal.picture, reference: picture.reference, caption: picture.caption }
   })
 
@@ -37,7 +37,7 @@ fn draw(caller: SignedIn<Text>, request: Request) -> Response {
 pub fn fill_hand(edit state: State, reviewer: Str, now: Moment) {
   while state.deals.count_by(it => it.in_hand, reviewer) < hand_size {
     id = dealing.next_picture(state, reviewer) else return
-    var picture = state.pictures.get(id) else panic("it has just been found")
+    var picture = state.picture(id)
     state.deals.insert((reviewer, id), Deal {
       reviewer,
       picture: id,

@@ -11,6 +11,7 @@ import server/http
 import server/members
 import server/saved_state
 import ./accounts
+import ./critiques
 import ./hands
 import ./pictures
 import ./state { database }
@@ -19,6 +20,7 @@ fn add_routes(edit router: http.Router<Text>) {
   accounts.add_routes(edit router)
   pictures.add_routes(edit router)
   hands.add_routes(edit router)
+  critiques.add_routes(edit router)
   router.health("/healthz", () => true)
 }
 

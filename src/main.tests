@@ -1,21 +1,38 @@
 // Tests of the whole service, which find each route by themselves.
 import server/access_test { Customer }
 import server/request_search
-import server/scenarios
-import ./circle { log_in, post, sign_up, with_server }
+import server/scenarios { TestClient }
+import ./circle { critique, deal_to, log_in, post, sign_up, try_critique, with_server }
 
 with scenarios
 
-fn set_up_member(name: Str) -> Customer {
-  (member, spare) = (sign_up(name), log_in(name))
-  _ = post(member, "{name}-heron")
-  Customer { people: [member], leavers: [(spare, spare.new_request("POST", "/logout", ""))] }
+// The reviewer critiques one of the photographer's pictures.
+fn review(reviewer: TestClient, photographer: TestClient) {
+  pictures = ["heron", "gull"].map(bird => post(photographer, "{photographer.name}-{bird}"))
+
+  // The tests post pictures of their own, which may be ahead in line.
+  while not deal_to(reviewer).has(pictures[0]) { _ = critique(reviewer, deal_to(reviewer)[0]) }
+  expect try_critique(reviewer, pictures[0], "Crop it, {photographer.name}.").status() == 201
+
+  // These are closed so that the next pair's set-up isn't dealt them.
+  for id in pictures { _ = photographer.post("/pictures/{id}/close", "") }
+}
+
+// Two members who have critiqued each other. What they wrote is for them alone.
+fn set_up_pair(name: Str) -> Customer {
+  (member, friend, spare) = (sign_up(name), sign_up("{name}-friend"), log_in(name))
+  review(member, friend)
+  review(friend, member)
+  Customer {
+    people: [member, friend],
+    leavers: [(spare, spare.new_request("POST", "/logout", ""))],
+  }
 }
 
 test "each route keeps members apart" {
   set_time_limit(5m)
 
-  access_test.run(with_server, set_up_member, [
+  access_test.run(with_server, set_up_pair, [
     // A hand is made of other members' pictures. hands.tests tests who is dealt what.
     :shared("/hand"),
 
@@ -26,5 +43,5 @@ test "each route keeps members apart" {
 }
 
 test "no sequence of requests breaks a rule" (seed: request_search.Seed) {
-  request_search.run(with_server, seed, set_up_member)
+  request_search.run(with_server, seed, set_up_pair)
 }

@@ -9,6 +9,10 @@ pub const hand_size = 3
 pub type Caption = Text
   where not unicode.trim(it).is_empty() and it.char_count() <= 500, "must be 1 to 500 characters"
 
+pub type CritiqueText = Text
+  where not unicode.trim(it).is_empty() and it.char_count() <= 4_000,
+    "must be 1 to 4,000 characters"
+
 pub type Reference = Text
   where is_reference(it), "must be an http or https URL, a path or an id, of up to 2,000 bytes"
 
@@ -48,32 +52,72 @@ pub PictureIndexes is store.Indexes<Text, Picture> {
   }
 }
 
+pub type Outcome = pending | critiqued(Text)  // with the critique's id
+
 // One picture, dealt to one reviewer. It's kept for good, which is what stops a second deal.
-pub data Deal { reviewer: Text, picture: Text, photographer: Text, dealt_at: Moment }
+pub data Deal {
+  reviewer: Text,
+  picture: Text,
+  photographer: Text,
+  dealt_at: Moment,
+  outcome: Outcome = :pending,
+}
 
 pub type DealKey = (Text, Text)  // the reviewer and the picture
 
 pub data DealIndexes { in_hand: store.Index<Text> }
 
 pub DealIndexes is store.Indexes<DealKey, Deal> {
-  fn add_keys(edit self, _key: DealKey, deal: Deal) { @in_hand.add(deal.reviewer) }
+  fn add_keys(edit self, _key: DealKey, deal: Deal) {
+    if deal.outcome is :pending { @in_hand.add(deal.reviewer) }
+  }
+}
+
+pub data Critique {
+  reviewer: Text,
+  picture: Text,
+  photographer: Text,
+  text: CritiqueText,
+  written_at: Moment,
+}
+
+pub data CritiqueIndexes { reviewer: store.Index<Text>, picture: store.Index<Text> }
+
+pub CritiqueIndexes is store.Indexes<Text, Critique> {
+  fn add_keys(edit self, _id: Text, critique: Critique) {
+    @reviewer.add(critique.reviewer)
+    @picture.add(critique.picture)
+  }
 }
 
 pub type State {
   pub pictures: store.Table<Text, Picture, store.InMemory, PictureIndexes> = store.Table(),
   pub deals: store.Table<DealKey, Deal, store.InMemory, DealIndexes> = store.Table(),
+  pub critiques: store.Table<Text, Critique, store.InMemory, CritiqueIndexes> = store.Table(),
 }
 
 pub State is store.Tables
 
 pub const database = saved_state.Database<State>.new()
 
+// For an id that came from another row.
+pub fn State.picture(self, id: Str) -> Picture {
+  @pictures.get(id) else panic("a picture is never removed")
+}
+
+pub fn State.deal(self, key: DealKey) -> Deal? {
+  deal = try @deals.get(key)
+  if (deal.reviewer, deal.picture) != key { panic("a deal is kept under its own key") }
+  deal
+}
+
 pub State is saved_state.Stored {
   keeps_members = true
 
   // These are proved for every route and job, including any that's added later.
   fn rules(before: State, after: State, edit tx: Tx) {
-    State { pictures, deals } = after  // A new table won't compile until it's listed here.
+    // A new table won't compile until it's listed here.
+    State { pictures, deals, critiques } = after
 
     pictures_stay = pictures.all_changes(before.pictures, (_, was, now) => match (was, now) {
       (_, none) => false
@@ -107,19 +151,52 @@ pub State is saved_state.Stored {
     kept_not_own = tx.keeps_rule("a member is dealt only other members' pictures", not_own)
     proved require kept_not_own
 
-    dealt_once = deals.all_old_rows(before.deals, _ => false)
+    dealt_once = deals.all_changes(before.deals, (_, was, now) => match (was, now) {
+      (_, none) => false
+      (none, some(new)) => new.outcome is :pending
+      (some(a), some(b)) => a.outcome is :pending and b == Deal { ..a, outcome: b.outcome }
+    })
+
     kept_dealt_once = tx.keeps_rule("nobody is dealt the same picture twice", dealt_once)
     proved require kept_dealt_once
 
     pending_adds_up = deals.totals_match(
       before.deals,
       key: deal => deal.picture,
-      amount: _ => 1,
+      amount: deal => if deal.outcome is :pending { 1 } else { 0 },
       totals: pictures,
       totals_before: before.pictures,
       total: picture => picture.pending,
     )
     kept_pending = tx.keeps_rule("a picture counts the hands that it's in", pending_adds_up)
     proved require kept_pending
+
+    critiques_stay = critiques.all_old_rows(before.critiques, _ => false)
+    kept_critiques_stay = tx.keeps_rule("a critique is never lost or rewritten", critiques_stay)
+    proved require kept_critiques_stay
+
+    was_asked_for = critiques.all_changes(before.critiques, (id, was, now) => match (was, now) {
+      (none, some(new)) => new.reviewer == tx.user_id
+        and before.deals.get((new.reviewer, new.picture)) is some(deal)
+        and deal.outcome is :pending
+        and deal.photographer == new.photographer
+        and deals.get((new.reviewer, new.picture))?.outcome == some(Outcome.critiqued(id))
+      else => true
+    })
+
+    kept_was_asked_for =
+      tx.keeps_rule("a critique answers one of its writer's deals", was_asked_for)
+    proved require kept_was_asked_for
+
+    finished_adds_up = critiques.totals_match(
+      before.critiques,
+      key: critique => critique.picture,
+      amount: _ => 1,
+      totals: pictures,
+      totals_before: before.pictures,
+      total: picture => picture.finished,
+    )
+    kept_finished = tx.keeps_rule("a picture counts its critiques", finished_adds_up)
+    proved require kept_finished
   }
 }

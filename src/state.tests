@@ -18,11 +18,27 @@ fn add_deal(edit state: State, reviewer: Str) {
   edit_heron(edit state, it => { it.pending += 1 })
 }
 
-// Ann has posted the picture "heron", and it's in Di's hand.
+// Each critique has its writer's name for an id.
+fn critique_by(reviewer: Str) -> Critique {
+  Critique { reviewer, picture: "heron", photographer: "ann", text: "Crop it.", written_at: noon }
+}
+
+fn add_critique(edit state: State, reviewer: Str) {
+  state.critiques.put(reviewer, critique_by(reviewer))
+  expect state.deals.update((reviewer, "heron"), it => { it.outcome = :critiqued(reviewer) })
+  edit_heron(edit state, it => {
+    it.pending -= 1
+    it.finished += 1
+  })
+}
+
+// Ann has posted the picture "heron". It's in Di's hand, and Ed has critiqued it.
 fn sample() -> State {
   var state = State {}
   state.pictures.insert("heron", picture_by("ann", "heron.jpg"))
   add_deal(edit state, "di")
+  add_deal(edit state, "ed")
+  add_critique(edit state, "ed")
   state
 }
 
@@ -70,9 +86,34 @@ test "nobody is dealt the same picture twice" {
   rule = "nobody is dealt the same picture twice"
   expect broken_rule("di", s => s.deals.remove(("di", "heron"))) == rule
   expect broken_rule("di", s => edit_deal(edit s, it => { it.dealt_at += 1h })) == rule
+  expect broken_rule("ed", s => add_deal(edit s, "ed")) == rule
 }
 
 test "a picture counts the hands that it's in" {
   rule = "a picture counts the hands that it's in"
   expect broken_rule("ann", s => edit_heron(edit s, it => { it.pending = 0 })) == rule
+}
+
+fn edit_critique(edit state: State, make_edit: fn(edit Critique)) {
+  expect state.critiques.update("ed", make_edit)
+}
+
+test "a critique is never lost or rewritten" {
+  rule = "a critique is never lost or rewritten"
+  expect broken_rule("ann", s => s.critiques.remove("ed")) == rule
+  expect broken_rule("ed", s => edit_critique(edit s, it => { it.text = "Lovely." })) == rule
+}
+
+test "a critique answers one of its writer's deals" {
+  rule = "a critique answers one of its writer's deals"
+  expect broken_rule("di", s => add_critique(edit s, "di")) == ""
+  expect broken_rule("bo", s => add_critique(edit s, "di")) == rule
+  for name in ["bo", "di", "ed"] {
+    expect broken_rule(name, s => s.critiques.put("extra", critique_by(name))) == rule
+  }
+}
+
+test "a picture counts its critiques" {
+  rule = "a picture counts its critiques"
+  expect broken_rule("ann", s => edit_heron(edit s, it => { it.finished = 0 })) == rule
 }

@@ -1,0 +1,95 @@
+// Writing and reading critiques.
+import error
+import json { Json }
+import server/http { Created, Reply, Request, Response, SignedIn }
+import server/verbs { Verbs }
+import ./access
+import ./paging { Listing, Wanted }
+import ./state { Critique, CritiqueText, database, State }
+
+pub fn add_routes(edit router: http.Router<Text>) {
+  router.write("POST /pictures/:id/critiques", create)
+  router.read("GET /pictures/:id/critiques", list_received)
+  router.read("GET /critiques", list_written)
+}
+
+// It doesn't name its writer, so that they can be honest.
+data CritiqueView is Json { id: Text, picture: Text, text: Text, written_at: Moment }
+
+fn view(member: Str, id: Str, critique: Critique) -> CritiqueView? {
+  claim (result is not none) == (member == critique.reviewer or member == critique.photographer)
+
+  if not access.may_read(member, critique) { return none }
+  CritiqueView {
+    id,
+    picture: critique.picture,
+    text: critique.text,
+    written_at: critique.written_at,
+  }
+}
+
+data NewCritique is Json { text: CritiqueText }
+
+fn create(caller: SignedIn<Text>, request: Request, id: Str, new: NewCritique) -> Response {
+  database.write(request, caller, (state, tx) => {
+    critique_id = tx.new_id()
+    critique = write(edit state, tx.user_id, id, critique_id, new.text, tx.now)
+    Created(error.found(view(tx.user_id, critique_id, critique))).respond()
+  })
+}
+
+pub fn write(
+  edit state: State,
+  reviewer: Str,
+  picture_id: Str,
+  id: Str,
+  text: CritiqueText,
+  now: Moment,
+) -> Critique {
+  var deal = error.found(state.deal((reviewer, picture_id)))
+  match deal.outcome {
+    :pending => {}
+    :critiqued(_) =>
+      fail error.conflict("You've critiqued that picture.", code: "already_critiqued")
+  }
+
+  critique = Critique {
+    reviewer,
+    picture: picture_id,
+    photographer: deal.photographer,
+    text,
+    written_at: now,
+  }
+
+  state.critiques.insert(id, critique)
+  deal.outcome = :critiqued(id)
+  state.deals.put((reviewer, picture_id), deal)
+
+  var picture = state.picture(picture_id)
+  picture.pending -= 1
+  picture.finished += 1
+  state.pictures.put(picture_id, picture)
+  critique
+}
+
+fn list_received(
+  caller: SignedIn<Text>,
+  request: Request,
+  id: Str,
+  wanted: Wanted,
+) -> Listing<CritiqueView> {
+  database.read(request, state => {
+    _ = access.own_picture(state, caller.id, id)
+    newest_first = state.critiques.all_with_key(it => it.picture, id).reversed()
+    page = newest_first.page(wanted.from, wanted.limit, (key, row) => view(caller.id, key, row))
+    Listing { items: page.items, next: page.next }
+  })
+}
+
+fn list_written(caller: SignedIn<Text>, request: Request, wanted: Wanted) -> Listing<CritiqueView> {
+  database.read(request, state => {
+    newest_first = state.critiques.all_with_key(it => it.reviewer, caller.id).reversed()
+    page = newest_first.page(wanted.from, wanted.limit, (key, row) => view(caller.id, key, row))
+    Listing { items: page.items, next: page.next }
+  })
+}
