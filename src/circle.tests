@@ -1,6 +1,6 @@
 // What the scenes share. They run the real server on a simulated network, disk and clock.
 import json
-import server/scenarios { Reply, TestClient, anonymous, as_user }
+import server/scenarios { Reply, TestClient, anonymous, as_user, move_clock, wait }
 import ./main
 
 pub fn with_server(scene: fn()) { scenarios.run(main.main, scene) }
@@ -44,4 +44,10 @@ pub fn try_critique(reviewer: TestClient, picture: Str, text: Str = "Crop it tig
 // Writes a critique, and returns its id.
 pub fn critique(reviewer: TestClient, picture: Str) -> Text {
   try_critique(reviewer, picture).text_at("id")
+}
+
+// Moves the date on, and gives the server a few seconds to act on what has come due.
+pub fn pass_time(duration: Duration) {
+  move_clock(duration)
+  wait(3s)
 }

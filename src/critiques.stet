@@ -48,7 +48,9 @@ pub fn write(
 ) -> Critique {
   var deal = error.found(state.deal((reviewer, picture_id)))
   match deal.outcome {
-    :pending => {}
+    :pending if now < deal.due_at => {}
+    :pending | :ignored =>
+      fail error.conflict("The time for that critique is up.", code: "too_late")
     :critiqued(_) =>
       fail error.conflict("You've critiqued that picture.", code: "already_critiqued")
   }

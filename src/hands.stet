@@ -1,23 +1,36 @@
 // The few pictures that each reviewer has been asked to critique.
 import json { Json }
 import server/http { Request, Response, SignedIn }
+import server/jobs
 import server/verbs { Verbs }
 import ./dealing
-import ./state { database, Deal, hand_size, State }
+import ./state { database, Deal, DealKey, hand_size, State, time_to_critique }
 
 pub fn add_routes(edit router: http.Router<Text>) {
   router.read("GET /hand", show)
   router.write("POST /hand", draw)
+  router.background(
+    () => jobs.when_due(
+      database,
+      state => state.deals.times(it => it.due),
+      (state, tx, key) => take_back(edit state, key, tx.now),
+    )
+  )
 }
 
 // A reviewer isn't told whose picture it is, so that a name can't sway them.
-data Card is Json { picture: Text, reference: Text, caption: Text }
+data Card is Json { picture: Text, reference: Text, caption: Text, due_at: Moment }
 data Hand is Json { cards: List<Card> }
 
 fn hand_of(state: State, reviewer: Str) -> Hand {
   cards = state.deals.all_with_key(it => it.in_hand, reviewer).values().map(deal => {
     picture = state.picture(deal.picture)
-    Card { picture: deal.picture, reference: picture.reference, caption: picture.caption }
+    Card {
+      picture: deal.picture,
+      reference: picture.reference,
+      caption: picture.caption,
+      due_at: deal.due_at,
+    }
   })
 
   Hand { cards }
@@ -43,9 +56,23 @@ pub fn fill_hand(edit state: State, reviewer: Str, now: Moment) {
       picture: id,
       photographer: picture.photographer,
       dealt_at: now,
+      due_at: now + time_to_critique,
     })
 
     picture.pending += 1
     state.pictures.put(id, picture)
   }
+}
+
+// Takes an ignored picture out of its reviewer's hand. It then has one pending critique fewer,
+// which moves it up the line for everyone else.
+pub fn take_back(edit state: State, key: DealKey, now: Moment) {
+  var deal = state.deal(key) else panic("a deal is never removed")
+  if deal.outcome is not :pending or now < deal.due_at { return }
+  deal.outcome = :ignored
+  state.deals.put(key, deal)
+
+  var picture = state.picture(deal.picture)
+  picture.pending -= 1
+  state.pictures.put(deal.picture, picture)
 }

@@ -1,6 +1,8 @@
 import tasks
-import server/scenarios { kill, start }
-import ./circle { cards_in, deal_to, post, sign_up, with_server }
+import server/scenarios { kill, move_clock, start }
+import ./circle {
+  cards_in, deal_to, is_refused, pass_time, post, sign_up, try_critique, with_server,
+}
 
 with scenarios
 
@@ -52,5 +54,39 @@ test "reviewers who draw at the same time get different pictures" {
     hands = simulate(only: [], () => tasks.map_index(4, i => deal_to(reviewers[i % 2])))
     expect hands[0] == hands[2] and hands[1] == hands[3]
     expect (hands[0] + hands[1]).sorted() == ids
+  })
+}
+
+test "an ignored picture is dealt again, but not to whoever ignored it" {
+  with_server(() => {
+    (ann, bo, cy, di) = (sign_up("ann"), sign_up("bo"), sign_up("cy"), sign_up("di"))
+    heron = post(ann, "heron")
+    expect bo.post("/hand", "").is_time_near("cards.0.due_at", 48h)
+    newer = ["gull", "tern", "wren"].map(name => post(ann, name))
+
+    pass_time(47h + 59m)
+    expect cards_in(bo.get("/hand")) == [heron]
+    expect deal_to(cy) == newer
+
+    pass_time(1m)
+    expect cards_in(bo.get("/hand")) == []
+    expect ann.get("/pictures/{heron}").int_at("pending") == 0
+    expect is_refused(try_critique(bo, heron), "too_late")
+    expect deal_to(bo) == newer
+    expect deal_to(di).has(heron)
+  })
+}
+
+test "a deal's time runs out while the server is down" {
+  with_server(() => {
+    (ann, bo) = (sign_up("ann"), sign_up("bo"))
+    heron = post(ann, "heron")
+    _ = deal_to(bo)
+    kill()
+    move_clock(49h)
+    start([])
+    expect is_refused(try_critique(bo, heron), "too_late")
+    pass_time(0s)
+    expect ann.get("/pictures/{heron}").int_at("pending") == 0
   })
 }

@@ -5,6 +5,7 @@ import server/saved_state { Tx }
 import server/store
 
 pub const hand_size = 3
+pub const time_to_critique = 48h
 
 pub type Caption = Text
   where not unicode.trim(it).is_empty() and it.char_count() <= 500, "must be 1 to 500 characters"
@@ -52,7 +53,7 @@ pub PictureIndexes is store.Indexes<Text, Picture> {
   }
 }
 
-pub type Outcome = pending | critiqued(Text)  // with the critique's id
+pub type Outcome = pending | ignored | critiqued(Text)  // with the critique's id
 
 // One picture, dealt to one reviewer. It's kept for good, which is what stops a second deal.
 pub data Deal {
@@ -60,16 +61,20 @@ pub data Deal {
   picture: Text,
   photographer: Text,
   dealt_at: Moment,
+  due_at: Moment,
   outcome: Outcome = :pending,
 }
 
 pub type DealKey = (Text, Text)  // the reviewer and the picture
 
-pub data DealIndexes { in_hand: store.Index<Text> }
+pub data DealIndexes { in_hand: store.Index<Text>, due: store.Due }
 
 pub DealIndexes is store.Indexes<DealKey, Deal> {
   fn add_keys(edit self, _key: DealKey, deal: Deal) {
-    if deal.outcome is :pending { @in_hand.add(deal.reviewer) }
+    if deal.outcome is :pending {
+      @in_hand.add(deal.reviewer)
+      @due.add(deal.due_at)
+    }
   }
 }
 
@@ -160,6 +165,18 @@ pub State is saved_state.Stored {
     kept_dealt_once = tx.keeps_rule("nobody is dealt the same picture twice", dealt_once)
     proved require kept_dealt_once
 
+    ends_truly = deals.all_changes(before.deals, (_, _, now) => match now {
+      some(deal) => match deal.outcome {
+        :pending => true
+        :ignored => deal.due_at <= tx.now
+        :critiqued(id) => critiques.has(id) and not before.critiques.has(id)
+      }
+      none => true
+    })
+
+    kept_ends_truly = tx.keeps_rule("a deal ends with a critique or at its deadline", ends_truly)
+    proved require kept_ends_truly
+
     pending_adds_up = deals.totals_match(
       before.deals,
       key: deal => deal.picture,
@@ -179,6 +196,7 @@ pub State is saved_state.Stored {
       (none, some(new)) => new.reviewer == tx.user_id
         and before.deals.get((new.reviewer, new.picture)) is some(deal)
         and deal.outcome is :pending
+        and tx.now < deal.due_at
         and deal.photographer == new.photographer
         and deals.get((new.reviewer, new.picture))?.outcome == some(Outcome.critiqued(id))
       else => true

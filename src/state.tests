@@ -13,6 +13,7 @@ fn add_deal(edit state: State, reviewer: Str) {
     picture: "heron",
     photographer: "ann",
     dealt_at: noon,
+    due_at: noon + 48h,
   })
 
   edit_heron(edit state, it => { it.pending += 1 })
@@ -43,9 +44,9 @@ fn sample() -> State {
 }
 
 // Returns the name of the rule that refuses this edit of the sample, or "" if none does.
-fn broken_rule(member: Str, make_edit: fn(edit State)) -> Text {
+fn broken_rule(member: Str, make_edit: fn(edit State), later: Duration = 0s) -> Text {
   before = sample()
-  var after = copy before, tx = saved_state.fake_tx(member, noon)
+  var after = copy before, tx = saved_state.fake_tx(member, noon + later)
   make_edit(edit after)
   saved_state.run_rules(before, after, edit tx)
   if tx.broken_rule is some(broken) { "{broken.text()}" } else { "" }
@@ -108,6 +109,7 @@ test "a critique answers one of its writer's deals" {
   rule = "a critique answers one of its writer's deals"
   expect broken_rule("di", s => add_critique(edit s, "di")) == ""
   expect broken_rule("bo", s => add_critique(edit s, "di")) == rule
+  expect broken_rule("di", s => add_critique(edit s, "di"), later: 48h) == rule
   for name in ["bo", "di", "ed"] {
     expect broken_rule(name, s => s.critiques.put("extra", critique_by(name))) == rule
   }
@@ -116,4 +118,18 @@ test "a critique answers one of its writer's deals" {
 test "a picture counts its critiques" {
   rule = "a picture counts its critiques"
   expect broken_rule("ann", s => edit_heron(edit s, it => { it.finished = 0 })) == rule
+}
+
+fn ignore(edit state: State) {
+  edit_deal(edit state, it => { it.outcome = :ignored })
+  edit_heron(edit state, it => { it.pending -= 1 })
+}
+
+test "a deal ends with a critique or at its deadline" {
+  rule = "a deal ends with a critique or at its deadline"
+  expect broken_rule("", ignore, later: 48h) == ""
+  expect broken_rule("", ignore, later: 48h - 1ms) == rule
+  for id in ["missing", "ed"] {
+    expect broken_rule("di", s => edit_deal(edit s, it => { it.outcome = :critiqued(id) })) == rule
+  }
 }
