@@ -1,23 +1,29 @@
 // Which picture a reviewer is dealt next.
+import ./pairs { History }
 import ./state { Picture, State }
 
 // A picture's place in line. The least goes first.
-data Place { critiques: Int }
+data Place { critiques: Int, reviews_between: Int }
 Place is Ordered
 
-fn place_of(picture: Picture) -> Place { Place { critiques: picture.finished + picture.pending } }
+fn place_of(picture: Picture, history: History) -> Place {
+  Place {
+    critiques: picture.finished + picture.pending,
+    reviews_between: history.reviews_with(picture.photographer),
+  }
+}
 
 // Returns the id of the eligible picture that's first in line, and of those that tie, the oldest.
-pub fn next_picture(state: State, reviewer: Str) -> Text? {
-  claim if result is some(chosen) { is_eligible(state, reviewer, chosen) }
+pub fn next_picture(state: State, reviewer: Str, history: History) -> Text? {
+  claim if result is some(chosen) { is_eligible(state, reviewer, history, chosen) }
 
   // The reviewer goes without only if there's nothing that they could be dealt.
   claim every id: Text {
-    if is_eligible(state, reviewer, id) { result is not none }
+    if is_eligible(state, reviewer, history, id) { result is not none }
   }
 
   claim every id: Text {
-    if is_eligible(state, reviewer, id) and result is some(chosen) {
+    if is_eligible(state, reviewer, history, id) and result is some(chosen) {
       state.pictures.row(chosen) is some(first)
         and state.pictures.row(id) is some(other)
         and is_fair(first, other)
@@ -27,21 +33,22 @@ pub fn next_picture(state: State, reviewer: Str) -> Text? {
   var best: (Text, Place)? = none
   for row in state.pictures.all_with_key(it => it.is_open, true) {
     invariant if best is some((chosen, best_place)) {
-      is_eligible(state, reviewer, chosen)
+      is_eligible(state, reviewer, history, chosen)
         and state.pictures.row(chosen) is some(first)
-        and best_place == place_of(first)
+        and best_place == place_of(first, history)
     }
 
     invariant every id: Text {
-      if is_eligible(state, reviewer, id) and not _rest.rows_left().has(id) {
+      if is_eligible(state, reviewer, history, id) and not _rest.rows_left().has(id) {
         best is some((_, best_place))
           and state.pictures.row(id) is some(other)
-          and best_place <= place_of(other)
+          and best_place <= place_of(other, history)
       }
     }
 
     place = row.read(picture => {
-      if picture.photographer == reviewer { none } else { some(place_of(picture)) }
+      is_barred = picture.photographer == reviewer or history.is_resting_from(picture.photographer)
+      if is_barred { none } else { some(place_of(picture, history)) }
     }) else continue
 
     if best is some((_, best_place)) and best_place <= place { continue }
@@ -51,10 +58,11 @@ pub fn next_picture(state: State, reviewer: Str) -> Text? {
   best?.0
 }
 
-spec fn is_eligible(state: State, reviewer: Str, id: Str) -> Bool {
+spec fn is_eligible(state: State, reviewer: Str, history: History, id: Str) -> Bool {
   state.pictures.row(id) is some(picture)
     and picture.is_open
     and picture.photographer != reviewer
+    and not history.is_resting_from(picture.photographer)
     and state.deals.row((reviewer, id)) is none
 }
 

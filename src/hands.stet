@@ -4,6 +4,7 @@ import server/http { Request, Response, SignedIn }
 import server/jobs
 import server/verbs { Verbs }
 import ./dealing
+import ./pairs
 import ./state { database, Deal, DealKey, hand_size, State, time_to_critique }
 
 pub fn add_routes(edit router: http.Router<Text>) {
@@ -49,7 +50,7 @@ fn draw(caller: SignedIn<Text>, request: Request) -> Response {
 
 pub fn fill_hand(edit state: State, reviewer: Str, now: Moment) {
   while state.deals.count_by(it => it.in_hand, reviewer) < hand_size {
-    id = dealing.next_picture(state, reviewer) else return
+    id = dealing.next_picture(state, reviewer, pairs.history_of(state, reviewer, now)) else return
     var picture = state.picture(id)
     state.deals.insert((reviewer, id), Deal {
       reviewer,

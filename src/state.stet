@@ -67,13 +67,23 @@ pub data Deal {
 
 pub type DealKey = (Text, Text)  // the reviewer and the picture
 
-pub data DealIndexes { in_hand: store.Index<Text>, due: store.Due }
+pub data DealIndexes {
+  in_hand: store.Index<Text>,
+  due: store.Due,
+  given: store.Index<(Text, Moment)>,
+  received: store.Index<(Text, Moment)>,
+}
 
 pub DealIndexes is store.Indexes<DealKey, Deal> {
   fn add_keys(edit self, _key: DealKey, deal: Deal) {
     if deal.outcome is :pending {
       @in_hand.add(deal.reviewer)
       @due.add(deal.due_at)
+    }
+
+    if deal.outcome is not :ignored {
+      @given.add((deal.reviewer, deal.dealt_at))
+      @received.add((deal.photographer, deal.dealt_at))
     }
   }
 }
