@@ -16,3 +16,13 @@ pub fn own_picture(state: State, member: Str, id: Str) -> Picture {
 pub fn may_read(member: Str, critique: Critique) -> Bool {
   member == critique.reviewer or member == critique.photographer
 }
+
+pub fn received_critique(state: State, member: Str, id: Str) -> Critique {
+  claim if succeeds {
+    state.critiques.row(id) == some(result) and result.photographer == member
+  }
+
+  critique = error.found(state.critiques.get(id))
+  if critique.photographer != member { fail error.not_found() }
+  critique
+}

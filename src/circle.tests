@@ -51,3 +51,7 @@ pub fn pass_time(duration: Duration) {
   move_clock(duration)
   wait(3s)
 }
+
+pub fn mark_useful(recipient: TestClient, id: Str) -> Reply {
+  recipient.post("/critiques/{id}/useful", "")
+}

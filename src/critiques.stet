@@ -1,9 +1,10 @@
-// Writing and reading critiques.
+// Writing critiques, reading them and finding them useful.
 import error
 import json { Json }
 import server/http { Created, Reply, Request, Response, SignedIn }
 import server/verbs { Verbs }
 import ./access
+import ./credit
 import ./paging { Listing, Wanted }
 import ./state { Critique, CritiqueText, database, State }
 
@@ -11,10 +12,17 @@ pub fn add_routes(edit router: http.Router<Text>) {
   router.write("POST /pictures/:id/critiques", create)
   router.read("GET /pictures/:id/critiques", list_received)
   router.read("GET /critiques", list_written)
+  router.write("POST /critiques/:id/useful", mark_useful)
 }
 
 // It doesn't name its writer, so that they can be honest.
-data CritiqueView is Json { id: Text, picture: Text, text: Text, written_at: Moment }
+data CritiqueView is Json {
+  id: Text,
+  picture: Text,
+  text: Text,
+  written_at: Moment,
+  is_useful: Bool,
+}
 
 fn view(member: Str, id: Str, critique: Critique) -> CritiqueView? {
   claim (result is not none) == (member == critique.reviewer or member == critique.photographer)
@@ -25,6 +33,7 @@ fn view(member: Str, id: Str, critique: Critique) -> CritiqueView? {
     picture: critique.picture,
     text: critique.text,
     written_at: critique.written_at,
+    is_useful: critique.is_useful,
   }
 }
 
@@ -94,4 +103,21 @@ fn list_written(caller: SignedIn<Text>, request: Request, wanted: Wanted) -> Lis
     page = newest_first.page(wanted.from, wanted.limit, (key, row) => view(caller.id, key, row))
     Listing { items: page.items, next: page.next }
   })
+}
+
+fn mark_useful(caller: SignedIn<Text>, request: Request, id: Str) -> Response {
+  database.write(request, caller, (state, tx) => {
+    critique = find_useful(edit state, tx.user_id, id)
+    http.json_of(200, error.found(view(tx.user_id, id, critique)))
+  })
+}
+
+// This can't be undone, since the writer may spend the credit at once.
+pub fn find_useful(edit state: State, member: Str, id: Str) -> Critique {
+  var critique = access.received_critique(state, member, id)
+  if critique.is_useful { return critique }
+  critique.is_useful = true
+  state.critiques.put(id, critique)
+  credit.earn(edit state, critique.reviewer)
+  critique
 }

@@ -11,6 +11,7 @@ import server/http
 import server/members
 import server/saved_state
 import ./accounts
+import ./credit
 import ./critiques
 import ./hands
 import ./pictures
@@ -21,6 +22,7 @@ fn add_routes(edit router: http.Router<Text>) {
   pictures.add_routes(edit router)
   hands.add_routes(edit router)
   critiques.add_routes(edit router)
+  credit.add_routes(edit router)
   router.health("/healthz", () => true)
 }
 

@@ -2,7 +2,7 @@
 import server/access_test { Customer }
 import server/request_search
 import server/scenarios { TestClient }
-import ./circle { critique, deal_to, log_in, post, sign_up, try_critique, with_server }
+import ./circle { critique, deal_to, log_in, mark_useful, post, sign_up, try_critique, with_server }
 
 with scenarios
 
@@ -12,10 +12,11 @@ fn review(reviewer: TestClient, photographer: TestClient) {
 
   // The tests post pictures of their own, which may be ahead in line.
   while not deal_to(reviewer).has(pictures[0]) { _ = critique(reviewer, deal_to(reviewer)[0]) }
-  expect try_critique(reviewer, pictures[0], "Crop it, {photographer.name}.").status() == 201
+  id = try_critique(reviewer, pictures[0], "Crop it, {photographer.name}.").text_at("id")
+  expect mark_useful(photographer, id).status() == 200
 
   // These are closed so that the next pair's set-up isn't dealt them.
-  for id in pictures { _ = photographer.post("/pictures/{id}/close", "") }
+  for picture in pictures { _ = photographer.post("/pictures/{picture}/close", "") }
 }
 
 // Two members who have critiqued each other. What they wrote is for them alone.

@@ -94,6 +94,7 @@ pub data Critique {
   photographer: Text,
   text: CritiqueText,
   written_at: Moment,
+  is_useful: Bool = false,
 }
 
 pub data CritiqueIndexes { reviewer: store.Index<Text>, picture: store.Index<Text> }
@@ -105,10 +106,13 @@ pub CritiqueIndexes is store.Indexes<Text, Critique> {
   }
 }
 
+pub data Wallet { earned: Size = 0 }
+
 pub type State {
   pub pictures: store.Table<Text, Picture, store.InMemory, PictureIndexes> = store.Table(),
   pub deals: store.Table<DealKey, Deal, store.InMemory, DealIndexes> = store.Table(),
   pub critiques: store.Table<Text, Critique, store.InMemory, CritiqueIndexes> = store.Table(),
+  pub wallets: store.Table<Text, Wallet> = store.Table(),  // by member
 }
 
 pub State is store.Tables
@@ -126,13 +130,16 @@ pub fn State.deal(self, key: DealKey) -> Deal? {
   deal
 }
 
+// A member has no row until they first earn credit.
+pub fn State.wallet(self, member: Str) -> Wallet { @wallets.get(member) else Wallet {} }
+
 pub State is saved_state.Stored {
   keeps_members = true
 
   // These are proved for every route and job, including any that's added later.
   fn rules(before: State, after: State, edit tx: Tx) {
     // A new table won't compile until it's listed here.
-    State { pictures, deals, critiques } = after
+    State { pictures, deals, critiques, wallets } = after
 
     pictures_stay = pictures.all_changes(before.pictures, (_, was, now) => match (was, now) {
       (_, none) => false
@@ -198,7 +205,12 @@ pub State is saved_state.Stored {
     kept_pending = tx.keeps_rule("a picture counts the hands that it's in", pending_adds_up)
     proved require kept_pending
 
-    critiques_stay = critiques.all_old_rows(before.critiques, _ => false)
+    critiques_stay = critiques.all_changes(before.critiques, (_, was, now) => match (was, now) {
+      (some(a), some(b)) => b == Critique { ..a, is_useful: b.is_useful }
+      (some(_), none) => false
+      (none, _) => true
+    })
+
     kept_critiques_stay = tx.keeps_rule("a critique is never lost or rewritten", critiques_stay)
     proved require kept_critiques_stay
 
@@ -226,5 +238,27 @@ pub State is saved_state.Stored {
     )
     kept_finished = tx.keeps_rule("a picture counts its critiques", finished_adds_up)
     proved require kept_finished
+
+    recipient_judges = critiques.all_changes(before.critiques, (_, was, now) => match (was, now) {
+      (none, some(new)) => not new.is_useful
+      (some(a), some(b)) => b.is_useful and a.photographer == tx.user_id
+      (_, none) => true
+    })
+
+    kept_recipient_judges =
+      tx.keeps_rule("only its recipient finds a critique useful", recipient_judges)
+    proved require kept_recipient_judges
+
+    earned_adds_up = critiques.totals_match(
+      before.critiques,
+      key: critique => critique.reviewer,
+      amount: critique => if critique.is_useful { 1 } else { 0 },
+      totals: wallets,
+      totals_before: before.wallets,
+      total: wallet => wallet.earned,
+    )
+    kept_earned =
+      tx.keeps_rule("a member earns one credit for each useful critique", earned_adds_up)
+    proved require kept_earned
   }
 }

@@ -133,3 +133,20 @@ test "a deal ends with a critique or at its deadline" {
     expect broken_rule("di", s => edit_deal(edit s, it => { it.outcome = :critiqued(id) })) == rule
   }
 }
+
+fn reward_ed(edit state: State, credits: Size) {
+  edit_critique(edit state, it => { it.is_useful = true })
+  state.wallets.put("ed", Wallet { earned: credits })
+}
+
+test "only its recipient finds a critique useful" {
+  rule = "only its recipient finds a critique useful"
+  expect broken_rule("ann", s => reward_ed(edit s, 1)) == ""
+  expect broken_rule("ed", s => reward_ed(edit s, 1)) == rule
+}
+
+test "a member earns one credit for each useful critique" {
+  rule = "a member earns one credit for each useful critique"
+  expect broken_rule("ann", s => reward_ed(edit s, each(0, 2))) == rule
+  expect broken_rule("bo", s => s.wallets.put("bo", Wallet { earned: 1 })) == rule
+}
