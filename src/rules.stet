@@ -1,0 +1,182 @@
+// The rules that every change has to follow. Each is tested on every write, and is also proved for
+// every route and job, including any that's added later. The helpers are `inline`, which lets a
+// proof follow them through a loop.
+part of state
+
+pub State is saved_state.Stored {
+  keeps_members = true
+
+  fn rules(before: State, after: State, edit tx: Tx) {
+    // A new table won't compile until it's listed here. Give it rules too.
+    State { pictures: _, deals: _, critiques: _, wallets: _ } = after
+
+    stays = tx.keeps_rule(
+      "a picture stays with the member who posted it",
+      pictures_stay(before, after, tx.user_id),
+    )
+    proved require stays
+    own_edit = tx.keeps_rule(
+      "only its photographer edits a picture",
+      edits_are_own(before, after, tx.user_id),
+    )
+    proved require own_edit
+
+    not_own = tx.keeps_rule(
+      "a member is dealt only other members' pictures",
+      deals_are_of_others(before, after, tx.user_id),
+    )
+    proved require not_own
+    once = tx.keeps_rule("nobody is dealt the same picture twice", deals_stay(before, after))
+    proved require once
+    ends = tx.keeps_rule(
+      "a deal ends with a critique or at its deadline",
+      deals_end_truly(before, after, tx.now),
+    )
+    proved require ends
+    pending =
+      tx.keeps_rule("a picture counts the hands that it's in", pending_adds_up(before, after))
+    proved require pending
+
+    unchanged =
+      tx.keeps_rule("a critique is never lost or rewritten", critiques_stay(before, after))
+    proved require unchanged
+    answers = tx.keeps_rule(
+      "a critique answers one of its writer's deals",
+      critiques_answer_deals(before, after, tx.user_id, tx.now),
+    )
+    proved require answers
+    finished = tx.keeps_rule("a picture counts its critiques", finished_adds_up(before, after))
+    proved require finished
+
+    judged = tx.keeps_rule(
+      "only its recipient finds a critique useful",
+      recipients_judge(before, after, tx.user_id),
+    )
+    proved require judged
+    earned = tx.keeps_rule(
+      "a member earns one credit for each useful critique",
+      earned_adds_up(before, after),
+    )
+    proved require earned
+  }
+}
+
+// ## Pictures
+
+inline fn pictures_stay(before: State, after: State, member: Str) -> Bool {
+  after.pictures.all_changes(before.pictures, (_, from, to) => match (from, to) {
+    (_, none) => false
+    (none, some(new)) => new.photographer == member
+    (some(was), some(new)) =>
+      was.photographer == new.photographer and was.reference == new.reference
+  })
+}
+
+inline fn edits_are_own(before: State, after: State, member: Str) -> Bool {
+  after.pictures.all_changes(before.pictures, (_, from, to) => match (from, to) {
+    (some(was), some(new)) =>
+      was.photographer == member or (was.is_open == new.is_open and was.caption == new.caption)
+    else => true
+  })
+}
+
+// ## Deals
+
+inline fn deals_are_of_others(before: State, after: State, member: Str) -> Bool {
+  after.deals.all_changes(before.deals, ((reviewer, id), from, to) => match (from, to) {
+    (none, some(new)) => new.reviewer == reviewer
+      and new.picture == id
+      and reviewer == member
+      and after.pictures.get(id) is some(picture)
+      and picture.photographer == new.photographer
+      and picture.photographer != reviewer
+    else => true
+  })
+}
+
+// A reviewer and a picture have one key between them. Its row is never removed or replaced, and
+// once it has left the hand, it never returns.
+inline fn deals_stay(before: State, after: State) -> Bool {
+  after.deals.all_changes(before.deals, (_, from, to) => match (from, to) {
+    (_, none) => false
+    (none, some(new)) => new.outcome is :pending
+    (some(was), some(new)) => was.outcome is :pending
+      and new == Deal { ..was, outcome: new.outcome }
+  })
+}
+
+inline fn deals_end_truly(before: State, after: State, now: Moment) -> Bool {
+  after.deals.all_changes(before.deals, (_, _, to) => match to {
+    some(deal) => match deal.outcome {
+      :pending => true
+      :ignored => deal.due_at <= now
+      :critiqued(id) => after.critiques.has(id) and not before.critiques.has(id)
+    }
+    none => true
+  })
+}
+
+inline fn pending_adds_up(before: State, after: State) -> Bool {
+  after.deals.totals_match(
+    before.deals,
+    key: deal => deal.picture,
+    amount: deal => if deal.outcome is :pending { 1 } else { 0 },
+    totals: after.pictures,
+    totals_before: before.pictures,
+    total: picture => picture.pending,
+  )
+}
+
+// ## Critiques
+
+inline fn critiques_stay(before: State, after: State) -> Bool {
+  after.critiques.all_changes(before.critiques, (_, from, to) => match (from, to) {
+    (some(was), some(new)) => new == Critique { ..was, is_useful: new.is_useful }
+    (some(_), none) => false
+    (none, _) => true
+  })
+}
+
+inline fn critiques_answer_deals(before: State, after: State, member: Str, now: Moment) -> Bool {
+  after.critiques.all_changes(before.critiques, (id, from, to) => match (from, to) {
+    (none, some(new)) => new.reviewer == member
+      and before.deals.get((new.reviewer, new.picture)) is some(deal)
+      and deal.outcome is :pending
+      and now < deal.due_at
+      and deal.photographer == new.photographer
+      and after.deals.get((new.reviewer, new.picture))?.outcome == some(Outcome.critiqued(id))
+    else => true
+  })
+}
+
+inline fn finished_adds_up(before: State, after: State) -> Bool {
+  after.critiques.totals_match(
+    before.critiques,
+    key: critique => critique.picture,
+    amount: _ => 1,
+    totals: after.pictures,
+    totals_before: before.pictures,
+    total: picture => picture.finished,
+  )
+}
+
+// ## Credit
+
+inline fn recipients_judge(before: State, after: State, member: Str) -> Bool {
+  after.critiques.all_changes(before.critiques, (_, from, to) => match (from, to) {
+    (none, some(new)) => not new.is_useful
+    (some(was), some(new)) => new.is_useful and was.photographer == member
+    (_, none) => true
+  })
+}
+
+inline fn earned_adds_up(before: State, after: State) -> Bool {
+  after.critiques.totals_match(
+    before.critiques,
+    key: critique => critique.reviewer,
+    amount: critique => if critique.is_useful { 1 } else { 0 },
+    totals: after.wallets,
+    totals_before: before.wallets,
+    total: wallet => wallet.earned,
+  )
+}
