@@ -55,3 +55,19 @@ pub fn pass_time(duration: Duration) {
 pub fn mark_useful(recipient: TestClient, id: Str) -> Reply {
   recipient.post("/critiques/{id}/useful", "")
 }
+
+pub fn spend(member: TestClient, picture: Str, amount: Int) -> Reply {
+  member.post("/pictures/{picture}/credit", json.object().put("amount", amount).finish())
+}
+
+// Returns a new member with 3 credits. Call it before any picture is open.
+pub fn sign_up_with_credit(name: Str) -> TestClient {
+  (member, admirer) = (sign_up(name), sign_up("{name}-admirer"))
+  for i in 0..3 { _ = post(admirer, "{name}-admirer-{i}") }
+  for picture in deal_to(member) {
+    _ = mark_useful(admirer, critique(member, picture))
+    _ = admirer.post("/pictures/{picture}/close", "")
+  }
+
+  member
+}

@@ -1,19 +1,81 @@
-// Earning credit.
+// Earning and spending credit.
+//
+// A credit starts in its owner's balance. They put it on one of their pictures, where
+// it's *waiting*. When the picture is next dealt, the credit goes with that deal, and is *held*.
+// It's *spent* if the critique arrives. By every other road, it goes back to the balance.
+import error
 import json { Json }
-import server/http { Request, SignedIn }
+import server/http { Request, Response, SignedIn }
+import server/jobs
 import server/verbs { Verbs }
-import ./state { database, State }
+import ./access
+import ./state { Credit, database, max_credit, State, time_to_wait, Wallet }
 
-pub fn add_routes(edit router: http.Router<Text>) { router.read("GET /credit", show) }
-
-data Statement is Json { earned: Int }
-
-fn show(caller: SignedIn<Text>, request: Request) -> Statement {
-  database.read(request, state => Statement { earned: state.wallet(caller.id).earned })
+pub fn add_routes(edit router: http.Router<Text>) {
+  router.read("GET /credit", show)
+  router.write("POST /pictures/:id/credit", add)
+  router.background(
+    () => jobs.when_due(
+      database,
+      state => state.pictures.times(it => it.credit_ends),
+      (state, _, id) => return_waiting(edit state, id),
+    )
+  )
 }
 
-pub fn earn(edit state: State, member: Str) {
-  var wallet = state.wallet(member)
-  wallet.earned += 1
+data Statement is Json { balance: Int, waiting: Int, held: Int, spent: Int, earned: Int }
+
+fn statement(wallet: Wallet) -> Statement {
+  Wallet { earned, waiting, held, spent } = wallet
+  Statement { balance: wallet.balance(), waiting, held, spent, earned }
+}
+
+fn show(caller: SignedIn<Text>, request: Request) -> Statement {
+  database.read(request, state => statement(state.wallet(caller.id)))
+}
+
+pub type Amount = Int where 1 <= it <= max_credit
+data Spending is Json { amount: Amount }
+
+fn add(caller: SignedIn<Text>, request: Request, id: Str, body: Spending) -> Response {
+  database.write(request, caller, (state, tx) => {
+    put_on_picture(edit state, tx.user_id, id, body.amount, tx.now)
+    http.json_of(200, statement(state.wallet(tx.user_id)))
+  })
+}
+
+pub fn put_on_picture(edit state: State, member: Str, id: Str, amount: Amount, now: Moment) {
+  var picture = access.own_picture(state, member, id), wallet = state.wallet(member)
+  if not picture.is_open {
+    fail error.conflict("Reopen the picture first.", code: "closed")
+  }
+
+  picture.credit = Credit.of(picture.credit + amount) else fail error.conflict(
+    "A picture holds at most {max_credit} credits.",
+    code: "too_much_credit",
+  )
+  if amount > wallet.balance() {
+    fail error.conflict("You don't have that much credit.", code: "not_enough_credit")
+  }
+
+  picture.credit_ends_at = now + time_to_wait
+  wallet.waiting += amount
+  state.pictures.put(id, picture)
   state.wallets.put(member, wallet)
+}
+
+// Gives back all of the credit that's waiting on a picture.
+pub fn return_waiting(edit state: State, id: Str) {
+  claim if (old state).pictures.row(id) is some(was) {
+    state.pictures.row(id)?.credit == some(0)
+      and state.balance_of(was.photographer)
+        == (old state).balance_of(was.photographer) + was.credit
+  }
+
+  var picture = state.picture(id)
+  if picture.credit == 0 { return }
+  state.edit_wallet(picture.photographer, wallet => { wallet.waiting -= picture.credit })
+  picture.credit = 0
+  picture.credit_ends_at = none
+  state.pictures.put(id, picture)
 }

@@ -1,6 +1,9 @@
 import tasks
-import server/scenarios
-import ./circle { critique, deal_to, mark_useful, post, sign_up, with_server }
+import server/scenarios { TestClient, day }
+import ./circle {
+  critique, deal_to, is_refused, mark_useful, pass_time, post, sign_up, sign_up_with_credit, spend,
+  with_server,
+}
 
 with scenarios
 
@@ -17,5 +20,79 @@ test "a critique earns one credit, once its recipient finds it useful" {
     expect statuses == [200, 200]
     expect bo.get("/credit").int_at("earned") == 1 and ann.get("/credit").int_at("earned") == 0
     expect bo.get("/critiques").json_at("items.0.is_useful") == "true"
+  })
+}
+
+// The member's balance, and then what's waiting, held and spent.
+fn credit_of(member: TestClient) -> List<Int> {
+  reply = member.get("/credit")
+  ["balance", "waiting", "held", "spent"].map(name => reply.int_at(name))
+}
+
+test "credit is spent on a critique that arrives, and returned for one that doesn't" {
+  with_server(() => {
+    (ann, bo, cy) = (sign_up_with_credit("ann"), sign_up("bo"), sign_up("cy"))
+    heron = post(ann, "heron")
+    expect spend(ann, heron, 2).int_at("balance") == 1
+    expect credit_of(ann) == [1, 2, 0, 0]
+    expect deal_to(bo) == [heron] and deal_to(cy) == [heron]
+    expect credit_of(ann) == [1, 0, 2, 0]
+    _ = critique(bo, heron)
+    expect credit_of(ann) == [1, 0, 1, 1]
+    pass_time(48h)
+    expect credit_of(ann) == [2, 0, 0, 1]
+  })
+}
+
+test "credit that finds no reviewer is returned a week after the last was added" {
+  with_server(() => {
+    ann = sign_up_with_credit("ann")
+    heron = post(ann, "heron")
+    _ = spend(ann, heron, 1)
+    pass_time(day)
+    _ = spend(ann, heron, 2)
+    pass_time(day * 7 - 1m)
+    expect credit_of(ann) == [0, 3, 0, 0]
+    pass_time(1m)
+    expect credit_of(ann) == [3, 0, 0, 0]
+  })
+}
+
+test "closing a picture returns what's waiting, and what's held follows if it's ignored" {
+  with_server(() => {
+    (ann, bo) = (sign_up_with_credit("ann"), sign_up("bo"))
+    heron = post(ann, "heron")
+    _ = spend(ann, heron, 3)
+    _ = deal_to(bo)
+    expect ann.post("/pictures/{heron}/close", "").int_at("credit") == 0
+    expect credit_of(ann) == [2, 0, 1, 0]
+    expect is_refused(spend(ann, heron, 1), "closed")
+    pass_time(48h)
+    expect credit_of(ann) == [3, 0, 0, 0]
+  })
+}
+
+test "a critique that was dealt before the credit was added is free" {
+  with_server(() => {
+    (ann, bo) = (sign_up_with_credit("ann"), sign_up("bo"))
+    heron = post(ann, "heron")
+    _ = deal_to(bo)
+    _ = spend(ann, heron, 1)
+    _ = critique(bo, heron)
+    expect credit_of(ann) == [2, 1, 0, 0]
+  })
+}
+
+test "a member spends only what they have, on their own picture, and only once" {
+  with_server(() => {
+    (ann, bo) = (sign_up_with_credit("ann"), sign_up("bo"))
+    (own, gull) = (["heron", "tern"].map(name => post(ann, name)), post(bo, "gull"))
+    expect spend(ann, gull, 1).status() == 404
+    expect is_refused(spend(bo, gull, 1), "not_enough_credit")
+    for amount in [-1, 0, 4] { expect spend(ann, own[0], amount).status() == 400 }
+
+    statuses = simulate(only: [], () => tasks.map_index(2, i => spend(ann, own[i], 2).status()))
+    expect statuses.sorted() == [200, 409] and credit_of(ann) == [1, 2, 0, 0]
+    expect is_refused(spend(ann, own[if statuses[0] == 200 { 0 } else { 1 }], 2), "too_much_credit")
   })
 }

@@ -4,7 +4,6 @@ import json { Json }
 import server/http { Created, Reply, Request, Response, SignedIn }
 import server/verbs { Verbs }
 import ./access
-import ./credit
 import ./paging { Listing, Wanted }
 import ./state { Critique, CritiqueText, database, State }
 
@@ -70,6 +69,7 @@ pub fn write(
     photographer: deal.photographer,
     text,
     written_at: now,
+    is_paid: deal.is_paid,
   }
 
   state.critiques.insert(id, critique)
@@ -80,6 +80,13 @@ pub fn write(
   picture.pending -= 1
   picture.finished += 1
   state.pictures.put(picture_id, picture)
+  if deal.is_paid {
+    state.edit_wallet(deal.photographer, wallet => {
+      wallet.held -= 1
+      wallet.spent += 1
+    })
+  }
+
   critique
 }
 
@@ -118,6 +125,6 @@ pub fn find_useful(edit state: State, member: Str, id: Str) -> Critique {
   if critique.is_useful { return critique }
   critique.is_useful = true
   state.critiques.put(id, critique)
-  credit.earn(edit state, critique.reviewer)
+  state.edit_wallet(critique.reviewer, wallet => { wallet.earned += 1 })
   critique
 }

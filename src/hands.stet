@@ -5,7 +5,7 @@ import server/jobs
 import server/verbs { Verbs }
 import ./dealing
 import ./pairs
-import ./state { database, Deal, DealKey, hand_size, State, time_to_critique }
+import ./state { database, Deal, DealKey, hand_size, Outcome, State, time_to_critique }
 
 pub fn add_routes(edit router: http.Router<Text>) {
   router.read("GET /hand", show)
@@ -51,23 +51,46 @@ fn draw(caller: SignedIn<Text>, request: Request) -> Response {
 pub fn fill_hand(edit state: State, reviewer: Str, now: Moment) {
   while state.deals.count_by(it => it.in_hand, reviewer) < hand_size {
     id = dealing.next_picture(state, reviewer, pairs.history_of(state, reviewer, now)) else return
-    var picture = state.picture(id)
-    state.deals.insert((reviewer, id), Deal {
-      reviewer,
-      picture: id,
-      photographer: picture.photographer,
-      dealt_at: now,
-      due_at: now + time_to_critique,
-    })
-
-    picture.pending += 1
-    state.pictures.put(id, picture)
+    deal_picture(edit state, reviewer, id, now)
   }
+}
+
+fn deal_picture(edit state: State, reviewer: Str, id: Str, now: Moment) {
+  var picture = state.picture(id)
+  is_paid = picture.credit > 0
+  state.deals.insert((reviewer, id), Deal {
+    reviewer,
+    picture: id,
+    photographer: picture.photographer,
+    dealt_at: now,
+    due_at: now + time_to_critique,
+    is_paid,
+  })
+
+  if is_paid {
+    picture.credit -= 1
+    if picture.credit == 0 { picture.credit_ends_at = none }
+    state.edit_wallet(picture.photographer, wallet => {
+      wallet.waiting -= 1
+      wallet.held += 1
+    })
+  }
+
+  picture.pending += 1
+  state.pictures.put(id, picture)
 }
 
 // Takes an ignored picture out of its reviewer's hand. It then has one pending critique fewer,
 // which moves it up the line for everyone else.
 pub fn take_back(edit state: State, key: DealKey, now: Moment) {
+  claim if (old state).deals.row(key) is some(was)
+      and was.outcome is :pending
+      and was.due_at <= now {
+    state.deals.row(key)?.outcome == some(Outcome.ignored)
+      and state.balance_of(was.photographer)
+        == (old state).balance_of(was.photographer) + if was.is_paid { 1 } else { 0 }
+  }
+
   var deal = state.deal(key) else panic("a deal is never removed")
   if deal.outcome is not :pending or now < deal.due_at { return }
   deal.outcome = :ignored
@@ -76,4 +99,7 @@ pub fn take_back(edit state: State, key: DealKey, now: Moment) {
   var picture = state.picture(deal.picture)
   picture.pending -= 1
   state.pictures.put(deal.picture, picture)
+  if deal.is_paid {
+    state.edit_wallet(deal.photographer, wallet => { wallet.held -= 1 })
+  }
 }

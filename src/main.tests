@@ -2,13 +2,17 @@
 import server/access_test { Customer }
 import server/request_search
 import server/scenarios { TestClient }
-import ./circle { critique, deal_to, log_in, mark_useful, post, sign_up, try_critique, with_server }
+import ./circle {
+  critique, deal_to, log_in, mark_useful, post, sign_up, spend, try_critique, with_server,
+}
 
 with scenarios
 
 // The reviewer critiques one of the photographer's pictures.
 fn review(reviewer: TestClient, photographer: TestClient) {
   pictures = ["heron", "gull"].map(bird => post(photographer, "{photographer.name}-{bird}"))
+
+  _ = spend(photographer, pictures[0], 1)  // The second of the pair has earned this.
 
   // The tests post pictures of their own, which may be ahead in line.
   while not deal_to(reviewer).has(pictures[0]) { _ = critique(reviewer, deal_to(reviewer)[0]) }

@@ -4,6 +4,7 @@ import json { Json }
 import server/http { Created, Reply, Request, Response, SignedIn }
 import server/verbs { Verbs }
 import ./access
+import ./credit
 import ./paging { Listing, Wanted }
 import ./state { Caption, database, Picture, Reference, State }
 
@@ -24,6 +25,7 @@ data PictureView is Json {
   is_open: Bool,
   finished: Int,
   pending: Int,
+  credit: Int,
 }
 
 fn view(id: Str, picture: Picture) -> PictureView {
@@ -35,6 +37,7 @@ fn view(id: Str, picture: Picture) -> PictureView {
     is_open: picture.is_open,
     finished: picture.finished,
     pending: picture.pending,
+    credit: picture.credit,
   }
 }
 
@@ -92,11 +95,18 @@ fn show(caller: SignedIn<Text>, request: Request, id: Str) -> PictureView {
 
 fn close(caller: SignedIn<Text>, request: Request, id: Str) -> Response {
   database.write(request, caller, (state, tx) => {
-    var picture = access.own_picture(state, tx.user_id, id)
-    picture.is_open = false
-    state.pictures.put(id, picture)
-    http.json_of(200, view(id, picture))
+    http.json_of(200, view(id, stop_dealing(edit state, tx.user_id, id)))
   })
+}
+
+// Reviewers who already hold the picture may still finish, so what's held for them stays held.
+pub fn stop_dealing(edit state: State, member: Str, id: Str) -> Picture {
+  _ = access.own_picture(state, member, id)
+  credit.return_waiting(edit state, id)
+  var picture = state.picture(id)
+  picture.is_open = false
+  state.pictures.put(id, picture)
+  picture
 }
 
 fn reopen(caller: SignedIn<Text>, request: Request, id: Str) -> Response {

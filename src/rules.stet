@@ -58,6 +58,19 @@ pub State is saved_state.Stored {
       earned_adds_up(before, after),
     )
     proved require earned
+    tracked = tx.keeps_rule(
+      "credit is out of a balance only while a critique may come, or has",
+      credit_adds_up(before, after),
+    )
+    proved require tracked
+    own_spending =
+      tx.keeps_rule("only its owner lowers a balance", spending_is_own(before, after, tx.user_id))
+    proved require own_spending
+    timed = tx.keeps_rule(
+      "credit waits on an open picture, and for a limited time",
+      waits_end(before, after),
+    )
+    proved require timed
   }
 }
 
@@ -144,6 +157,7 @@ inline fn critiques_answer_deals(before: State, after: State, member: Str, now: 
       and deal.outcome is :pending
       and now < deal.due_at
       and deal.photographer == new.photographer
+      and deal.is_paid == new.is_paid
       and after.deals.get((new.reviewer, new.picture))?.outcome == some(Outcome.critiqued(id))
     else => true
   })
@@ -179,4 +193,50 @@ inline fn earned_adds_up(before: State, after: State) -> Bool {
     totals_before: before.wallets,
     total: wallet => wallet.earned,
   )
+}
+
+// An ignored deal is in none of these totals, so its credit can't stay out of the balance.
+inline fn credit_adds_up(before: State, after: State) -> Bool {
+  waiting = after.pictures.totals_match(
+    before.pictures,
+    key: picture => picture.photographer,
+    amount: picture => picture.credit,
+    totals: after.wallets,
+    totals_before: before.wallets,
+    total: wallet => wallet.waiting,
+  )
+  held = after.deals.totals_match(
+    before.deals,
+    key: deal => deal.photographer,
+    amount: deal => if deal.is_paid and deal.outcome is :pending { 1 } else { 0 },
+    totals: after.wallets,
+    totals_before: before.wallets,
+    total: wallet => wallet.held,
+  )
+  spent = after.critiques.totals_match(
+    before.critiques,
+    key: critique => critique.photographer,
+    amount: critique => if critique.is_paid { 1 } else { 0 },
+    totals: after.wallets,
+    totals_before: before.wallets,
+    total: wallet => wallet.spent,
+  )
+  waiting and held and spent
+}
+
+inline fn spending_is_own(before: State, after: State, member: Str) -> Bool {
+  after.wallets.all_changes(before.wallets, (owner, from, to) => {
+    owner == member or (to else Wallet {}).balance() >= (from else Wallet {}).balance()
+  })
+}
+
+inline fn waits_end(before: State, after: State) -> Bool {
+  after.pictures.all_changes(before.pictures, (_, from, to) => {
+    is_wait_limited(to) or not is_wait_limited(from)
+  })
+}
+
+fn is_wait_limited(row: Picture?) -> Bool {
+  picture = row else return true
+  picture.credit == 0 or (picture.is_open and picture.credit_ends_at is not none)
 }

@@ -8,6 +8,10 @@ import server/store
 
 pub const hand_size = 3
 pub const time_to_critique = 48h
+pub const time_to_wait = 7 * 24h  // how long credit waits on a picture for a reviewer
+
+pub const max_credit = 3
+pub type Credit = Int where 0 <= it <= max_credit
 
 pub type Caption = Text
   where not unicode.trim(it).is_empty() and it.char_count() <= 500, "must be 1 to 500 characters"
@@ -32,9 +36,11 @@ pub data Picture {
   reference: Reference,
   caption: Caption,
   posted_at: Moment,
-  is_open: Bool = true,  // Only an open picture is dealt.
-  finished: Size = 0,    // how many critiques it has had
-  pending: Size = 0,     // how many hands it's in
+  is_open: Bool = true,            // Only an open picture is dealt.
+  finished: Size = 0,              // how many critiques it has had
+  pending: Size = 0,               // how many hands it's in
+  credit: Credit = 0,              // what's waiting to go with its next deals
+  credit_ends_at: Moment? = none,  // when that's returned
 }
 
 pub data PictureIndexes {
@@ -42,11 +48,13 @@ pub data PictureIndexes {
   is_open: store.Index<Bool>,
   open_by: store.Index<Text>,
   reference: store.Index<Text>,
+  credit_ends: store.Due,
 }
 
 pub PictureIndexes is store.Indexes<Text, Picture> {
   fn add_keys(edit self, _id: Text, picture: Picture) {
     @photographer.add(picture.photographer)
+    @credit_ends.add(picture.credit_ends_at)
     @is_open.add(picture.is_open)
     if picture.is_open { @open_by.add(picture.photographer) }
 
@@ -64,6 +72,7 @@ pub data Deal {
   photographer: Text,
   dealt_at: Moment,
   due_at: Moment,
+  is_paid: Bool = false,  // whether one of the picture's credits went with it
   outcome: Outcome = :pending,
 }
 
@@ -96,6 +105,7 @@ pub data Critique {
   photographer: Text,
   text: CritiqueText,
   written_at: Moment,
+  is_paid: Bool = false,
   is_useful: Bool = false,
 }
 
@@ -108,7 +118,11 @@ pub CritiqueIndexes is store.Indexes<Text, Critique> {
   }
 }
 
-pub data Wallet { earned: Size = 0 }
+// Where each credit that a member has earned is now (credit.stet).
+pub data Wallet { earned: Size = 0, waiting: Size = 0, held: Size = 0, spent: Size = 0 }
+  where waiting + held + spent <= earned
+
+pub fn Wallet.balance(self) -> Int { @earned - @waiting - @held - @spent }
 
 pub type State {
   pub pictures: store.Table<Text, Picture, store.InMemory, PictureIndexes> = store.Table(),
@@ -134,3 +148,14 @@ pub fn State.deal(self, key: DealKey) -> Deal? {
 
 // A member has no row until they first earn credit.
 pub fn State.wallet(self, member: Str) -> Wallet { @wallets.get(member) else Wallet {} }
+
+pub inline fn State.edit_wallet(edit self, member: Str, change: fn(edit Wallet)) {
+  var wallet = @wallet(member)
+  change(edit wallet)
+  @wallets.put(member, wallet)
+}
+
+pub spec fn State.balance_of(self, member: Str) -> Int {
+  wallet = @wallets.row(member) else return 0
+  wallet.earned - wallet.waiting - wallet.held - wallet.spent
+}

@@ -25,7 +25,9 @@ fn critique_by(reviewer: Str) -> Critique {
 }
 
 fn add_critique(edit state: State, reviewer: Str) {
-  state.critiques.put(reviewer, critique_by(reviewer))
+  is_paid = state.deals.get((reviewer, "heron"))?.is_paid == true
+  if is_paid { state.wallets.put("ann", Wallet { earned: 3, spent: 1 }) }
+  state.critiques.put(reviewer, Critique { ..critique_by(reviewer), is_paid })
   expect state.deals.update((reviewer, "heron"), it => { it.outcome = :critiqued(reviewer) })
   edit_heron(edit state, it => {
     it.pending -= 1
@@ -33,13 +35,15 @@ fn add_critique(edit state: State, reviewer: Str) {
   })
 }
 
-// Ann has posted the picture "heron". It's in Di's hand, and Ed has critiqued it.
+// Ann has posted the picture "heron". She has paid for Di's critique, and Ed has written one.
 fn sample() -> State {
   var state = State {}
   state.pictures.insert("heron", picture_by("ann", "heron.jpg"))
   add_deal(edit state, "di")
   add_deal(edit state, "ed")
   add_critique(edit state, "ed")
+  state.wallets.put("ann", Wallet { earned: 3, held: 1 })
+  edit_deal(edit state, it => { it.is_paid = true })
   state
 }
 
@@ -121,6 +125,7 @@ test "a picture counts its critiques" {
 }
 
 fn ignore(edit state: State) {
+  state.edit_wallet("ann", it => { it.held -= 1 })
   edit_deal(edit state, it => { it.outcome = :ignored })
   edit_heron(edit state, it => { it.pending -= 1 })
 }
@@ -149,4 +154,35 @@ test "a member earns one credit for each useful critique" {
   rule = "a member earns one credit for each useful critique"
   expect broken_rule("ann", s => reward_ed(edit s, each(0, 2))) == rule
   expect broken_rule("bo", s => s.wallets.put("bo", Wallet { earned: 1 })) == rule
+}
+
+test "credit is out of a balance only while a critique may come, or has" {
+  rule = "credit is out of a balance only while a critique may come, or has"
+  kept = each(
+    Wallet { earned: 3, waiting: 1 },
+    Wallet { earned: 3, held: 1 },
+    Wallet { earned: 3, spent: 1 },
+  )
+  expect broken_rule("", later: 48h, make_edit: s => {
+    ignore(edit s)
+    s.wallets.put("ann", kept)
+  }) == rule
+}
+
+fn stake(edit state: State, ends_at: Moment?, is_open: Bool = true) {
+  state.edit_wallet("ann", it => { it.waiting += 1 })
+  edit_heron(edit state, it => {
+    it = Picture { ..it, credit: 1, credit_ends_at: ends_at, is_open }
+  })
+}
+
+test "only its owner lowers a balance" {
+  expect broken_rule("ann", s => stake(edit s, noon)) == ""
+  expect broken_rule("bo", s => stake(edit s, noon)) == "only its owner lowers a balance"
+}
+
+test "credit waits on an open picture, and for a limited time" {
+  rule = "credit waits on an open picture, and for a limited time"
+  expect broken_rule("ann", s => stake(edit s, none)) == rule
+  expect broken_rule("ann", s => stake(edit s, noon, is_open: false)) == rule
 }
