@@ -2,13 +2,22 @@
 import ./pairs { History }
 import ./state { Picture, State }
 
-// A picture's place in line. The least goes first.
-data Place { critiques: Int, reviews_between: Int }
+// A picture's place in line. These are compared field by field, and the least goes first.
+data Place {
+  is_heard: Bool,              // A first hearing comes before anything that credit can buy.
+  critiques_less_credit: Int,  // Each credit is a head start of one critique.
+  credit_negated: Int,         // On a tie, more credit wins.
+  reviews_between: Int,
+}
+
 Place is Ordered
 
 fn place_of(picture: Picture, history: History) -> Place {
+  critiques = picture.finished + picture.pending
   Place {
-    critiques: picture.finished + picture.pending,
+    is_heard: critiques > 0,
+    critiques_less_credit: critiques - picture.credit,
+    credit_negated: -picture.credit,
     reviews_between: history.reviews_with(picture.photographer),
   }
 }
@@ -26,7 +35,7 @@ pub fn next_picture(state: State, reviewer: Str, history: History) -> Text? {
     if is_eligible(state, reviewer, history, id) and result is some(chosen) {
       state.pictures.row(chosen) is some(first)
         and state.pictures.row(id) is some(other)
-        and is_fair(first, other)
+        and is_fair(first, other, history)
     }
   }
 
@@ -66,7 +75,24 @@ spec fn is_eligible(state: State, reviewer: Str, history: History, id: Str) -> B
     and state.deals.row((reviewer, id)) is none
 }
 
+spec fn attention(picture: Picture) -> Int { picture.finished + picture.pending }
+
 // Whether it's fair to deal `first` while `other` waits.
-spec fn is_fair(first: Picture, other: Picture) -> Bool {
-  first.finished + first.pending <= other.finished + other.pending
+spec fn is_fair(first: Picture, other: Picture, history: History) -> Bool {
+  lead = attention(first) - attention(other)
+
+  fewest_first = first.credit != other.credit or lead <= 0
+  unheard_first = attention(other) > 0 or attention(first) == 0
+  never_far_behind = lead <= 3
+
+  // If `other` has more credit, it only waits for a first hearing, or for a picture that's further
+  // behind than its head start.
+  head_start = other.credit - first.credit
+  credit_counts = head_start <= 0 or attention(first) == 0 or -lead > head_start
+
+  is_tie = first.credit == other.credit and lead == 0
+  strangers_first = not is_tie
+    or history.reviews_with(first.photographer) <= history.reviews_with(other.photographer)
+
+  fewest_first and unheard_first and never_far_behind and credit_counts and strangers_first
 }
