@@ -3,7 +3,9 @@ import json
 import server/scenarios { Reply, TestClient, anonymous, as_user, move_clock, wait }
 import ./main
 
-pub fn with_server(scene: fn()) { scenarios.run(main.main, scene) }
+pub fn with_server(scene: fn()) {
+  scenarios.run(main.main, settings: ["ADMIN_NAME=host", "ADMIN_PASSWORD=host password"], scene)
+}
 
 pub fn sign_up(name: Str) -> TestClient {
   as_user(name).with_login(anonymous().post("/join", "name={name}&password={name}+password", :form))

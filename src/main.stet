@@ -15,7 +15,10 @@ import ./credit
 import ./critiques
 import ./hands
 import ./pictures
+import ./report
 import ./state { database }
+
+const host_role = 1
 
 fn add_routes(edit router: http.Router<Text>) {
   accounts.add_routes(edit router)
@@ -23,6 +26,7 @@ fn add_routes(edit router: http.Router<Text>) {
   hands.add_routes(edit router)
   critiques.add_routes(edit router)
   credit.add_routes(edit router)
+  report.add_routes(edit router)
   router.health("/healthz", () => true)
 }
 
@@ -34,11 +38,12 @@ fn main() {
   system.private_file_modes()  // so that this machine's other users can't read what it saves
   host = settings.host("HOST") else "127.0.0.1"
   port = settings.port("PORT") else 8080
-  http_config = http.Config { max_body: 65_536, logged_params: ["id"] }
+  http_config = http.Config { max_body: 65_536, logged_params: ["id"], staff_role: host_role }
 
   // Check the settings first, since opening the data may upgrade it, and that can't be undone.
   http_config.validate(host)
   with saved_state.Store = database.open() {
+    members.add_admin_from_env("ADMIN_NAME", "ADMIN_PASSWORD", database, role: host_role)
     cores.each(config.core_count(port), _ => {
       http.serve(
         host,

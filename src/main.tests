@@ -30,6 +30,8 @@ fn set_up_pair(name: Str) -> Customer {
   review(friend, member)
   Customer {
     people: [member, friend],
+    staff: [log_in("host")],
+    staff_only: ["/report"],
     leavers: [(spare, spare.new_request("POST", "/logout", ""))],
   }
 }

@@ -83,6 +83,7 @@ pub data DealIndexes {
   due: store.Due,
   given: store.Index<(Text, Moment)>,
   received: store.Index<(Text, Moment)>,
+  ignored: store.Index<Text>,
 }
 
 pub DealIndexes is store.Indexes<DealKey, Deal> {
@@ -92,7 +93,9 @@ pub DealIndexes is store.Indexes<DealKey, Deal> {
       @due.add(deal.due_at)
     }
 
-    if deal.outcome is not :ignored {
+    if deal.outcome is :ignored {
+      @ignored.add(deal.picture)
+    } else {
       @given.add((deal.reviewer, deal.dealt_at))
       @received.add((deal.photographer, deal.dealt_at))
     }
