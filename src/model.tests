@@ -1,0 +1,171 @@
+// Plays long random games on the server and on a slow, plain model of README.md's rules. The model
+// shares no code with the server, and keeps only balances: every count is worked out afresh.
+import random
+import server/scenarios { TestClient, kill, start }
+import ./circle {
+  cards_in, critique, deal_to, log_in, mark_useful, pass_time, post, sign_up, spend, with_server,
+}
+
+with scenarios
+
+const names = ["ann", "bo", "cy", "di"]
+
+data Photo { id: Text, owner: Int, is_open: Bool = true, credit: Int = 0, funded_hour: Int = 0 }
+
+type Status = pending | ignored | written(Text) | useful
+data Turn { reviewer: Int, photo: Int, hour: Int, cost: Int, status: Status = :pending }
+
+type Model {
+  hour: Int = 0,
+  photos: List<Photo> = [],
+  turns: List<Turn> = [],
+  balances: List<Int> = [0, 0, 0, 0],
+}
+
+fn Model.attention(self, photo: Int) -> Int {
+  @turns.count(turn => turn.photo == photo and turn.status is not :ignored)
+}
+
+fn Model.reviews(self, reviewer: Int, owner: Int) -> Int {
+  @turns.count(
+    turn => turn.reviewer == reviewer
+      and @photos[turn.photo].owner == owner
+      and turn.status is not :ignored
+      and @hour - turn.hour < 14 * 24
+  )
+}
+
+fn Model.hand(self, reviewer: Int) -> List<Text> {
+  held = @turns.filter(turn => turn.reviewer == reviewer and turn.status is :pending)
+  held.map(turn => copy @photos[turn.photo].id).sorted()
+}
+
+fn Model.next(self, reviewer: Int) -> Int? {
+  eligible = List.filled_by(@photos.size, at => at).filter(at => {
+    Photo { owner, is_open, .. } = @photos[at]
+    is_open
+      and owner != reviewer
+      and not @turns.any(turn => turn.reviewer == reviewer and turn.photo == at)
+      and (@reviews(reviewer, owner) < 3 or @reviews(owner, reviewer) < 3)
+  })
+
+  unheard = eligible.filter(at => @attention(at) == 0)
+  line = if unheard.is_empty() { eligible } else { unheard }
+  line.min_by(at => {
+    Photo { owner, credit, .. } = @photos[at]
+    (@attention(at) - credit, -credit, @reviews(reviewer, owner) + @reviews(owner, reviewer), at)
+  })
+}
+
+fn Model.draw(edit self, reviewer: Int) {
+  while @hand(reviewer).size < 3 {
+    photo = @next(reviewer) else return
+    cost = min(@photos[photo].credit, 1)
+    @photos[photo].credit -= cost
+    @turns.push(Turn { reviewer, photo, hour: @hour, cost })
+  }
+}
+
+fn Model.pass(edit self, hours: Int) {
+  @hour += hours
+  for edit turn in @turns {
+    if turn.status is :pending and @hour - turn.hour >= 48 {
+      turn.status = :ignored
+      @balances[@photos[turn.photo].owner] += turn.cost
+    }
+  }
+
+  for edit photo in @photos {
+    if @hour - photo.funded_hour >= 7 * 24 {
+      @balances[photo.owner] += replace(edit photo.credit, 0)
+    }
+  }
+}
+
+// Takes one random step on both.
+fn step(edit model: Model, edit clients: List<TestClient>, edit rng: random.Rng) {
+  member = rng.below(names.size)
+  own = List.filled_by(model.photos.size, at => at).filter(at => model.photos[at].owner == member)
+  match rng.below(20) {
+    0..=2 => if own.size < 20 {
+      model.photos.push(Photo {
+        id: post(clients[member], "bird-{model.photos.size}"),
+        owner: member,
+      })
+    }
+    3..=7 => {
+      model.draw(member)
+      expect deal_to(clients[member]) == model.hand(member)
+    }
+    8..=12 => for edit turn in model.turns {
+      if turn.reviewer != member or rng.below(3) == 0 { continue }
+      photo = model.photos[turn.photo]
+      if turn.status is :written(id) {
+        expect mark_useful(clients[photo.owner], id).status() == 200
+        turn.status = :useful
+        model.balances[member] += 1
+      } else if turn.status is :pending {
+        turn.status = :written(critique(clients[member], photo.id))
+      }
+    }
+    13..=16 => {
+      edit photo = model.photos[rng.choice(own) else return]
+      amount = 1 + rng.below(3)
+      is_allowed = photo.is_open and photo.credit + amount <= 3 and amount <= model.balances[member]
+      expect spend(clients[member], photo.id, amount).status() == if is_allowed { 200 } else { 409 }
+      if not is_allowed { return }
+      photo.credit += amount
+      photo.funded_hour = model.hour
+      model.balances[member] -= amount
+    }
+    17 => {
+      edit photo = model.photos[rng.choice(own) else return]
+      action = if photo.is_open { "close" } else { "reopen" }
+      expect clients[member].post("/pictures/{photo.id}/{action}", "").status() == 200
+      photo.is_open = not photo.is_open
+      model.balances[member] += replace(edit photo.credit, 0)
+    }
+    else => {
+      // No number of these comes within an hour of a deadline, so the seconds in between can't
+      // matter.
+      hours = if rng.below(3) == 0 { 125 } else { 25 }
+      if rng.below(4) == 0 {
+        kill()
+        start([])
+      }
+
+      pass_time(1h * hours)
+      model.pass(hours)
+      clients = names.map(name => log_in(name))  // A game can outlast a session.
+    }
+  }
+}
+
+fn play(seed: u64) {
+  var model = Model {}, clients = names.map(name => sign_up(name)), rng = random.new(seed)
+  for _ in 0..20 {
+    for _ in 0..10 { step(edit model, edit clients, edit rng) }
+    for member, client in clients {
+      expect client.get("/credit").int_at("balance") == model.balances[member]
+      expect cards_in(client.get("/hand")) == model.hand(member)
+    }
+  }
+
+  // In the end, members have paid only for the critiques that came.
+  pass_time(1h * 175)
+  for member, client in clients {
+    earned = model.turns.count(turn => turn.reviewer == member and turn.status is :useful)
+    paid = model.turns.sum(turn => {
+      has_come = turn.status is :written(_) | :useful
+      if has_come and model.photos[turn.photo].owner == member { turn.cost } else { 0 }
+    })
+
+    expect client.get("/credit").int_at("balance") == earned - paid
+  }
+}
+
+test "the server agrees with a plain model" {
+  set_time_limit(120s)
+  seed = each(0..12)
+  with_server(() => play(u64(seed)))
+}
