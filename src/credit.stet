@@ -34,7 +34,7 @@ fn show(caller: SignedIn<Text>, request: Request) -> Statement {
   database.read(request, state => statement(state.wallet(caller.id)))
 }
 
-pub type Amount = Int where 1 <= it <= max_credit
+type Amount = Int where 1 <= it <= max_credit
 data Spending is Json { amount: Amount }
 
 fn add(caller: SignedIn<Text>, request: Request, id: Str, body: Spending) -> Response {
@@ -44,7 +44,7 @@ fn add(caller: SignedIn<Text>, request: Request, id: Str, body: Spending) -> Res
   })
 }
 
-pub fn put_on_picture(edit state: State, member: Str, id: Str, amount: Amount, now: Moment) {
+fn put_on_picture(edit state: State, member: Str, id: Str, amount: Amount, now: Moment) {
   var picture = access.own_picture(state, member, id), wallet = state.wallet(member)
   if not picture.is_open {
     fail error.conflict("Reopen the picture first.", code: "closed")

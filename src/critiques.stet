@@ -42,11 +42,12 @@ fn create(caller: SignedIn<Text>, request: Request, id: Str, new: NewCritique) -
   database.write(request, caller, (state, tx) => {
     critique_id = tx.new_id()
     critique = write(edit state, tx.user_id, id, critique_id, new.text, tx.now)
-    Created(error.found(view(tx.user_id, critique_id, critique))).respond()
+    shown = view(tx.user_id, critique_id, critique) else panic("its writer may read it")
+    Created(shown).respond()
   })
 }
 
-pub fn write(
+fn write(
   edit state: State,
   reviewer: Str,
   picture_id: Str,
@@ -115,12 +116,12 @@ fn list_written(caller: SignedIn<Text>, request: Request, wanted: Wanted) -> Lis
 fn mark_useful(caller: SignedIn<Text>, request: Request, id: Str) -> Response {
   database.write(request, caller, (state, tx) => {
     critique = find_useful(edit state, tx.user_id, id)
-    http.json_of(200, error.found(view(tx.user_id, id, critique)))
+    http.json_of(200, view(tx.user_id, id, critique) else panic("its recipient may read it"))
   })
 }
 
 // This can't be undone, since the writer may spend the credit at once.
-pub fn find_useful(edit state: State, member: Str, id: Str) -> Critique {
+fn find_useful(edit state: State, member: Str, id: Str) -> Critique {
   var critique = access.received_critique(state, member, id)
   if critique.is_useful { return critique }
   critique.is_useful = true

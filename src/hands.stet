@@ -48,7 +48,7 @@ fn draw(caller: SignedIn<Text>, request: Request) -> Response {
   })
 }
 
-pub fn fill_hand(edit state: State, reviewer: Str, now: Moment) {
+fn fill_hand(edit state: State, reviewer: Str, now: Moment) {
   while state.deals.count_by(it => it.in_hand, reviewer) < hand_size {
     id = dealing.next_picture(state, reviewer, pairs.history_of(state, reviewer, now)) else return
     deal_picture(edit state, reviewer, id, now)
@@ -82,7 +82,7 @@ fn deal_picture(edit state: State, reviewer: Str, id: Str, now: Moment) {
 
 // Takes an ignored picture out of its reviewer's hand. It then has one pending critique fewer,
 // which moves it up the line for everyone else.
-pub fn take_back(edit state: State, key: DealKey, now: Moment) {
+fn take_back(edit state: State, key: DealKey, now: Moment) {
   claim if (old state).deals.row(key) is some(was)
       and was.outcome is :pending
       and was.due_at <= now {

@@ -100,7 +100,7 @@ fn close(caller: SignedIn<Text>, request: Request, id: Str) -> Response {
 }
 
 // Reviewers who already hold the picture may still finish, so what's held for them stays held.
-pub fn stop_dealing(edit state: State, member: Str, id: Str) -> Picture {
+fn stop_dealing(edit state: State, member: Str, id: Str) -> Picture {
   _ = access.own_picture(state, member, id)
   credit.return_waiting(edit state, id)
   var picture = state.picture(id)

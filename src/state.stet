@@ -125,7 +125,11 @@ pub CritiqueIndexes is store.Indexes<Text, Critique> {
 pub data Wallet { earned: Size = 0, waiting: Size = 0, held: Size = 0, spent: Size = 0 }
   where waiting + held + spent <= earned
 
-pub fn Wallet.balance(self) -> Int { @earned - @waiting - @held - @spent }
+pub fn Wallet.balance(self) -> Int {
+  claim result >= 0 and result + @waiting + @held + @spent == @earned
+
+  @earned - @waiting - @held - @spent
+}
 
 pub type State {
   pub pictures: store.Table<Text, Picture, store.InMemory, PictureIndexes> = store.Table(),
