@@ -88,7 +88,8 @@ spec fn is_fair(first: Picture, other: Picture, history: History) -> Bool {
   // If `other` has more credit, it only waits for a first hearing, or for a picture that's further
   // behind than its head start.
   head_start = other.credit - first.credit
-  credit_counts = head_start <= 0 or attention(first) == 0 or -lead > head_start
+  is_first_hearing = attention(first) == 0 and attention(other) > 0
+  credit_counts = head_start <= 0 or is_first_hearing or -lead > head_start
 
   is_tie = first.credit == other.credit and lead == 0
   strangers_first = not is_tie
