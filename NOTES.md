@@ -29,3 +29,21 @@ SPEC.md is a brief, so these were decided here. The owner may want another answe
    else can spend it, and I can't spend it twice.
 6. If a reviewer ignores my picture, it's dealt again.
 7. A critique is read only by its writer and its recipient, and is never lost or rewritten.
+
+## Other rules that a member would notice
+- Reviewers aren't told whose picture they hold, and photographers aren't told who wrote a critique.
+  The hosts' report has no names or texts.
+- A reviewer can't pass on a picture, since they could then fish for favorites. They can only wait.
+- A picture that every other member has been dealt isn't dealt again until someone joins, even if
+  they all ignored it. Rule 1 wins over rule 6.
+- A reviewer who holds a picture may still critique it after it's closed.
+- Finding a critique useful can't be undone, and has no deadline. A paid critique that arrives is
+  paid for, useful or not.
+- A deal that was made before credit was added is free.
+- A new member has no credit.
+- A member may have 20 open pictures, and 10,000 in all. A caption has up to 500 characters, a
+  critique 4,000, and a reference 2,000 bytes.
+- A reference with a scheme other than http or https is refused, and so is one that's been posted
+  before, even if that picture is closed.
+- Pictures, critiques and accounts can't be edited or deleted.
+- A member may have 16 requests open at once, and gets 429 for more.
