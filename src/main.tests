@@ -1,9 +1,10 @@
 // Tests of the whole service, which find each route by themselves.
+import tasks
 import server/access_test { Customer }
 import server/request_search
-import server/scenarios { TestClient }
+import server/scenarios { TestClient, wait }
 import ./circle {
-  critique, deal_to, log_in, mark_useful, post, sign_up, spend, try_critique, with_server,
+  critique, deal_to, log_in, mark_useful, post, sign_up, spend, try_critique, try_post, with_server,
 }
 
 with scenarios
@@ -52,4 +53,21 @@ test "each route keeps members apart" {
 test "no sequence of requests breaks a rule" (seed: request_search.Seed) {
   set_time_limit(120s)
   request_search.run(with_server, seed, set_up_pair)
+}
+
+test "a member has at most 16 requests open, and that holds up nobody else" {
+  with_server(() => {
+    (ann, bo) = (sign_up("ann"), sign_up("bo"))
+    (statuses, meanwhile) = tasks.all(
+      () => tasks.map_index(17, i => try_post(ann.with_slow_body(4s), "bird-{i}").status()),
+      () => {
+        wait(2s)
+        [ann, bo].map(member => member.get("/credit").status())
+      },
+    )
+
+    expect statuses.count(status => status == 201) == 16 and statuses.has(429)
+    expect meanwhile == [429, 200]
+    expect ann.get("/credit").status() == 200
+  })
 }

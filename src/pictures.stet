@@ -59,26 +59,36 @@ data NewPicture is Json { reference: Reference, caption: Caption }
 
 fn create(caller: SignedIn<Text>, request: Request, new: NewPicture) -> Response {
   database.write(request, caller, (state, tx) => {
-    if state.pictures.find(it => it.reference, new.reference) is not none {
-      fail error.conflict("That picture has already been posted.", code: "already_posted")
-    }
-
-    if state.pictures.count_by(it => it.photographer, tx.user_id) >= max_pictures {
-      fail error.conflict("A member can post {max_pictures} pictures.", code: "too_many_pictures")
-    }
-
-    check_room_to_open(state, tx.user_id)
     id = tx.new_id()
-    picture = Picture {
-      photographer: tx.user_id,
-      reference: new.reference,
-      caption: new.caption,
-      posted_at: tx.now,
-    }
-
-    state.pictures.insert(id, picture)
-    Created(view(id, picture)).respond()
+    Created(view(id, add_picture(edit state, tx.user_id, id, new, tx.now))).respond()
   })
+}
+
+fn add_picture(edit state: State, member: Str, id: Str, new: NewPicture, now: Moment) -> Picture {
+  // A picture is refused only for one of these reasons.
+  claim succeeds
+    == ((old state).pictures.rows_with(it => it.reference, new.reference).is_empty()
+      and (old state).pictures.rows_with(it => it.photographer, member).size() < 10_000
+      and (old state).pictures.rows_with(it => it.open_by, member).size() < 20)
+
+  if state.pictures.count_by(it => it.reference, new.reference) > 0 {
+    fail error.conflict("That picture has already been posted.", code: "already_posted")
+  }
+
+  if state.pictures.count_by(it => it.photographer, member) >= max_pictures {
+    fail error.conflict("A member can post {max_pictures} pictures.", code: "too_many_pictures")
+  }
+
+  check_room_to_open(state, member)
+  picture = Picture {
+    photographer: member,
+    reference: new.reference,
+    caption: new.caption,
+    posted_at: now,
+  }
+
+  state.pictures.insert(id, picture)
+  picture
 }
 
 fn list(caller: SignedIn<Text>, request: Request, wanted: Wanted) -> Listing<PictureView> {

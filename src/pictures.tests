@@ -70,3 +70,22 @@ test "a member has at most 20 open pictures" {
     expect ann.post("/pictures/{first}/reopen", "").json_at("is_open") == "true"
   })
 }
+
+test "a member has at most 10,000 pictures, counting the closed ones" {
+  set_time_limit(120s)
+  var state = State {}
+  for i in 0..10_000 {
+    new = NewPicture { reference: "bird-{i}", caption: "At dawn" }
+    _ = add_picture(edit state, "ann", "{i}", new, Moment.epoch())
+    _ = stop_dealing(edit state, "ann", "{i}")
+  }
+
+  extra = NewPicture { reference: "extra", caption: "At dawn" }
+  expect add_picture(edit state, "ann", "extra", extra, Moment.epoch()) fails error.Error {
+    status: 409,
+    code: "too_many_pictures",
+    ..,
+  }
+
+  expect add_picture(edit state, "bo", "extra", extra, Moment.epoch()) succeeds
+}

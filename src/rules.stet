@@ -1,6 +1,7 @@
 // The rules that every change has to follow. Each is tested on every write, and is also proved for
 // every route and job, including any that's added later. The helpers are `inline`, which lets a
-// proof follow them through a loop.
+// proof follow them through a loop. They spell out their numbers, so that a slip in one of the
+// routes' constants can't change a rule too.
 part of state
 
 pub State is saved_state.Stored {
@@ -20,6 +21,11 @@ pub State is saved_state.Stored {
       edits_are_own(before, after, tx.user_id),
     )
     proved require own_edit
+    in_quota = tx.keeps_rule(
+      "a member has at most 20 open pictures, and 10,000 in all",
+      quotas_hold(before, after),
+    )
+    proved require in_quota
 
     not_own = tx.keeps_rule(
       "a member is dealt only other members' pictures",
@@ -90,6 +96,16 @@ inline fn edits_are_own(before: State, after: State, member: Str) -> Bool {
     (some(was), some(new)) =>
       was.photographer == member or (was.is_open == new.is_open and was.caption == new.caption)
     else => true
+  })
+}
+
+inline fn quotas_hold(before: State, after: State) -> Bool {
+  after.pictures.all_changes(before.pictures, (_, from, to) => {
+    new = to else return true
+    is_opened = new.is_open and from?.is_open != true
+    (not is_opened or after.pictures.count_by(it => it.open_by, new.photographer) <= 20)
+      and (from is not none
+        or after.pictures.count_by(it => it.photographer, new.photographer) <= 10_000)
   })
 }
 

@@ -49,7 +49,15 @@ fn sample() -> State {
 
 // Returns the name of the rule that refuses this edit of the sample, or "" if none does.
 fn broken_rule(member: Str, make_edit: fn(edit State), later: Duration = 0s) -> Text {
-  before = sample()
+  broken_from(sample(), member, make_edit, later)
+}
+
+fn broken_from(
+  before: State,
+  member: Str,
+  make_edit: fn(edit State),
+  later: Duration = 0s,
+) -> Text {
   var after = copy before, tx = saved_state.fake_tx(member, noon + later)
   make_edit(edit after)
   saved_state.run_rules(before, after, edit tx)
@@ -74,6 +82,30 @@ test "only its photographer edits a picture" {
   expect broken_rule("ann", s => edit_heron(edit s, it => { it.is_open = false })) == ""
   expect broken_rule("bo", s => edit_heron(edit s, it => { it.is_open = false })) == rule
   expect broken_rule("bo", s => edit_heron(edit s, it => { it.caption = "Mine" })) == rule
+}
+
+fn add_birds(edit state: State, photographer: Str, count: Int, is_open: Bool = true) {
+  for _ in 0..count {
+    id = "bird-{state.pictures.size()}"
+    state.pictures.insert(id, Picture { ..picture_by(photographer, id), is_open })
+  }
+}
+
+test "a member has at most 20 open pictures, and 10,000 in all" {
+  set_time_limit(120s)
+  rule = "a member has at most 20 open pictures, and 10,000 in all"
+  expect broken_rule("bo", s => add_birds(edit s, "bo", 20)) == ""
+  expect broken_rule("bo", s => add_birds(edit s, "bo", 21)) == rule
+
+  var full = sample()
+  add_birds(edit full, "ann", 20)
+  edit_heron(edit full, it => { it.is_open = false })
+  expect broken_from(full, "ann", s => edit_heron(edit s, it => { it.is_open = true })) == rule
+
+  var prolific = sample()
+  add_birds(edit prolific, "bo", 9_999, is_open: false)
+  expect broken_from(prolific, "bo", s => add_birds(edit s, "bo", 1)) == ""
+  expect broken_from(prolific, "bo", s => add_birds(edit s, "bo", 2)) == rule
 }
 
 test "a member is dealt only other members' pictures" {
