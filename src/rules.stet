@@ -21,6 +21,8 @@ pub State is saved_state.Stored {
       edits_are_own(before, after, tx.user_id),
     )
     proved require own_edit
+    distinct = tx.keeps_rule("no two pictures share a reference", references_differ(before, after))
+    proved require distinct
     in_quota = tx.keeps_rule(
       "a member has at most 20 open pictures, and 10,000 in all",
       quotas_hold(before, after),
@@ -77,6 +79,11 @@ pub State is saved_state.Stored {
       waits_end(before, after),
     )
     proved require timed
+
+    // This is only proved, since it's about the rows that a change doesn't touch too.
+    if not tx.skips_proof {
+      proved require if before.is_sound() { after.is_sound() }
+    }
   }
 }
 
@@ -95,6 +102,13 @@ inline fn edits_are_own(before: State, after: State, member: Str) -> Bool {
   after.pictures.all_changes(before.pictures, (_, from, to) => match (from, to) {
     (some(was), some(new)) =>
       was.photographer == member or (was.is_open == new.is_open and was.caption == new.caption)
+    else => true
+  })
+}
+
+inline fn references_differ(before: State, after: State) -> Bool {
+  after.pictures.all_changes(before.pictures, (_, from, to) => match (from, to) {
+    (none, some(new)) => after.pictures.count_by(it => it.reference, new.reference) == 1
     else => true
   })
 }

@@ -1,5 +1,5 @@
 // The stored data. rules.stet says how it may change.
-part rules
+part rules, promises
 
 import unicode
 import url

@@ -84,6 +84,12 @@ test "only its photographer edits a picture" {
   expect broken_rule("bo", s => edit_heron(edit s, it => { it.caption = "Mine" })) == rule
 }
 
+test "no two pictures share a reference" {
+  rule = "no two pictures share a reference"
+  member = each("ann", "bo")
+  expect broken_rule(member, s => s.pictures.put("gull", picture_by(member, "heron.jpg"))) == rule
+}
+
 fn add_birds(edit state: State, photographer: Str, count: Int, is_open: Bool = true) {
   for _ in 0..count {
     id = "bird-{state.pictures.size()}"
