@@ -2,7 +2,9 @@
 // sound, and `State.rules` proves that every change keeps it so. None of this runs.
 part of state
 
-spec fn State.is_sound(self) -> Bool { @has_distinct_references() and @has_true_deals() }
+spec fn State.is_sound(self) -> Bool {
+  @has_distinct_references() and @has_true_deals() and @has_limited_waits()
+}
 
 spec fn State.has_distinct_references(self) -> Bool {
   every a: Text, b: Text {
@@ -18,6 +20,14 @@ spec fn State.has_true_deals(self) -> Bool {
       key == (deal.reviewer, deal.picture)
         and @pictures.row(deal.picture)?.photographer == some(deal.photographer)
         and deal.photographer != deal.reviewer
+    }
+  }
+}
+
+spec fn State.has_limited_waits(self) -> Bool {
+  every id: Text {
+    if @pictures.row(id) is some(picture) and picture.credit > 0 {
+      picture.credit_ends_at is not none
     }
   }
 }
@@ -41,5 +51,20 @@ pub proof fn no_reference_is_dealt_to_who_posted_it(state: State, key: DealKey, 
       and state.pictures.row(id) is some(own)
       and own.photographer == deal.reviewer {
     state.pictures.row(deal.picture)?.reference != some(own.reference)
+  }
+}
+
+// The two jobs that return credit work from these indexes, so neither can overlook any.
+pub proof fn waiting_credit_is_scheduled(state: State, id: Text) {
+  require state.is_sound()
+  claim if state.pictures.row(id) is some(picture) and picture.credit > 0 {
+    picture.credit_ends_at is some(end)
+      and state.pictures.all_with_key(it => it.credit_ends.index, end).keys().has(id)
+  }
+}
+
+pub proof fn a_pending_deal_is_scheduled(state: State, key: DealKey) {
+  claim if state.deals.row(key) is some(deal) and deal.outcome is :pending {
+    state.deals.all_with_key(it => it.due.index, deal.due_at).keys().has(key)
   }
 }

@@ -36,6 +36,11 @@ pub State is saved_state.Stored {
     proved require not_own
     once = tx.keeps_rule("nobody is dealt the same picture twice", deals_stay(before, after))
     proved require once
+    due = tx.keeps_rule(
+      "a deal is due 48 hours after it's made",
+      deals_fall_due(before, after, tx.now),
+    )
+    proved require due
     ends = tx.keeps_rule(
       "a deal ends with a critique or at its deadline",
       deals_end_truly(before, after, tx.now),
@@ -79,6 +84,11 @@ pub State is saved_state.Stored {
       waits_end(before, after),
     )
     proved require timed
+    renewed = tx.keeps_rule(
+      "credit waits for 7 days from when its owner last added some",
+      waits_last_a_week(before, after, tx.user_id, tx.now),
+    )
+    proved require renewed
 
     // This is only proved, since it's about the rows that a change doesn't touch too.
     if not tx.skips_proof {
@@ -145,6 +155,14 @@ inline fn deals_stay(before: State, after: State) -> Bool {
     (none, some(new)) => new.outcome is :pending
     (some(was), some(new)) => was.outcome is :pending
       and new == Deal { ..was, outcome: new.outcome }
+  })
+}
+
+// `deals_stay` keeps both times from changing afterward.
+inline fn deals_fall_due(before: State, after: State, now: Moment) -> Bool {
+  after.deals.all_changes(before.deals, (_, from, to) => match (from, to) {
+    (none, some(new)) => new.dealt_at == now and new.due_at == now + 48h
+    else => true
   })
 }
 
@@ -269,4 +287,16 @@ inline fn waits_end(before: State, after: State) -> Bool {
 fn is_wait_limited(row: Picture?) -> Bool {
   picture = row else return true
   picture.credit == 0 or (picture.is_open and picture.credit_ends_at is not none)
+}
+
+// Nothing else moves the deadline, so no route can keep credit waiting by renewing it.
+inline fn waits_last_a_week(before: State, after: State, member: Str, now: Moment) -> Bool {
+  after.pictures.all_changes(before.pictures, (_, from, to) => {
+    new = to else return true
+    if new.credit > (from?.credit else 0) {
+      new.photographer == member and new.credit_ends_at == some(now + 7 * 24h)
+    } else {
+      new.credit == 0 or (from is some(was) and new.credit_ends_at == was.credit_ends_at)
+    }
+  })
 }

@@ -2,6 +2,7 @@
 // rule were weakened.
 
 const noon = Moment.from_ms(1_800_000_000_000)
+const next_week = noon + 7 * 24h
 
 fn picture_by(photographer: Str, reference: Reference) -> Picture {
   Picture { photographer, reference, caption: "At dawn", posted_at: noon }
@@ -132,6 +133,17 @@ test "nobody is dealt the same picture twice" {
   expect broken_rule("ed", s => add_deal(edit s, "ed")) == rule
 }
 
+test "a deal is due 48 hours after it's made" {
+  rule = "a deal is due 48 hours after it's made"
+  (made, due) = each((0h, 48h + 1ms), (0h, 48h - 1ms), (0h, 24h * 36_500), (-1h, 48h), (1h, 49h))
+  expect broken_rule("bo", s => {
+    add_deal(edit s, "bo")
+    expect s.deals.update(("bo", "heron"), it => {
+      it = Deal { ..it, dealt_at: noon + made, due_at: noon + due }
+    })
+  }) == rule
+}
+
 test "a picture counts the hands that it's in" {
   rule = "a picture counts the hands that it's in"
   expect broken_rule("ann", s => edit_heron(edit s, it => { it.pending = 0 })) == rule
@@ -215,12 +227,36 @@ fn stake(edit state: State, ends_at: Moment?, is_open: Bool = true) {
 }
 
 test "only its owner lowers a balance" {
-  expect broken_rule("ann", s => stake(edit s, noon)) == ""
-  expect broken_rule("bo", s => stake(edit s, noon)) == "only its owner lowers a balance"
+  expect broken_rule("ann", s => stake(edit s, next_week)) == ""
+  expect broken_rule("bo", s => stake(edit s, next_week)) == "only its owner lowers a balance"
 }
 
 test "credit waits on an open picture, and for a limited time" {
   rule = "credit waits on an open picture, and for a limited time"
   expect broken_rule("ann", s => stake(edit s, none)) == rule
-  expect broken_rule("ann", s => stake(edit s, noon, is_open: false)) == rule
+  expect broken_rule("ann", s => stake(edit s, next_week, is_open: false)) == rule
+}
+
+test "credit waits for 7 days from when its owner last added some" {
+  rule = "credit waits for 7 days from when its owner last added some"
+  for end in [next_week - 1ms, next_week + 1ms, noon + 24h * 36_500] {
+    expect broken_rule("ann", s => stake(edit s, end)) == rule
+  }
+
+  var staked = sample()
+  stake(edit staked, next_week)
+  for member in ["", "ann"] {
+    expect broken_from(staked, member, later: 24h, make_edit: s => {
+      edit_heron(edit s, it => { it.credit_ends_at = next_week + 24h })
+    }) == rule
+  }
+
+  // Moving it to another picture would renew it too, and leave Ann's balance as it was.
+  staked.pictures.insert("gull", picture_by("ann", "gull.jpg"))
+  expect broken_from(staked, "bo", later: 24h, make_edit: s => {
+    edit_heron(edit s, it => { it.credit = 0 })
+    expect s.pictures.update("gull", it => {
+      it = Picture { ..it, credit: 1, credit_ends_at: next_week + 24h }
+    })
+  }) == rule
 }
