@@ -1,5 +1,7 @@
 // How often a reviewer and each other member have reviewed each other lately.
-import ./state { State }
+part proofs/counting
+
+import ./state { Deal, DealKey, State }
 
 const memory = 14 * 24h
 const reviews_before_rest = 3
@@ -8,17 +10,112 @@ const reviews_before_rest = 3
 pub data History { given: Map<Text, Size> = Map(), received: Map<Text, Size> = Map() }
 
 pub fn history_of(state: State, member: Str, now: Moment) -> History {
-  var history = History {}
-  since = (member, now - memory)
-  for row in state.deals.all_by(it => it.given).under(member).after(since) {
-    history.given.get_or_insert(row.value().photographer, 0) += 1
+  claim every other: Text {
+    (result.given.get(other) else 0) == reviews(state, member, other, now)
+      and (result.received.get(other) else 0) == reviews(state, other, member, now)
   }
 
-  for row in state.deals.all_by(it => it.received).under(member).after(since) {
-    history.received.get_or_insert(row.value().reviewer, 0) += 1
+  var history = History {}
+  given = recently_given(state, member, now)
+  for at, key in given {
+    invariant every other: Text {
+      (history.given.get(other) else 0) == listed_reviews(state, given[..at], member, other, now)
+    }
+
+    history.given.get_or_insert(indexed_deal(state, key).photographer, 0) += 1
+  }
+
+  received = recently_received(state, member, now)
+  for at, key in received {
+    invariant every other: Text {
+      (history.received.get(other) else 0)
+        == listed_reviews(state, received[..at], other, member, now)
+    }
+
+    history.received.get_or_insert(indexed_deal(state, key).reviewer, 0) += 1
+  }
+
+  prove every other: Text {
+    listed_reviews(state, given, member, other, now) == reviews(state, member, other, now)
+  } by {
+    listed_reviews_add_up(state, given, member, other, now)
+  }
+
+  prove every other: Text {
+    listed_reviews(state, received, other, member, now) == reviews(state, other, member, now)
+  } by {
+    listed_reviews_add_up(state, received, other, member, now)
   }
 
   history
+}
+
+fn recently_given(state: State, member: Str, now: Moment) -> List<DealKey> {
+  claim result.all_distinct(key => key)
+  claim every key: DealKey {
+    result.has(key)
+      == (state.deals.row(key) is some(deal) and is_review(deal, member, deal.photographer, now))
+  }
+
+  keys = state.deals.all_by(it => it.given).under(member).after((member, now - memory)).keys()
+  prove every key in keys {
+    state.deals.row(key) is some(deal) and is_review(deal, member, deal.photographer, now)
+  }
+
+  prove every key: DealKey {
+    if state.deals.row(key) is some(deal) and is_review(deal, member, deal.photographer, now) {
+      keys.has(key)
+    }
+  }
+
+  once_each(keys)
+}
+
+fn recently_received(state: State, member: Str, now: Moment) -> List<DealKey> {
+  claim result.all_distinct(key => key)
+  claim every key: DealKey {
+    result.has(key)
+      == (state.deals.row(key) is some(deal) and is_review(deal, deal.reviewer, member, now))
+  }
+
+  keys = state.deals.all_by(it => it.received).under(member).after((member, now - memory)).keys()
+  prove every key in keys {
+    state.deals.row(key) is some(deal) and is_review(deal, deal.reviewer, member, now)
+  }
+
+  prove every key: DealKey {
+    if state.deals.row(key) is some(deal) and is_review(deal, deal.reviewer, member, now) {
+      keys.has(key)
+    }
+  }
+
+  once_each(keys)
+}
+
+fn indexed_deal(state: State, key: DealKey) -> Deal {
+  claim state.deals.row(key) == some(result)
+
+  state.deals.get(key) else panic("an index finds only rows that exist")
+}
+
+// These indexes have each deal once already, but a proof can't see that.
+fn once_each(keys: [DealKey]) -> List<DealKey> {
+  claim result.all_distinct(key => key)
+  claim every key: DealKey { result.has(key) == keys.has(key) }
+
+  Set.of(keys).keys()
+}
+
+// How many times `reviewer` has reviewed `photographer` in the last 14 days.
+pub spec fn reviews(state: State, reviewer: Str, photographer: Str, now: Moment) -> Int {
+  state.deals.contents().filter((_, deal) => is_review(deal, reviewer, photographer, now)).size()
+}
+
+spec fn is_review(deal: Deal, reviewer: Str, photographer: Str, now: Moment) -> Bool {
+  deal.reviewer == reviewer
+    and deal.photographer == photographer
+    and deal.outcome is not :ignored
+    and deal.dealt_at > now - 14 * 24h
 }
 
 pub fn History.reviews_with(self, other: Str) -> Int {

@@ -1,0 +1,59 @@
+// Lemmas about counting a pair's reviews.
+part of pairs
+
+spec fn listed_reviews(
+  state: State,
+  keys: [DealKey],
+  reviewer: Str,
+  photographer: Str,
+  now: Moment,
+) -> Int {
+  keys.count(
+    key => state.deals.row(key) is some(deal) and is_review(deal, reviewer, photographer, now)
+  )
+}
+
+proof fn list_has_size_of(found: SpecMap<DealKey, Deal>, keys: [DealKey]) {
+  require keys.all_distinct(key => key),
+    every key: DealKey {
+      if found.has(key) { keys.has(key) }
+    }
+
+  claim keys.count(key => found.has(key)) == found.size()
+  decreases keys.size
+
+  if keys.last() is some(last) {
+    rest = keys[..keys.size - 1]
+    list_has_size_of(found.without(last), rest)
+    count_same(rest, key => found.has(key), key => found.without(last).has(key))
+  } else if found.keys().first() is some(key) {
+    prove found.has(key)
+  }
+}
+
+// A list that has each of the pair's reviews once gives the right count.
+proof fn listed_reviews_add_up(
+  state: State,
+  keys: [DealKey],
+  reviewer: Str,
+  photographer: Str,
+  now: Moment,
+) {
+  require keys.all_distinct(key => key)
+  require every key: DealKey {
+    if state.deals.row(key) is some(deal) and is_review(deal, reviewer, photographer, now) {
+      keys.has(key)
+    }
+  }
+
+  claim listed_reviews(state, keys, reviewer, photographer, now)
+    == reviews(state, reviewer, photographer, now)
+
+  found = state.deals.contents().filter((_, deal) => is_review(deal, reviewer, photographer, now))
+  list_has_size_of(found, keys)
+  count_same(
+    keys,
+    key => found.has(key),
+    key => state.deals.row(key) is some(deal) and is_review(deal, reviewer, photographer, now),
+  )
+}
