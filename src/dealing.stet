@@ -39,19 +39,35 @@ pub fn next_picture(state: State, reviewer: Str, history: History) -> Text? {
     }
   }
 
+  claim every id: Text {
+    if is_eligible(state, reviewer, history, id) and result is some(chosen) and id != chosen {
+      state.pictures.row(chosen) is some(first)
+        and state.pictures.row(id) is some(other)
+        and goes_before(
+          standing(chosen, first, history.reviews_with(first.photographer)),
+          standing(id, other, history.reviews_with(other.photographer)),
+        )
+    }
+  }
+
   var best: (Text, Place)? = none
   for row in state.pictures.all_with_key(it => it.is_open, true) {
     invariant if best is some((chosen, best_place)) {
       is_eligible(state, reviewer, history, chosen)
         and state.pictures.row(chosen) is some(first)
         and best_place == place_of(first, history)
+        and not _rest.rows_left().has(chosen)
+        and every id: Text {
+          if _rest.rows_left().has(id) { chosen < id }
+        }
     }
 
     invariant every id: Text {
       if is_eligible(state, reviewer, history, id) and not _rest.rows_left().has(id) {
-        best is some((_, best_place))
+        best is some((chosen, best_place))
           and state.pictures.row(id) is some(other)
           and best_place <= place_of(other, history)
+          and (best_place != place_of(other, history) or chosen <= id)
       }
     }
 
@@ -77,7 +93,31 @@ spec fn is_eligible(state: State, reviewer: Str, history: History, id: Str) -> B
 
 spec fn attention(picture: Picture) -> Int { picture.finished + picture.pending }
 
-// Whether it's fair to deal `first` while `other` waits.
+// All that a picture's turn depends on. A later picture has a later id.
+pub spec data Standing { critiques: Int, credit: Int, reviews_between: Int, id: Text }
+
+pub spec fn standing(id: Text, picture: Picture, reviews_between: Int) -> Standing {
+  Standing { critiques: attention(picture), credit: picture.credit, reviews_between, id }
+}
+
+// README.md's order, a line for each of its steps.
+pub spec fn goes_before(a: Standing, b: Standing) -> Bool {
+  (a_due, b_due) = (a.critiques - a.credit, b.critiques - b.credit)
+
+  if (a.critiques == 0) != (b.critiques == 0) { return a.critiques == 0 }
+  if a_due != b_due { return a_due < b_due }
+  if a.credit != b.credit { return a.credit > b.credit }
+  if a.reviews_between != b.reviews_between { return a.reviews_between < b.reviews_between }
+  a.id < b.id
+}
+
+// So the claims on `next_picture` leave it no choice.
+pub proof fn the_order_has_no_ties(a: Standing, b: Standing) {
+  claim if a.id != b.id { goes_before(a, b) != goes_before(b, a) }
+}
+
+// Whether it's fair to deal `first` while `other` waits. This is what a member is promised,
+// whatever the exact order is.
 spec fn is_fair(first: Picture, other: Picture, history: History) -> Bool {
   lead = attention(first) - attention(other)
 

@@ -32,3 +32,7 @@ test "credit doesn't get a second hearing ahead of a first" {
   expect first_of((1, 3), (0, 0)) == "b"
   expect first_of((0, 0), (0, 1)) == "b"
 }
+
+test "credit loses to a picture that's further behind than its head start" {
+  expect first_of((4, 1), (1, 0)) == "b"
+}
