@@ -1,4 +1,6 @@
 // The few pictures that each reviewer has been asked to critique.
+part proofs/drawing
+
 import json { Json }
 import server/http { Request, Response, SignedIn }
 import server/jobs
@@ -50,12 +52,23 @@ fn draw(caller: SignedIn<Text>, request: Request) -> Response {
 
 fn fill_hand(edit state: State, reviewer: Str, now: Moment) {
   while state.deals.count_by(it => it.in_hand, reviewer) < hand_size {
+    invariant only_adds_deals(old state, state, reviewer)
+    invariant new_deals_are_allowed(old state, state, reviewer, now)
+
     id = dealing.next_picture(state, reviewer, pairs.history_of(state, reviewer, now)) else return
     deal_picture(edit state, reviewer, id, now)
   }
 }
 
 fn deal_picture(edit state: State, reviewer: Str, id: Str, now: Moment) {
+  claim every a: Text, b: Text {
+    0
+      <= pairs.reviews(state, a, b, now) - pairs.reviews(old state, a, b, now)
+      <= Int(a == reviewer and (old state).pictures.row(id)?.photographer == some(b))
+  } by {
+    pairs.a_deal_is_one_review(old state, state, (reviewer, id), a, b, now)
+  }
+
   var picture = state.picture(id)
   is_paid = picture.credit > 0
   state.deals.insert((reviewer, id), Deal {

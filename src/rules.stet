@@ -36,6 +36,13 @@ pub State is saved_state.Stored {
     proved require not_own
     once = tx.keeps_rule("nobody is dealt the same picture twice", deals_stay(before, after))
     proved require once
+    open = tx.keeps_rule("only an open picture is dealt", deals_are_of_open(before, after))
+    proved require open
+    small = tx.keeps_rule("a hand has at most three pictures", hands_are_small(before, after))
+    proved require small
+    rested =
+      tx.keeps_rule("a resting pair aren't dealt to each other", pairs_rest(before, after, tx.now))
+    proved require rested
     due = tx.keeps_rule(
       "a deal is due 48 hours after it's made",
       deals_fall_due(before, after, tx.now),
@@ -89,6 +96,11 @@ pub State is saved_state.Stored {
       waits_last_a_week(before, after, tx.user_id, tx.now),
     )
     proved require renewed
+    paid = tx.keeps_rule(
+      "a deal takes a credit if the picture has one",
+      deals_take_credit(before, after),
+    )
+    proved require paid
 
     // This is only proved, since it's about the rows that a change doesn't touch too.
     if not tx.skips_proof {
@@ -155,6 +167,30 @@ inline fn deals_stay(before: State, after: State) -> Bool {
     (none, some(new)) => new.outcome is :pending
     (some(was), some(new)) => was.outcome is :pending
       and new == Deal { ..was, outcome: new.outcome }
+  })
+}
+
+inline fn deals_are_of_open(before: State, after: State) -> Bool {
+  after.deals.all_changes(before.deals, ((_, id), from, _) => {
+    from is not none or (before.pictures.get(id) is some(picture) and picture.is_open)
+  })
+}
+
+inline fn hands_are_small(before: State, after: State) -> Bool {
+  after.deals.all_changes(before.deals, ((reviewer, _), from, _) => {
+    from is not none or after.deals.count_by(it => it.in_hand, reviewer) <= 3
+  })
+}
+
+// The history includes the new deal, which may be the third that starts a rest, but not a fourth.
+inline fn pairs_rest(before: State, after: State, now: Moment) -> Bool {
+  after.deals.all_changes(before.deals, (_, from, to) => match (from, to) {
+    (none, some(new)) => {
+      history = pairs.history_of(after, new.reviewer, now)
+      (history.given.get(new.photographer) else 0) <= 3
+        or (history.received.get(new.photographer) else 0) < 3
+    }
+    else => true
   })
 }
 
@@ -298,5 +334,16 @@ inline fn waits_last_a_week(before: State, after: State, member: Str, now: Momen
     } else {
       new.credit == 0 or (from is some(was) and new.credit_ends_at == was.credit_ends_at)
     }
+  })
+}
+
+// Otherwise, one credit could give a picture its head start again and again.
+inline fn deals_take_credit(before: State, after: State) -> Bool {
+  after.deals.all_changes(before.deals, (_, from, to) => match (from, to) {
+    (none, some(new)) => before.pictures.get(new.picture) is some(was)
+      and after.pictures.get(new.picture) is some(picture)
+      and new.is_paid == (was.credit > 0)
+      and picture.credit == max(was.credit - 1, 0)
+    else => true
   })
 }

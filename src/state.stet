@@ -5,6 +5,7 @@ import unicode
 import url
 import server/saved_state { Tx }
 import server/store
+import ./pairs
 
 pub const hand_size = 3
 pub const time_to_critique = 48h

@@ -8,16 +8,16 @@ fn picture_by(photographer: Str, reference: Reference) -> Picture {
   Picture { photographer, reference, caption: "At dawn", posted_at: noon }
 }
 
-fn add_deal(edit state: State, reviewer: Str) {
-  state.deals.put((reviewer, "heron"), Deal {
+fn add_deal(edit state: State, reviewer: Str, id: Str = "heron") {
+  state.deals.put((reviewer, id), Deal {
     reviewer,
-    picture: "heron",
-    photographer: "ann",
+    picture: id,
+    photographer: state.picture(id).photographer,
     dealt_at: noon,
     due_at: noon + 48h,
   })
 
-  edit_heron(edit state, it => { it.pending += 1 })
+  expect state.pictures.update(id, it => { it.pending += 1 })
 }
 
 // Each critique has its writer's name for an id.
@@ -131,6 +131,53 @@ test "nobody is dealt the same picture twice" {
   expect broken_rule("di", s => s.deals.remove(("di", "heron"))) == rule
   expect broken_rule("di", s => edit_deal(edit s, it => { it.dealt_at += 1h })) == rule
   expect broken_rule("ed", s => add_deal(edit s, "ed")) == rule
+}
+
+test "only an open picture is dealt" {
+  var closed = sample()
+  edit_heron(edit closed, it => { it.is_open = false })
+  expect broken_from(closed, "bo", s => add_deal(edit s, "bo")) == "only an open picture is dealt"
+}
+
+fn deal_birds(edit state: State, reviewer: Str, numbers: [Int]) {
+  for number in numbers { add_deal(edit state, reviewer, "bird-{number}") }
+}
+
+test "a hand has at most three pictures" {
+  rule = "a hand has at most three pictures"
+  var before = sample()
+  add_birds(edit before, "cy", 4)
+  expect broken_from(before, "bo", s => deal_birds(edit s, "bo", [1, 2, 3])) == ""
+  expect broken_from(before, "bo", s => deal_birds(edit s, "bo", [1, 2, 3, 4])) == rule
+  expect broken_from(before, "di", s => deal_birds(edit s, "di", [1, 2, 3])) == rule
+}
+
+// Bo has critiqued `given` of Cy's birds 1 to 6, and Cy `received` of Bo's birds 7 to 9.
+fn pair(given: Int, received: Int, ago: Duration = 1h) -> State {
+  var state = sample()
+  add_birds(edit state, "cy", 6)
+  add_birds(edit state, "bo", 3)
+  for (reviewer, first, count) in [("bo", 1, given), ("cy", 7, received)] {
+    for number in first..first + count {
+      deal_birds(edit state, reviewer, [number])
+      expect state.deals.update((reviewer, "bird-{number}"), it => {
+        it = Deal { ..it, dealt_at: noon - ago, outcome: :critiqued("earlier") }
+      })
+    }
+  }
+
+  state
+}
+
+test "a resting pair aren't dealt to each other" {
+  rule = "a resting pair aren't dealt to each other"
+  expect broken_from(pair(3, 3), "bo", s => deal_birds(edit s, "bo", [6])) == rule
+  expect broken_from(pair(3, 2), "bo", s => deal_birds(edit s, "bo", [6])) == ""
+  expect broken_from(pair(2, 3), "bo", s => deal_birds(edit s, "bo", [6])) == ""
+  expect broken_from(pair(2, 3), "bo", s => deal_birds(edit s, "bo", [5, 6])) == rule
+
+  expect broken_from(pair(3, 3, 14 * 24h - 1ms), "bo", s => deal_birds(edit s, "bo", [6])) == rule
+  expect broken_from(pair(3, 3, 14 * 24h), "bo", s => deal_birds(edit s, "bo", [6])) == ""
 }
 
 test "a deal is due 48 hours after it's made" {
@@ -259,4 +306,17 @@ test "credit waits for 7 days from when its owner last added some" {
       it = Picture { ..it, credit: 1, credit_ends_at: next_week + 24h }
     })
   }) == rule
+}
+
+test "a deal takes a credit if the picture has one" {
+  var staked = sample()
+  stake(edit staked, next_week)
+  expect broken_from(staked, "bo", s => add_deal(edit s, "bo"))
+    == "a deal takes a credit if the picture has one"
+  expect broken_from(staked, "bo", s => {
+    add_deal(edit s, "bo")
+    expect s.deals.update(("bo", "heron"), it => { it.is_paid = true })
+    edit_heron(edit s, it => { it.credit = 0 })
+    s.wallets.put("ann", Wallet { earned: 3, held: 2 })
+  }) == ""
 }

@@ -57,3 +57,34 @@ proof fn listed_reviews_add_up(
     key => state.deals.row(key) is some(deal) and is_review(deal, reviewer, photographer, now),
   )
 }
+
+proof fn same_keys_same_size(a: SpecMap<DealKey, Deal>, b: SpecMap<DealKey, Deal>) {
+  require every key: DealKey { a.has(key) == b.has(key) }
+  claim a.size() == b.size()
+  decreases a.size()
+
+  if a.keys().first() is some(key) {
+    prove a.has(key)
+    same_keys_same_size(a.without(key), b.without(key))
+  } else if b.keys().first() is some(key) {
+    prove b.has(key)
+  }
+}
+
+// A new deal adds one review to its pair, and none to any other.
+pub proof fn a_deal_is_one_review(
+  before: State,
+  after: State,
+  key: DealKey,
+  reviewer: Str,
+  photographer: Str,
+  now: Moment,
+) {
+  require before.deals.row(key) is none and after.deals.differs_only_at(before.deals, key)
+  claim reviews(after, reviewer, photographer, now) - reviews(before, reviewer, photographer, now)
+    == Int(after.deals.row(key) is some(deal) and is_review(deal, reviewer, photographer, now))
+
+  was = before.deals.contents().filter((_, deal) => is_review(deal, reviewer, photographer, now))
+  found = after.deals.contents().filter((_, deal) => is_review(deal, reviewer, photographer, now))
+  same_keys_same_size(was, found.without(key))
+}

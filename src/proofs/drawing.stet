@@ -1,0 +1,34 @@
+// What's true between one card of a draw and the next. The store's rules compare only the start of
+// a change with its end, and these carry their proofs through `fill_hand`'s loop.
+part of hands
+
+spec fn only_adds_deals(before: State, after: State, reviewer: Str) -> Bool {
+  deals = every key: DealKey {
+    after.deals.row(key) == before.deals.row(key)
+      or (before.deals.row(key) is none and key.0 == reviewer)
+  }
+
+  pictures = every id: Text {
+    after.pictures.row(id)?.is_open == before.pictures.row(id)?.is_open
+      and (after.deals.row((reviewer, id)) is not none
+        or after.pictures.row(id) == before.pictures.row(id))
+  }
+
+  deals and pictures
+}
+
+spec fn new_deals_are_allowed(before: State, after: State, reviewer: Str, now: Moment) -> Bool {
+  every key: DealKey {
+    if before.deals.row(key) is none and after.deals.row(key) is some(deal) {
+      key == (deal.reviewer, deal.picture)
+        and before.pictures.row(deal.picture) is some(was)
+        and after.pictures.row(deal.picture) is some(picture)
+        and was.is_open
+        and was.photographer == deal.photographer
+        and deal.is_paid == (was.credit > 0)
+        and picture.credit == max(was.credit - 1, 0)
+        and (pairs.reviews(after, reviewer, deal.photographer, now) <= 3
+          or pairs.reviews(after, deal.photographer, reviewer, now) < 3)
+    }
+  }
+}
