@@ -7,6 +7,7 @@ import server/jobs
 import server/verbs { Verbs }
 import ./dealing
 import ./pairs
+import ./turns
 import ./state { database, Deal, DealKey, hand_size, Outcome, State, time_to_critique }
 
 pub fn add_routes(edit router: http.Router<Text>) {
@@ -51,9 +52,18 @@ fn draw(caller: SignedIn<Text>, request: Request) -> Response {
 }
 
 fn fill_hand(edit state: State, reviewer: Str, now: Moment) {
+  // A hand is short only if there's nothing more that its reviewer could be dealt.
+  claim every id: Text {
+    if turns.is_on_offer(state, reviewer, id, now) {
+      state.deals.rows_with(it => it.in_hand, reviewer).size() >= 3
+    }
+  }
+
   while state.deals.count_by(it => it.in_hand, reviewer) < hand_size {
     invariant only_adds_deals(old state, state, reviewer)
     invariant new_deals_are_allowed(old state, state, reviewer, now)
+    invariant reviews_only_grow(old state, state, now)
+    invariant turns.are_kept(old state, state, now)
 
     id = dealing.next_picture(state, reviewer, pairs.history_of(state, reviewer, now)) else return
     deal_picture(edit state, reviewer, id, now)

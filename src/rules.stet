@@ -102,8 +102,10 @@ pub State is saved_state.Stored {
     )
     proved require paid
 
-    // This is only proved, since it's about the rows that a change doesn't touch too.
+    // These two are only proved. To test them, each write would have to read rows that it doesn't
+    // touch.
     if not tx.skips_proof {
+      proved require turns.are_kept(before, after, tx.now)
       proved require if before.is_sound() { after.is_sound() }
     }
   }

@@ -6,6 +6,7 @@ import url
 import server/saved_state { Tx }
 import server/store
 import ./pairs
+import ./turns
 
 pub const hand_size = 3
 pub const time_to_critique = 48h

@@ -32,3 +32,9 @@ spec fn new_deals_are_allowed(before: State, after: State, reviewer: Str, now: M
     }
   }
 }
+
+spec fn reviews_only_grow(before: State, after: State, now: Moment) -> Bool {
+  every a: Text, b: Text {
+    pairs.reviews(before, a, b, now) <= pairs.reviews(after, a, b, now)
+  }
+}
