@@ -23,7 +23,7 @@ pub fn add_routes(edit router: http.Router<Text>) {
   )
 }
 
-data Statement is Json { balance: Int, waiting: Int, held: Int, spent: Int, earned: Int }
+pub data Statement is Json { balance: Int, waiting: Int, held: Int, spent: Int, earned: Int }
 
 fn statement(wallet: Wallet) -> Statement {
   Wallet { earned, waiting, held, spent } = wallet
@@ -34,17 +34,22 @@ fn show(caller: SignedIn<Text>, request: Request) -> Statement {
   database.read(request, state => statement(state.wallet(caller.id)))
 }
 
-type Amount = Int where 1 <= it <= max_credit
+pub type Amount = Int where 1 <= it <= max_credit
 data Spending is Json { amount: Amount }
 
 fn add(caller: SignedIn<Text>, request: Request, id: Str, body: Spending) -> Response {
   database.write(request, caller, (state, tx) => {
-    put_on_picture(edit state, tx.user_id, id, body.amount, tx.now)
-    http.json_of(200, statement(state.wallet(tx.user_id)))
+    http.json_of(200, put_on_picture(edit state, tx.user_id, id, body.amount, tx.now))
   })
 }
 
-fn put_on_picture(edit state: State, member: Str, id: Str, amount: Amount, now: Moment) {
+pub fn put_on_picture(
+  edit state: State,
+  member: Str,
+  id: Str,
+  amount: Amount,
+  now: Moment,
+) -> Statement {
   var picture = access.own_picture(state, member, id), wallet = state.wallet(member)
   if not picture.is_open {
     fail error.conflict("Reopen the picture first.", code: "closed")
@@ -62,6 +67,7 @@ fn put_on_picture(edit state: State, member: Str, id: Str, amount: Amount, now: 
   wallet.waiting += amount
   state.pictures.put(id, picture)
   state.wallets.put(member, wallet)
+  statement(wallet)
 }
 
 // Gives back all of the credit that's waiting on a picture.

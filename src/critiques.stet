@@ -15,7 +15,7 @@ pub fn add_routes(edit router: http.Router<Text>) {
 }
 
 // It doesn't name its writer, so that they can be honest.
-data CritiqueView is Json {
+pub data CritiqueView is Json {
   id: Text,
   picture: Text,
   text: Text,
@@ -41,20 +41,18 @@ data NewCritique is Json { text: CritiqueText }
 fn create(caller: SignedIn<Text>, request: Request, id: Str, new: NewCritique) -> Response {
   database.write(request, caller, (state, tx) => {
     critique_id = tx.new_id()
-    critique = write(edit state, tx.user_id, id, critique_id, new.text, tx.now)
-    shown = view(tx.user_id, critique_id, critique) else panic("its writer may read it")
-    Created(shown).respond()
+    Created(write(edit state, tx.user_id, id, critique_id, new.text, tx.now)).respond()
   })
 }
 
-fn write(
+pub fn write(
   edit state: State,
   reviewer: Str,
   picture_id: Str,
   id: Str,
   text: CritiqueText,
   now: Moment,
-) -> Critique {
+) -> CritiqueView {
   var deal = error.found(state.deal((reviewer, picture_id)))
   match deal.outcome {
     :pending if now < deal.due_at => {}
@@ -88,7 +86,7 @@ fn write(
     })
   }
 
-  critique
+  view(reviewer, id, critique) else panic("its writer may read it")
 }
 
 fn list_received(
@@ -115,17 +113,18 @@ fn list_written(caller: SignedIn<Text>, request: Request, wanted: Wanted) -> Lis
 
 fn mark_useful(caller: SignedIn<Text>, request: Request, id: Str) -> Response {
   database.write(request, caller, (state, tx) => {
-    critique = find_useful(edit state, tx.user_id, id)
-    http.json_of(200, view(tx.user_id, id, critique) else panic("its recipient may read it"))
+    http.json_of(200, find_useful(edit state, tx.user_id, id))
   })
 }
 
 // This can't be undone, since the writer may spend the credit at once.
-fn find_useful(edit state: State, member: Str, id: Str) -> Critique {
+pub fn find_useful(edit state: State, member: Str, id: Str) -> CritiqueView {
   var critique = access.received_critique(state, member, id)
-  if critique.is_useful { return critique }
-  critique.is_useful = true
-  state.critiques.put(id, critique)
-  state.edit_wallet(critique.reviewer, wallet => { wallet.earned += 1 })
-  critique
+  if not critique.is_useful {
+    critique.is_useful = true
+    state.critiques.put(id, critique)
+    state.edit_wallet(critique.reviewer, wallet => { wallet.earned += 1 })
+  }
+
+  view(member, id, critique) else panic("its recipient may read it")
 }

@@ -16,6 +16,7 @@ import ./critiques
 import ./hands
 import ./pictures
 import ./report
+import ./secrets
 import ./state { database }
 
 const host_role = 1

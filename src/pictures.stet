@@ -17,7 +17,7 @@ pub fn add_routes(edit router: http.Router<Text>) {
 }
 
 // What a picture's photographer sees of it.
-data PictureView is Json {
+pub data PictureView is Json {
   id: Text,
   reference: Text,
   caption: Text,
@@ -55,16 +55,22 @@ fn check_room_to_open(state: State, member: Str) {
   }
 }
 
-data NewPicture is Json { reference: Reference, caption: Caption }
+pub data NewPicture is Json { reference: Reference, caption: Caption }
 
 fn create(caller: SignedIn<Text>, request: Request, new: NewPicture) -> Response {
   database.write(request, caller, (state, tx) => {
     id = tx.new_id()
-    Created(view(id, add_picture(edit state, tx.user_id, id, new, tx.now))).respond()
+    Created(add_picture(edit state, tx.user_id, id, new, tx.now)).respond()
   })
 }
 
-fn add_picture(edit state: State, member: Str, id: Str, new: NewPicture, now: Moment) -> Picture {
+pub fn add_picture(
+  edit state: State,
+  member: Str,
+  id: Str,
+  new: NewPicture,
+  now: Moment,
+) -> PictureView {
   // A picture is refused only for one of these reasons.
   claim succeeds
     == ((old state).pictures.rows_with(it => it.reference, new.reference).is_empty()
@@ -88,7 +94,7 @@ fn add_picture(edit state: State, member: Str, id: Str, new: NewPicture, now: Mo
   }
 
   state.pictures.insert(id, picture)
-  picture
+  view(id, picture)
 }
 
 fn list(caller: SignedIn<Text>, request: Request, wanted: Wanted) -> Listing<PictureView> {
@@ -100,31 +106,39 @@ fn list(caller: SignedIn<Text>, request: Request, wanted: Wanted) -> Listing<Pic
 }
 
 fn show(caller: SignedIn<Text>, request: Request, id: Str) -> PictureView {
-  database.read(request, state => view(id, access.own_picture(state, caller.id, id)))
+  database.read(request, state => look_up(state, caller.id, id))
+}
+
+pub fn look_up(state: State, member: Str, id: Str) -> PictureView {
+  view(id, access.own_picture(state, member, id))
 }
 
 fn close(caller: SignedIn<Text>, request: Request, id: Str) -> Response {
   database.write(request, caller, (state, tx) => {
-    http.json_of(200, view(id, stop_dealing(edit state, tx.user_id, id)))
+    http.json_of(200, stop_dealing(edit state, tx.user_id, id))
   })
 }
 
 // Reviewers who already hold the picture may still finish, so what's held for them stays held.
-fn stop_dealing(edit state: State, member: Str, id: Str) -> Picture {
+pub fn stop_dealing(edit state: State, member: Str, id: Str) -> PictureView {
   _ = access.own_picture(state, member, id)
   credit.return_waiting(edit state, id)
   var picture = state.picture(id)
   picture.is_open = false
   state.pictures.put(id, picture)
-  picture
+  view(id, picture)
 }
 
 fn reopen(caller: SignedIn<Text>, request: Request, id: Str) -> Response {
   database.write(request, caller, (state, tx) => {
-    var picture = access.own_picture(state, tx.user_id, id)
-    if not picture.is_open { check_room_to_open(state, tx.user_id) }
-    picture.is_open = true
-    state.pictures.put(id, picture)
-    http.json_of(200, view(id, picture))
+    http.json_of(200, resume_dealing(edit state, tx.user_id, id))
   })
+}
+
+pub fn resume_dealing(edit state: State, member: Str, id: Str) -> PictureView {
+  var picture = access.own_picture(state, member, id)
+  if not picture.is_open { check_room_to_open(state, member) }
+  picture.is_open = true
+  state.pictures.put(id, picture)
+  view(id, picture)
 }
