@@ -36,6 +36,14 @@ fn view(member: Str, id: Str, critique: Critique) -> CritiqueView? {
   }
 }
 
+// A critique looks the same to one of its two readers, whoever the other is.
+pub proof fn a_view_names_nobody(id: Text, critique: Critique, other: Text, is_paid: Bool) {
+  claim view(critique.photographer, id, critique)
+    == view(critique.photographer, id, Critique { ..critique, reviewer: other })
+  claim view(critique.reviewer, id, critique)
+    == view(critique.reviewer, id, Critique { ..critique, photographer: other, is_paid })
+}
+
 data NewCritique is Json { text: CritiqueText }
 
 fn create(caller: SignedIn<Text>, request: Request, id: Str, new: NewCritique) -> Response {
@@ -95,20 +103,36 @@ fn list_received(
   id: Str,
   wanted: Wanted,
 ) -> Listing<CritiqueView> {
-  database.read(request, state => {
-    _ = access.own_picture(state, caller.id, id)
-    newest_first = state.critiques.all_with_key(it => it.picture, id).reversed()
-    page = newest_first.page(wanted.from, wanted.limit, (key, row) => view(caller.id, key, row))
-    Listing { items: page.items, next: page.next }
-  })
+  database.read(request, state => received(state, caller.id, id, wanted))
+}
+
+fn received(state: State, member: Str, picture: Str, wanted: Wanted) -> Listing<CritiqueView> {
+  claim if succeeds {
+    every item in result.items { is_fit_to_show(state, member, item) }
+  }
+
+  _ = access.own_picture(state, member, picture)
+  newest_first = state.critiques.all_with_key(it => it.picture, picture).reversed()
+  page = newest_first.page(wanted.from, wanted.limit, (key, row) => view(member, key, row))
+  Listing { items: page.items, next: page.next }
 }
 
 fn list_written(caller: SignedIn<Text>, request: Request, wanted: Wanted) -> Listing<CritiqueView> {
-  database.read(request, state => {
-    newest_first = state.critiques.all_with_key(it => it.reviewer, caller.id).reversed()
-    page = newest_first.page(wanted.from, wanted.limit, (key, row) => view(caller.id, key, row))
-    Listing { items: page.items, next: page.next }
-  })
+  database.read(request, state => written(state, caller.id, wanted))
+}
+
+fn written(state: State, member: Str, wanted: Wanted) -> Listing<CritiqueView> {
+  claim every item in result.items { is_fit_to_show(state, member, item) }
+
+  newest_first = state.critiques.all_with_key(it => it.reviewer, member).reversed()
+  page = newest_first.page(wanted.from, wanted.limit, (key, row) => view(member, key, row))
+  Listing { items: page.items, next: page.next }
+}
+
+spec fn is_fit_to_show(state: State, member: Str, item: CritiqueView) -> Bool {
+  state.critiques.row(item.id) is some(critique)
+    and (member == critique.reviewer or member == critique.photographer)
+    and view(member, item.id, critique) == some(item)
 }
 
 fn mark_useful(caller: SignedIn<Text>, request: Request, id: Str) -> Response {

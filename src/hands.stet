@@ -8,7 +8,7 @@ import server/verbs { Verbs }
 import ./dealing
 import ./pairs
 import ./turns
-import ./state { database, Deal, DealKey, hand_size, Outcome, State, time_to_critique }
+import ./state { database, Deal, DealKey, hand_size, Outcome, Picture, State, time_to_critique }
 
 pub fn add_routes(edit router: http.Router<Text>) {
   router.read("GET /hand", show)
@@ -27,17 +27,36 @@ data Card is Json { picture: Text, reference: Text, caption: Text, due_at: Momen
 data Hand is Json { cards: List<Card> }
 
 fn hand_of(state: State, reviewer: Str) -> Hand {
-  cards = state.deals.all_with_key(it => it.in_hand, reviewer).values().map(deal => {
-    picture = state.picture(deal.picture)
-    Card {
-      picture: deal.picture,
-      reference: picture.reference,
-      caption: picture.caption,
-      due_at: deal.due_at,
-    }
-  })
+  // It has a card for each pending deal, and nothing else. Each would be the same if no row said
+  // whose picture it is, or who paid.
+  claim result == Hand { cards: result.cards }
+    and result.cards.size == held_by(state, reviewer).size
+  claim every at, deal in held_by(state, reviewer) {
+    state.pictures.row(deal.picture) is some(picture)
+      and result.cards.get(at) == some(
+        card_of(
+          Deal { ..deal, photographer: "", is_paid: false },
+          Picture { ..picture, photographer: "", credit: 0, credit_ends_at: none },
+        )
+      )
+  }
 
-  Hand { cards }
+  Hand { cards: held_by(state, reviewer).map(deal => card_of(deal, state.picture(deal.picture))) }
+}
+
+fn held_by(state: State, reviewer: Str) -> List<Deal> {
+  claim every deal in result { deal.reviewer == reviewer and deal.outcome is :pending }
+
+  state.deals.all_with_key(it => it.in_hand, reviewer).values()
+}
+
+fn card_of(deal: Deal, picture: Picture) -> Card {
+  Card {
+    picture: deal.picture,
+    reference: picture.reference,
+    caption: picture.caption,
+    due_at: deal.due_at,
+  }
 }
 
 fn show(caller: SignedIn<Text>, request: Request) -> Hand {
