@@ -50,6 +50,19 @@ pub fn put_on_picture(
   amount: Amount,
   now: Moment,
 ) -> Statement {
+  // A member can always spend what they have, and is charged just what the picture gains.
+  claim succeeds
+    == ((old state).pictures.row(id) is some(own)
+      and own.photographer == member
+      and own.is_open
+      and own.credit + amount <= 3
+      and amount <= (old state).balance_of(member))
+  claim if succeeds and (old state).pictures.row(id) is some(was) {
+    state.pictures.row(id) is some(funded)
+      and funded.credit == was.credit + amount
+      and state.balance_of(member) == (old state).balance_of(member) - amount
+  }
+
   var picture = access.own_picture(state, member, id), wallet = state.wallet(member)
   if not picture.is_open {
     fail error.conflict("Reopen the picture first.", code: "closed")

@@ -61,6 +61,15 @@ pub fn write(
   text: CritiqueText,
   now: Moment,
 ) -> CritiqueView {
+  // A critique that's in time is always accepted, and is saved as it was sent.
+  claim succeeds
+    == ((old state).deals.row((reviewer, picture_id)) is some(held)
+      and held.outcome is :pending
+      and now < held.due_at)
+  claim if succeeds {
+    state.critiques.row(id) is some(saved) and saved.picture == picture_id and saved.text == text
+  }
+
   var deal = error.found(state.deal((reviewer, picture_id)))
   match deal.outcome {
     :pending if now < deal.due_at => {}
@@ -143,6 +152,11 @@ fn mark_useful(caller: SignedIn<Text>, request: Request, id: Str) -> Response {
 
 // This can't be undone, since the writer may spend the credit at once.
 pub fn find_useful(edit state: State, member: Str, id: Str) -> CritiqueView {
+  claim succeeds == ((old state).critiques.row(id)?.photographer == some(member))
+  claim if succeeds and (old state).critiques.row(id) is some(was) {
+    state.balance_of(was.reviewer) == (old state).balance_of(was.reviewer) + Int(not was.is_useful)
+  }
+
   var critique = access.received_critique(state, member, id)
   if not critique.is_useful {
     critique.is_useful = true
