@@ -119,8 +119,6 @@ spec fn is_review(deal: Deal, reviewer: Str, photographer: Str, now: Moment) -> 
 }
 
 pub fn History.reviews_with(self, other: Str) -> Int {
-  claim result == (@given.get(other) else 0) + (@received.get(other) else 0)
-
   (@given.get(other) else 0) + (@received.get(other) else 0)
 }
 

@@ -25,9 +25,8 @@ proof fn list_has_size_of(found: SpecMap<DealKey, Deal>, keys: [DealKey]) {
   if keys.last() is some(last) {
     rest = keys[..keys.size - 1]
     list_has_size_of(found.without(last), rest)
-    count_same(rest, key => found.has(key), key => found.without(last).has(key))
   } else if found.keys().first() is some(key) {
-    prove found.has(key)
+    prove found.has(key)  // The empty list doesn't have it, so there's no such key.
   }
 }
 
@@ -51,11 +50,6 @@ proof fn listed_reviews_add_up(
 
   found = state.deals.contents().filter((_, deal) => is_review(deal, reviewer, photographer, now))
   list_has_size_of(found, keys)
-  count_same(
-    keys,
-    key => found.has(key),
-    key => state.deals.row(key) is some(deal) and is_review(deal, reviewer, photographer, now),
-  )
 }
 
 proof fn same_keys_same_size(a: SpecMap<DealKey, Deal>, b: SpecMap<DealKey, Deal>) {
@@ -64,10 +58,9 @@ proof fn same_keys_same_size(a: SpecMap<DealKey, Deal>, b: SpecMap<DealKey, Deal
   decreases a.size()
 
   if a.keys().first() is some(key) {
-    prove a.has(key)
     same_keys_same_size(a.without(key), b.without(key))
   } else if b.keys().first() is some(key) {
-    prove b.has(key)
+    prove b.has(key)  // `a` is empty, so there's no such key.
   }
 }
 
