@@ -40,8 +40,10 @@ pub State is saved_state.Stored {
     proved require open
     small = tx.keeps_rule("a hand has at most three pictures", hands_are_small(before, after))
     proved require small
-    rested =
-      tx.keeps_rule("a resting pair aren't dealt to each other", pairs_rest(before, after, tx.now))
+    rested = tx.keeps_rule(
+      "a resting pair aren't dealt to each other",
+      pairs_rest(before, after, tx.user_id, tx.now),
+    )
     proved require rested
     due = tx.keeps_rule(
       "a deal is due 48 hours after it's made",
@@ -185,13 +187,14 @@ inline fn hands_are_small(before: State, after: State) -> Bool {
 }
 
 // The history includes the new deal, which may be the third that starts a rest, but not a fourth.
-inline fn pairs_rest(before: State, after: State, now: Moment) -> Bool {
+inline fn pairs_rest(before: State, after: State, member: Str, now: Moment) -> Bool {
+  deals_nothing = after.deals.all_changes(before.deals, (_, from, _) => from is not none)
+  if deals_nothing { return true }
+
+  history = pairs.history_of(after, member, now)
   after.deals.all_changes(before.deals, (_, from, to) => match (from, to) {
-    (none, some(new)) => {
-      history = pairs.history_of(after, new.reviewer, now)
-      (history.given.get(new.photographer) else 0) <= 3
-        or (history.received.get(new.photographer) else 0) < 3
-    }
+    (none, some(new)) => (history.given.get(new.photographer) else 0) <= 3
+      or (history.received.get(new.photographer) else 0) < 3
     else => true
   })
 }
