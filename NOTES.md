@@ -17,6 +17,10 @@ SPEC.md is a brief, so these were decided here. The owner may want another answe
 - **What is "the same picture"?** The same reference, letter for letter, whoever posts it. The
   service never fetches a picture, so it can't tell that two references show one photograph, or
   that the member who posts one really took it.
+- **How unnamed are members?** No reply names them (rule 8), but a member can still guess. A
+  reference or a caption may say whose picture it is. And the dealing favors strangers and rests
+  pairs, so a member who watches which pictures they're dealt may work out who has reviewed them,
+  most of all in a small circle. Hiding that would mean not avoiding pairs, which the brief asks for.
 
 ## Rules that must always hold
 1. I'm never dealt my own picture, or the same picture twice.
@@ -29,10 +33,10 @@ SPEC.md is a brief, so these were decided here. The owner may want another answe
    else can spend it, and I can't spend it twice.
 6. If a reviewer ignores my picture, it's dealt again.
 7. A critique is read only by its writer and its recipient, and is never lost or rewritten.
+8. I'm not told whose picture I hold, or who reviews mine, even by a refusal.
 
 ## Other rules that a member would notice
-- Reviewers aren't told whose picture they hold, and photographers aren't told who wrote a critique.
-  The hosts' report has no names or texts.
+- The hosts' report has no names or texts.
 - A reviewer can't pass on a picture, since they could then fish for favorites. They can only wait.
 - A picture that every other member has been dealt isn't dealt again until someone joins, even if
   they all ignored it. Rule 1 wins over rule 6.

@@ -90,10 +90,10 @@ fn fill_hand(edit state: State, reviewer: Str, now: Moment) {
 }
 
 fn deal_picture(edit state: State, reviewer: Str, id: Str, now: Moment) {
+  // It adds at most one review, and only to this pair.
   claim every a: Text, b: Text {
-    0
-      <= pairs.reviews(state, a, b, now) - pairs.reviews(old state, a, b, now)
-      <= Int(a == reviewer and (old state).pictures.row(id)?.photographer == some(b))
+    added = pairs.reviews(state, a, b, now) - pairs.reviews(old state, a, b, now)
+    0 <= added <= Int(a == reviewer and (old state).pictures.row(id)?.photographer == some(b))
   } by {
     pairs.a_deal_is_one_review(old state, state, (reviewer, id), a, b, now)
   }

@@ -1,7 +1,7 @@
-// The rules that every change has to follow. Each is tested on every write, and is also proved for
-// every route and job, including any that's added later. The helpers are `inline`, which lets a
-// proof follow them through a loop. They spell out their numbers, so that a slip in one of the
-// routes' constants can't change a rule too.
+// The rules that every change has to follow. Each is proved for every route and job, including any
+// that's added later, and all but the last two are also tested on every write. The helpers are
+// `inline`, which lets a proof follow them through a loop. They spell out their numbers, so that a
+// slip in one of the routes' constants can't change a rule too.
 part of state
 
 pub State is saved_state.Stored {
