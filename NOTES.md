@@ -20,7 +20,7 @@ SPEC.md is a brief, so these were decided here. The owner may want another answe
 - **How unnamed are members?** No reply names them (rule 8), but a member can still guess. A
   reference or a caption may say whose picture it is. And the dealing favors strangers and rests
   pairs, so a member who watches which pictures they're dealt may work out who has reviewed them,
-  most of all in a small circle. Hiding that would mean not avoiding pairs, which the brief asks for.
+  most of all in a small circle. That follows from avoiding pairs, which the brief asks for.
 
 ## Rules that must always hold
 1. I'm never dealt my own picture, or the same picture twice.
