@@ -96,3 +96,18 @@ test "a member spends only what they have, on their own picture, and only once" 
     expect is_refused(spend(ann, own[if statuses[0] == 200 { 0 } else { 1 }], 2), "too_much_credit")
   })
 }
+
+test "credit can't take a newcomer's first hearing, even if the picture was ignored before" {
+  was_ignored = each(false, true)
+  with_server(() => {
+    (ann, bo) = (sign_up_with_credit("ann"), sign_up("bo"))
+    wren = post(sign_up("newcomer"), "wren")
+    if was_ignored {
+      expect deal_to(sign_up("cy")) == [wren]
+      pass_time(48h)
+    }
+
+    for name in ["heron", "gull", "tern"] { expect spend(ann, post(ann, name), 1).status() == 200 }
+    expect deal_to(bo).has(wren)
+  })
+}
