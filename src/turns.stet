@@ -77,3 +77,27 @@ pub proof fn nobody_is_passed_over(
     (dealt.credit != mine.credit or its <= my) and (my > 0 or its == 0) and its <= my + 3
   }
 }
+
+// The rest of rule 3. If my picture has no critique, it waits only for one that's older, or whose
+// photographer the reviewer has met less often. Credit can't change either of those.
+pub proof fn a_first_hearing_is_not_for_sale(
+  before: State,
+  after: State,
+  key: DealKey,
+  id: Text,
+  now: Moment,
+) {
+  require are_kept(before, after, now), is_dealt(before, after, key)
+  require after.deals.row((key.0, id)) is none
+  claim if before.pictures.row(key.1) is some(dealt)
+      and before.pictures.row(id) is some(mine)
+      and mine.is_open
+      and mine.finished + mine.pending == 0
+      and mine.photographer != key.0
+      and not are_resting(after, key.0, mine.photographer, now) {
+    key.1 < id
+      or (dealt.photographer != mine.photographer
+        and reviews_between(before, key.0, dealt.photographer, now)
+          < reviews_between(after, key.0, mine.photographer, now))
+  }
+}
