@@ -27,7 +27,8 @@ SPEC.md is a brief, so these were decided here. The owner may want another answe
 2. Among the pictures that a reviewer could be dealt, mine goes before any with equal credit and
    more critiques, counting both the finished and the pending ones.
 3. Nobody can buy my hearing away. If my picture has no critique, finished or pending, it goes
-   before every picture that has one, and it never waits behind one with over 3 more than it has.
+   before every picture that has one, and credit gets no picture ahead of it. It never waits behind
+   one with over 3 more than it has.
 4. If I spend credit on a critique that never arrives, I get all of it back.
 5. I earn one credit for each critique that its recipient finds useful, and in no other way. Nobody
    else can spend it, and I can't spend it twice.

@@ -16,8 +16,8 @@ fn place_of(picture: Picture, history: History) -> Place {
   critiques = picture.finished + picture.pending
   Place {
     is_heard: critiques > 0,
-    critiques_less_credit: critiques - picture.credit,
-    credit_negated: -picture.credit,
+    critiques_less_credit: critiques - picture.head_start(),
+    credit_negated: -picture.head_start(),
     reviews_between: history.reviews_with(picture.photographer),
   }
 }
@@ -105,8 +105,8 @@ pub spec fn goes_before(a: Standing, b: Standing) -> Bool {
   (a_due, b_due) = (a.critiques - a.credit, b.critiques - b.credit)
 
   if (a.critiques == 0) != (b.critiques == 0) { return a.critiques == 0 }
-  if a_due != b_due { return a_due < b_due }
-  if a.credit != b.credit { return a.credit > b.credit }
+  if a.critiques != 0 and a_due != b_due { return a_due < b_due }
+  if a.critiques != 0 and a.credit != b.credit { return a.credit > b.credit }
   if a.reviews_between != b.reviews_between { return a.reviews_between < b.reviews_between }
   a.id < b.id
 }
@@ -128,10 +128,10 @@ spec fn is_fair(first: Picture, other: Picture, history: History) -> Bool {
   // If `other` has more credit, it only waits for a first hearing, or for a picture that's further
   // behind than its head start.
   head_start = other.credit - first.credit
-  is_first_hearing = attention(first) == 0 and attention(other) > 0
+  is_first_hearing = attention(first) == 0
   credit_counts = head_start <= 0 or is_first_hearing or -lead > head_start
 
-  is_tie = first.credit == other.credit and lead == 0
+  is_tie = lead == 0 and (is_first_hearing or first.credit == other.credit)
   strangers_first = not is_tie
     or history.reviews_with(first.photographer) <= history.reviews_with(other.photographer)
 

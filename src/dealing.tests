@@ -30,7 +30,10 @@ test "each credit is a head start of one critique" {
 
 test "credit doesn't get a second hearing ahead of a first" {
   expect first_of((1, 3), (0, 0)) == "b"
-  expect first_of((0, 0), (0, 1)) == "b"
+}
+
+test "credit makes no difference to a first hearing" (older: Credit, newer: Credit) {
+  expect first_of((0, older), (0, newer)) == "a"
 }
 
 test "credit loses to a picture that's further behind than its head start" {

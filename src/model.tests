@@ -35,6 +35,11 @@ fn Model.reviews(self, reviewer: Int, owner: Int) -> Int {
   )
 }
 
+fn Model.meetings(self, reviewer: Int, photo: Int) -> Int {
+  owner = @photos[photo].owner
+  @reviews(reviewer, owner) + @reviews(owner, reviewer)
+}
+
 fn Model.hand(self, reviewer: Int) -> List<Text> {
   held = @turns.filter(turn => turn.reviewer == reviewer and turn.status is :pending)
   held.map(turn => copy @photos[turn.photo].id).sorted()
@@ -50,10 +55,10 @@ fn Model.next(self, reviewer: Int) -> Int? {
   })
 
   unheard = eligible.filter(at => @attention(at) == 0)
-  line = if unheard.is_empty() { eligible } else { unheard }
-  line.min_by(at => {
-    Photo { owner, credit, .. } = @photos[at]
-    (@attention(at) - credit, -credit, @reviews(reviewer, owner) + @reviews(owner, reviewer), at)
+  if not unheard.is_empty() { return unheard.min_by(at => (@meetings(reviewer, at), at)) }
+  eligible.min_by(at => {
+    credit = @photos[at].credit
+    (@attention(at) - credit, -credit, @meetings(reviewer, at), at)
   })
 }
 

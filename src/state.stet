@@ -45,6 +45,11 @@ pub data Picture {
   credit_ends_at: Moment? = none,  // when that's returned
 }
 
+// A first hearing isn't for sale, so credit counts for nothing until the picture has a critique.
+pub fn Picture.head_start(self) -> Credit {
+  if @finished + @pending > 0 { @credit } else { 0 }
+}
+
 pub data PictureIndexes {
   photographer: store.Index<Text>,
   is_open: store.Index<Bool>,
