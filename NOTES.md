@@ -4,8 +4,10 @@
 SPEC.md is a brief, so these were decided here. The owner may want another answer.
 
 - **What does credit buy?** The brief only orders pictures with equal credit. If more credit always
-  won, the well-off could take every turn. So posting is free, a picture holds at most 3 credits,
-  and credit is only a head start (rule 3).
+  won, the well-off could take every turn. So posting and a first hearing are free, a picture holds
+  at most 3 credits, and credit is only a head start for further critiques (rule 3). While pictures
+  are posted faster than they're reviewed, credit therefore buys nothing, and goes back unspent.
+  Letting it hurry a first hearing would let regulars shut a newcomer out.
 - **When has a critique "never arrived"?** When its reviewer has let 48 hours pass, or when the
   credit has waited 7 days for a reviewer. Either way the credit goes back to the member's balance,
   and not onto the picture.

@@ -48,6 +48,14 @@ pub fn critique(reviewer: TestClient, picture: Str) -> Text {
   try_critique(reviewer, picture).text_at("id")
 }
 
+// Posts a picture and gets it its free first critique, so that its next deals can be paid for.
+pub fn post_heard(member: TestClient, reference: Str) -> Text {
+  (id, reviewer) = (post(member, reference), sign_up("{reference}-reviewer"))
+  _ = deal_to(reviewer)
+  _ = critique(reviewer, id)
+  id
+}
+
 // Moves the date on, and gives the server a few seconds to act on what has come due.
 pub fn pass_time(duration: Duration) {
   move_clock(duration)

@@ -1,8 +1,8 @@
 import tasks
 import server/scenarios { TestClient, day }
 import ./circle {
-  critique, deal_to, is_refused, mark_useful, pass_time, post, sign_up, sign_up_with_credit, spend,
-  with_server,
+  critique, deal_to, is_refused, mark_useful, pass_time, post, post_heard, sign_up,
+  sign_up_with_credit, spend, with_server,
 }
 
 with scenarios
@@ -32,7 +32,7 @@ fn credit_of(member: TestClient) -> List<Int> {
 test "credit is spent on a critique that arrives, and returned for one that doesn't" {
   with_server(() => {
     (ann, bo, cy) = (sign_up_with_credit("ann"), sign_up("bo"), sign_up("cy"))
-    heron = post(ann, "heron")
+    heron = post_heard(ann, "heron")
     expect spend(ann, heron, 2).int_at("balance") == 1
     expect credit_of(ann) == [1, 2, 0, 0]
     expect deal_to(bo) == [heron] and deal_to(cy) == [heron]
@@ -61,7 +61,7 @@ test "credit that finds no reviewer is returned a week after the last was added"
 test "closing a picture returns what's waiting, and what's held follows if it's ignored" {
   with_server(() => {
     (ann, bo) = (sign_up_with_credit("ann"), sign_up("bo"))
-    heron = post(ann, "heron")
+    heron = post_heard(ann, "heron")
     _ = spend(ann, heron, 3)
     _ = deal_to(bo)
     expect ann.post("/pictures/{heron}/close", "").int_at("credit") == 0
@@ -75,11 +75,21 @@ test "closing a picture returns what's waiting, and what's held follows if it's 
 test "a critique that was dealt before the credit was added is free" {
   with_server(() => {
     (ann, bo) = (sign_up_with_credit("ann"), sign_up("bo"))
-    heron = post(ann, "heron")
+    heron = post_heard(ann, "heron")
     _ = deal_to(bo)
     _ = spend(ann, heron, 1)
     _ = critique(bo, heron)
     expect credit_of(ann) == [2, 1, 0, 0]
+  })
+}
+
+test "a first hearing is free, and the credit waits for the second" {
+  with_server(() => {
+    (ann, bo, cy) = (sign_up_with_credit("ann"), sign_up("bo"), sign_up("cy"))
+    heron = post(ann, "heron")
+    _ = spend(ann, heron, 1)
+    expect deal_to(bo) == [heron] and credit_of(ann) == [2, 1, 0, 0]
+    expect deal_to(cy) == [heron] and credit_of(ann) == [2, 0, 1, 0]
   })
 }
 

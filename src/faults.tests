@@ -2,7 +2,7 @@
 import tasks
 import server/scenarios { Reply, TestClient, wait }
 import ./circle {
-  cards_in, deal_to, mark_useful, pass_time, post, sign_up, sign_up_with_credit, spend,
+  cards_in, deal_to, mark_useful, pass_time, post_heard, sign_up, sign_up_with_credit, spend,
   try_critique, with_server,
 }
 
@@ -16,7 +16,7 @@ test "whatever fails, a retry doesn't spend twice, and credit for no critique co
   set_time_limit(120s)
   with_server(() => {
     (ann, bo) = (sign_up_with_credit("ann"), sign_up("bo"))
-    heron = post(ann, "heron")
+    heron = post_heard(ann, "heron")
     simulate(() => {
       _ = spend_once(ann, heron)
       _ = bo.post("/hand", "")
@@ -34,7 +34,7 @@ test "whatever fails, an acknowledged critique is kept, and paid for and rewarde
   set_time_limit(120s)
   with_server(() => {
     (ann, bo) = (sign_up_with_credit("ann"), sign_up("bo"))
-    heron = post(ann, "heron")
+    heron = post_heard(ann, "heron")
     _ = spend(ann, heron, 1)
     _ = deal_to(bo)
     sent = simulate(() => {
@@ -57,7 +57,7 @@ test "a critique that races its deadline is either paid for or refunded" {
   delay = each(0ms, 2ms, 50ms)
   with_server(() => {
     (ann, bo) = (sign_up_with_credit("ann"), sign_up("bo"))
-    heron = post(ann, "heron")
+    heron = post_heard(ann, "heron")
     _ = spend(ann, heron, 1)
     _ = deal_to(bo)
     (sent, _) = simulate(
@@ -72,7 +72,7 @@ test "a critique that races its deadline is either paid for or refunded" {
 
     pass_time(1m)  // A refund that failed is tried again within a minute.
     pass_time(1m)
-    arrived = ann.get("/pictures/{heron}/critiques").int_at("items.size")
+    arrived = ann.get("/pictures/{heron}/critiques").int_at("items.size") - 1  // less the free one
     if sent.end is :status(201) { expect arrived == 1 }
     expect ann.get("/credit").int_at("balance") == 3 - arrived
     expect cards_in(bo.get("/hand")) == []

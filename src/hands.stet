@@ -99,7 +99,7 @@ fn deal_picture(edit state: State, reviewer: Str, id: Str, now: Moment) {
   }
 
   var picture = state.picture(id)
-  is_paid = picture.credit > 0
+  is_paid = picture.head_start() > 0
   state.deals.insert((reviewer, id), Deal {
     reviewer,
     picture: id,

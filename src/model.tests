@@ -65,7 +65,7 @@ fn Model.next(self, reviewer: Int) -> Int? {
 fn Model.draw(edit self, reviewer: Int) {
   while @hand(reviewer).size < 3 {
     photo = @next(reviewer) else return
-    cost = min(@photos[photo].credit, 1)
+    cost = if @attention(photo) == 0 { 0 } else { min(@photos[photo].credit, 1) }
     @photos[photo].credit -= cost
     @turns.push(Turn { reviewer, photo, hour: @hour, cost })
   }

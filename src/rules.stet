@@ -99,7 +99,7 @@ pub State is saved_state.Stored {
     )
     proved require renewed
     paid = tx.keeps_rule(
-      "a deal takes a credit if the picture has one",
+      "a first hearing is free, and any other deal takes a credit if there is one",
       deals_take_credit(before, after),
     )
     proved require paid
@@ -342,13 +342,14 @@ inline fn waits_last_a_week(before: State, after: State, member: Str, now: Momen
   })
 }
 
-// Otherwise, one credit could give a picture its head start again and again.
+// Credit does nothing for a first hearing, so it mustn't pay for one. If other deals didn't take
+// it, one credit could give a picture its head start again and again.
 inline fn deals_take_credit(before: State, after: State) -> Bool {
   after.deals.all_changes(before.deals, (_, from, to) => match (from, to) {
     (none, some(new)) => before.pictures.get(new.picture) is some(was)
       and after.pictures.get(new.picture) is some(picture)
-      and new.is_paid == (was.credit > 0)
-      and picture.credit == max(was.credit - 1, 0)
+      and new.is_paid == (was.credit > 0 and was.finished + was.pending > 0)
+      and picture.credit == was.credit - Int(new.is_paid)
     else => true
   })
 }

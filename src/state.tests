@@ -308,15 +308,21 @@ test "credit waits for 7 days from when its owner last added some" {
   }) == rule
 }
 
-test "a deal takes a credit if the picture has one" {
+fn add_paid_deal(edit state: State) {
+  add_deal(edit state, "bo")
+  expect state.deals.update(("bo", "heron"), it => { it.is_paid = true })
+  edit_heron(edit state, it => { it.credit = 0 })
+  state.wallets.put("ann", Wallet { earned: 3, held: 2 })
+}
+
+test "a first hearing is free, and any other deal takes a credit if there is one" {
+  rule = "a first hearing is free, and any other deal takes a credit if there is one"
   var staked = sample()
   stake(edit staked, next_week)
-  expect broken_from(staked, "bo", s => add_deal(edit s, "bo"))
-    == "a deal takes a credit if the picture has one"
-  expect broken_from(staked, "bo", s => {
-    add_deal(edit s, "bo")
-    expect s.deals.update(("bo", "heron"), it => { it.is_paid = true })
-    edit_heron(edit s, it => { it.credit = 0 })
-    s.wallets.put("ann", Wallet { earned: 3, held: 2 })
-  }) == ""
+  expect broken_from(staked, "bo", s => add_deal(edit s, "bo")) == rule
+  expect broken_from(staked, "bo", add_paid_deal) == ""
+
+  edit_heron(edit staked, it => { it = Picture { ..it, finished: 0, pending: 0 } })
+  expect broken_from(staked, "bo", s => add_deal(edit s, "bo")) == ""
+  expect broken_from(staked, "bo", add_paid_deal) == rule
 }

@@ -25,8 +25,8 @@ spec fn new_deals_are_allowed(before: State, after: State, reviewer: Str, now: M
         and after.pictures.row(deal.picture) is some(picture)
         and was.is_open
         and was.photographer == deal.photographer
-        and deal.is_paid == (was.credit > 0)
-        and picture.credit == max(was.credit - 1, 0)
+        and deal.is_paid == (was.credit > 0 and was.finished + was.pending > 0)
+        and picture.credit == was.credit - Int(deal.is_paid)
         and (pairs.reviews(after, reviewer, deal.photographer, now) <= 3
           or pairs.reviews(after, deal.photographer, reviewer, now) < 3)
     }
