@@ -1,5 +1,5 @@
 import server/scenarios { anonymous, kill, start }
-import ./circle { is_refused, post, sign_up, try_post, with_server }
+import ./circle { deal_to, is_refused, post, sign_up, try_post, with_server }
 
 with scenarios
 
@@ -35,6 +35,16 @@ test "nobody can post a picture a second time, even after a crash" {
     start([])
     expect is_refused(try_post(ann, "heron"), "already_posted")
     expect is_refused(try_post(bo, "heron"), "already_posted")
+  })
+}
+
+test "another spelling of a URL doesn't get a picture dealt twice, or to its photographer" {
+  with_server(() => {
+    (ann, bo, cy) = (sign_up("ann"), sign_up("bo"), sign_up("cy"))
+    heron = post(ann, "https://example.com/h%C3%A9ron.jpg")
+    again = try_post(bo, "https://Example.com/h%c3%a9ron.jpg")
+    expect deal_to(ann) == [] and deal_to(cy) == [heron]
+    expect is_refused(again, "already_posted")
   })
 }
 
