@@ -16,9 +16,11 @@ SPEC.md is a brief, so these were decided here. The owner may want another answe
   three people will notice.
 - **Who may join?** Anyone. So one person with two accounts can earn credit from themselves, and
   rule 3 is all that limits what they gain.
-- **What is "the same picture"?** The same reference, letter for letter, whoever posts it. The
-  service never fetches a picture, so it can't tell that two references show one photograph, or
-  that the member who posts one really took it.
+- **What is "the same picture"?** The same reference, whoever posts it. The case of a URL's scheme
+  and host, a default port, `.` and `..` segments and percent escapes make no difference. Another
+  query or fragment does, so adding `?2` gets a photograph dealt again. The service never fetches a
+  picture, so it can't tell that two references show one photograph, or that the member who posts
+  one really took it. So whoever posts a reference first keeps it, even a bare `IMG_0001.jpg`.
 - **How unnamed are members?** No reply names them (rule 8), but a member can still guess. A
   reference or a caption may say whose picture it is. And the dealing favors strangers and rests
   pairs, so a member who watches which pictures they're dealt may work out who has reviewed them,

@@ -6,6 +6,7 @@ import server/verbs { Verbs }
 import ./access
 import ./credit
 import ./paging { Listing, Wanted }
+import ./references { address_of }
 import ./state { Caption, database, Picture, Reference, State }
 
 pub fn add_routes(edit router: http.Router<Text>) {
@@ -73,11 +74,11 @@ pub fn add_picture(
 ) -> PictureView {
   // A picture is refused only for one of these reasons.
   claim succeeds
-    == ((old state).pictures.rows_with(it => it.reference, new.reference).is_empty()
+    == ((old state).pictures.rows_with(it => it.address, address_of(new.reference)).is_empty()
       and (old state).pictures.rows_with(it => it.photographer, member).size() < 10_000
       and (old state).pictures.rows_with(it => it.open_by, member).size() < 20)
 
-  if state.pictures.count_by(it => it.reference, new.reference) > 0 {
+  if state.pictures.count_by(it => it.address, address_of(new.reference)) > 0 {
     fail error.conflict("That picture has already been posted.", code: "already_posted")
   }
 

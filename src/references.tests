@@ -82,3 +82,10 @@ test "a URL is refused just if it's been posted, however either was spelled" (se
   expect is_posted(edit state, "ann", spell(first, edit rng))
   expect is_posted(edit state, "bo", spell(second, edit rng)) == (second != first)
 }
+
+test "paths and ids that may differ are kept apart" {
+  references = ["a", "A", "/a", "../a", "//a", "/.//a", "a/", "a?", "a#", "a?%", "a?%4", "a?%é"]
+  expect Set.of(references.map(reference => address_of(reference))).size == references.size
+}
+
+test "any text has an address" (text: Text) { _ = address_of(text) }

@@ -132,9 +132,10 @@ inline fn edits_are_own(before: State, after: State, member: Str) -> Bool {
   })
 }
 
+// A second copy, in any spelling, would let a reviewer be dealt a picture twice, or their own.
 inline fn references_differ(before: State, after: State) -> Bool {
   after.pictures.all_changes(before.pictures, (_, from, to) => match (from, to) {
-    (none, some(new)) => after.pictures.count_by(it => it.reference, new.reference) == 1
+    (none, some(new)) => after.pictures.count_by(it => it.address, address_of(new.reference)) == 1
     else => true
   })
 }

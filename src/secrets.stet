@@ -122,9 +122,9 @@ spec fn look_alike(one: State, other: State, member: Str) -> Bool {
   }
 
   // Anyone can learn that a reference has been posted, by trying to post it.
-  references = every reference: Text {
-    one.pictures.rows_with(it => it.reference, reference).is_empty()
-      == other.pictures.rows_with(it => it.reference, reference).is_empty()
+  references = every address: Text {
+    one.pictures.rows_with(it => it.address, address).is_empty()
+      == other.pictures.rows_with(it => it.address, address).is_empty()
   }
 
   quotas = one.pictures.rows_with(it => it.photographer, member).size()

@@ -6,6 +6,7 @@ import url
 import server/saved_state { Tx }
 import server/store
 import ./pairs
+import ./references { address_of }
 import ./turns
 
 pub const hand_size = 3
@@ -54,7 +55,7 @@ pub data PictureIndexes {
   photographer: store.Index<Text>,
   is_open: store.Index<Bool>,
   open_by: store.Index<Text>,
-  reference: store.Index<Text>,
+  address: store.Index<Text>,
   credit_ends: store.Due,
 }
 
@@ -65,8 +66,9 @@ pub PictureIndexes is store.Indexes<Text, Picture> {
     @is_open.add(picture.is_open)
     if picture.is_open { @open_by.add(picture.photographer) }
 
-    // A second copy would let a reviewer be dealt the same picture twice, or their own.
-    @reference.add_unique(picture.reference)
+    // A rule keeps a new picture's address to itself. The index isn't unique, since older rows may
+    // share one, and the server then wouldn't start.
+    @address.add(address_of(picture.reference))
   }
 }
 

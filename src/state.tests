@@ -88,7 +88,8 @@ test "only its photographer edits a picture" {
 test "no two pictures share a reference" {
   rule = "no two pictures share a reference"
   member = each("ann", "bo")
-  expect broken_rule(member, s => s.pictures.put("gull", picture_by(member, "heron.jpg"))) == rule
+  again = picture_by(member, each("heron.jpg", "%68eron.jpg"))
+  expect broken_rule(member, s => s.pictures.put("gull", again)) == rule
 }
 
 fn add_birds(edit state: State, photographer: Str, count: Int, is_open: Bool = true) {

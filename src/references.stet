@@ -1,0 +1,39 @@
+// When two references name the same picture.
+import url
+
+// Gives every spelling of a URL the same text, by RFC 3986 section 6.2. The fragment counts, since
+// a gallery may tell its pictures apart by it.
+pub fn address_of(reference: Str) -> Text {
+  escaped = with_standard_escapes(url.repair(reference) else reference)
+  with_standard_parts(escaped) else escaped
+}
+
+// Escapes are in capitals, and there's none for a letter, a digit or any of `- . _ ~`.
+fn with_standard_escapes(text: Str) -> Text {
+  var standard = ""
+  for at, piece in text.split('%').list() {
+    if at == 0 {
+      standard.add(piece)
+    } else if "%{piece.first_bytes(2)}".bytes.percent_decode() is some(byte) {
+      standard.add(byte.percent_encode() + piece[2..])
+    } else {
+      standard.add("%{piece}")
+    }
+  }
+
+  standard
+}
+
+// Returns none if that would change what it means, as it would for `/.//a`.
+fn with_standard_parts(text: Str) -> Text? {
+  parts = try url.parse(text)
+  port = match (parts.normalized_scheme() else "", parts.port) {
+    ("http", some(80)) | ("https", some(443)) => none
+    else => parts.port
+  }
+
+  var path = copy parts.path
+  if path.is_empty() and parts.raw_host is not none { path = "/" }
+  if path.starts_with("/") { path = url.remove_dot_segments(path) }
+  url.Parts { ..parts, port, path }.text()  // This puts the scheme and the host in lowercase.
+}
