@@ -13,6 +13,20 @@ test "a member posts a caption and a reference" {
   })
 }
 
+test "a reference may have letters of any language, and spaces" {
+  (sent, saved) = each(
+    ("https://example.com/héron.jpg", "https://example.com/h%C3%A9ron.jpg"),
+    ("photos/My Heron.jpg", "photos/My%20Heron.jpg"),
+    ("鷺1", "%E9%B7%BA1"),
+  )
+  with_server(() => {
+    ann = sign_up("ann")
+    posted = try_post(ann, sent)
+    expect posted.status() == 201 and posted.text_at("reference") == saved
+    expect is_refused(try_post(ann, saved), "already_posted")
+  })
+}
+
 test "a caption and a reference are checked" {
   with_server(() => {
     ann = sign_up("ann")
