@@ -54,5 +54,7 @@ SPEC.md is a brief, so these were decided here. The owner may want another answe
   critique 4,000, and a reference 2,000 bytes.
 - A reference with a scheme other than http or https is refused, and so is one that's been posted
   before, even if that picture is closed.
+- Spaces and non-ASCII letters in a reference are saved as percent escapes, which count toward its
+  2,000 bytes. A host has to be in ASCII (`xn--…`).
 - Pictures, critiques and accounts can't be edited or deleted.
 - A member may have 16 requests open at once, and gets 429 for more.

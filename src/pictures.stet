@@ -56,9 +56,17 @@ fn check_room_to_open(state: State, member: Str) {
   }
 }
 
-pub data NewPicture is Json { reference: Reference, caption: Caption }
+data Posting is Json { reference: Text, caption: Caption }
+pub data NewPicture { reference: Reference, caption: Caption }
 
-fn create(caller: SignedIn<Text>, request: Request, new: NewPicture) -> Response {
+fn create(caller: SignedIn<Text>, request: Request, sent: Posting) -> Response {
+  reference = error.check_field(
+    "reference",
+    references.read(sent.reference),
+    "must be an http or https URL with an ASCII host, a path or an id, of up to 2,000 bytes",
+  )
+
+  new = NewPicture { reference, caption: sent.caption }
   database.write(request, caller, (state, tx) => {
     id = tx.new_id()
     Created(add_picture(edit state, tx.user_id, id, new, tx.now)).respond()

@@ -30,10 +30,16 @@ test "a reference may have letters of any language, and spaces" {
 test "a caption and a reference are checked" {
   with_server(() => {
     ann = sign_up("ann")
-    for reference in ["", "a b", "javascript:alert(1)", "JavaScript:x", "data:,x"] {
+    for reference in ["", "javascript:alert(1)", "JavaScript:x", "data:,x"] {
       expect try_post(ann, reference).status() == 400
     }
 
+    // A browser would follow these too, once it had tidied them.
+    for reference in [" ", " javascript:x", "java\tscript:x", "javascript:é", "\\\\host\\a"] {
+      expect try_post(ann, reference).status() == 400
+    }
+
+    expect try_post(ann, "é".repeat(334)).status() == 400  // Escaped, that's 2,004 bytes.
     expect try_post(ann, "a".repeat(2_001)).status() == 400
     expect try_post(ann, "heron", " \n").status() == 400
     expect try_post(ann, "heron", "é".repeat(501)).status() == 400

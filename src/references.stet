@@ -1,5 +1,10 @@
-// When two references name the same picture.
+// How a reference is read, and when two of them name the same picture.
 import url
+import ./state { Reference }
+
+// A reference that isn't valid as it's written, such as `héron 2.jpg`, is escaped as a browser
+// would.
+pub fn read(text: Str) -> Reference? { Reference.of(text) else Reference.of(try url.repair(text)) }
 
 // Gives every spelling of a URL the same text, by RFC 3986 section 6.2. The fragment counts, since
 // a gallery may tell its pictures apart by it.
