@@ -14,8 +14,16 @@ SPEC.md is a brief, so these were decided here. The owner may want another answe
 - **How firmly are pairs avoided?** Two members who have each reviewed the other 3 times in 14 days
   aren't eligible for each other's pictures, even if that leaves a hand empty. A circle of two or
   three people will notice.
-- **Who may join?** Anyone. So one person with two accounts can earn credit from themselves, and
-  rule 3 is all that limits what they gain.
+- **Who may join?** Anyone, and inviting members would be the alternative. As it is, one person with
+  spare accounts can earn credit from themselves, which only rule 3 limits. They can also draw a
+  picture and sit on it, which counts as its hearing for 48 hours. And they can fill the server's
+  memory, after which it refuses everyone's new pictures and critiques.
+- **How fast may a member post?** As fast as they like, if they close pictures to stay within 20.
+  Each new one gets a first hearing, so one member can keep everyone else from a second critique.
+  The alternative is a limit for each day. The report also counts a picture that's closed at once as
+  one that got no critiques.
+- **Is any text a critique?** Yes, if it isn't just spaces. So "." or an invisible character spends
+  the photographer's credit. The alternative is a least length, or a way to dispute one.
 - **What is "the same picture"?** The same reference, whoever posts it. The case of a URL's scheme
   and host, a default port, `.` and `..` segments and percent escapes make no difference. Another
   query or fragment does, so adding `?2` gets a photograph dealt again. The service never fetches a

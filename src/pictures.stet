@@ -43,7 +43,7 @@ fn view(id: Str, picture: Picture) -> PictureView {
 }
 
 // These are for each member. Every new picture goes to the front of the line, so without the second
-// limit, one member could take every turn.
+// limit, one member could fill the line. It doesn't limit how fast they post (NOTES.md).
 const max_pictures = 10_000
 const max_open_pictures = 20
 
