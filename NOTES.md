@@ -3,36 +3,15 @@
 ## Open questions
 SPEC.md is a brief, so these were decided here. The owner may want another answer.
 
-- **What does credit buy?** The brief only orders pictures with equal credit. If more credit always
-  won, the well-off could take every turn. So posting and a first hearing are free, a picture holds
-  at most 3 credits, and credit is only a head start for further critiques (rule 3). While pictures
-  are posted faster than they're reviewed, credit therefore buys nothing, and goes back unspent.
-  Letting it hurry a first hearing would let regulars shut a newcomer out.
-- **When has a critique "never arrived"?** When its reviewer has let 48 hours pass, or when the
-  credit has waited 7 days for a reviewer. Either way the credit goes back to the member's balance,
-  and not onto the picture.
-- **How firmly are pairs avoided?** Two members who have each reviewed the other 3 times in 14 days
-  aren't eligible for each other's pictures, even if that leaves a hand empty. A circle of two or
-  three people will notice.
 - **Who may join?** Anyone, and inviting members would be the alternative. As it is, one person with
   spare accounts can earn credit from themselves, which only rule 3 limits. They can also draw a
   picture and sit on it, which counts as its hearing for 48 hours. And they can fill the server's
   memory, after which it refuses everyone's new pictures and critiques.
 - **How fast may a member post?** As fast as they like, if they close pictures to stay within 20.
   Each new one gets a first hearing, so one member can keep everyone else from a second critique.
-  The alternative is a limit for each day. The report also counts a picture that's closed at once as
-  one that got no critiques.
+  The alternative is a limit for each day.
 - **Is any text a critique?** Yes, if it isn't just spaces. So "." or an invisible character spends
   the photographer's credit. The alternative is a least length, or a way to dispute one.
-- **What is "the same picture"?** The same reference, whoever posts it. The case of a URL's scheme
-  and host, a default port, `.` and `..` segments and percent escapes make no difference. Another
-  query or fragment does, so adding `?2` gets a photograph dealt again. The service never fetches a
-  picture, so it can't tell that two references show one photograph, or that the member who posts
-  one really took it. So whoever posts a reference first keeps it, even a bare `IMG_0001.jpg`.
-- **How unnamed are members?** No reply names them (rule 8), but a member can still guess. A
-  reference or a caption may say whose picture it is. And the dealing favors strangers and rests
-  pairs, so a member who watches which pictures they're dealt may work out who has reviewed them,
-  most of all in a small circle. That follows from avoiding pairs, which the brief asks for.
 
 ## Rules that must always hold
 1. I'm never dealt my own picture, or the same picture twice.
@@ -49,6 +28,22 @@ SPEC.md is a brief, so these were decided here. The owner may want another answe
 8. I'm not told whose picture I hold, or who reviews mine, even by a refusal.
 
 ## Other rules that a member would notice
+The owner has decided these:
+- Credit buys only further critiques, as a head start of at most 3. A first hearing is free, and
+  can't be bought. So while pictures are posted faster than they're reviewed, credit buys nothing,
+  and goes back unspent.
+- A critique has "never arrived" when its reviewer has let 48 hours pass, or when the credit has
+  waited 7 days for a reviewer. The credit goes back to the balance, and not onto the picture.
+- Two members who have each reviewed the other 3 times in 14 days rest, even if that leaves a hand
+  empty.
+- "The same picture" is the same reference. The case of a URL's scheme and host, a default port, `.`
+  and `..` segments and percent escapes make no difference. Another query or fragment makes another
+  picture. Whoever posts a reference first keeps it, even a bare `IMG_0001.jpg`.
+- A member of a small circle may guess who reviewed them, as from the pictures that they're dealt,
+  so long as no reply tells them (rule 8).
+- The report counts pictures that were closed with no critique.
+
+And these fill gaps in the brief:
 - The hosts' report has no names or texts.
 - A reviewer can't pass on a picture, since they could then fish for favorites. They can only wait.
 - A picture that every other member has been dealt isn't dealt again until someone joins, even if
