@@ -1,3 +1,4 @@
+import tasks
 import server/scenarios { anonymous, kill, start }
 import ./circle { deal_to, is_refused, post, sign_up, try_post, with_server }
 
@@ -82,6 +83,35 @@ test "a member lists their own pictures, newest first, in pages" {
     expect bo.get("/pictures/{ids[0]}").status() == 404
     expect bo.post("/pictures/{ids[0]}/close", "").status() == 404
     expect bo.post("/pictures/{ids[0]}/reopen", "").status() == 404
+  })
+}
+
+test "a sixth picture in a week is refused, even if the five are closed" {
+  with_server(() => {
+    (flo, ann) = (sign_up("flo"), sign_up("ann"))
+    ids = List.filled_by(5, i => post(flo, "bird-{i}"))
+    for id in ids { expect flo.post("/pictures/{id}/close", "").status() == 200 }
+    expect is_refused(try_post(flo, "six.jpg"), "too_many_this_week")
+    expect flo.get("/pictures").int_at("items.size") == 5
+
+    expect flo.post("/pictures/{ids[0]}/reopen", "").status() == 200
+    expect is_refused(try_post(flo, "bird-0"), "already_posted")
+    expect try_post(ann, "six.jpg").status() == 201
+
+    kill()
+    start([])
+    expect is_refused(try_post(flo, "seven.jpg"), "too_many_this_week")
+  })
+}
+
+test "of three pictures sent at once for the week's last place, one is kept" {
+  with_server(() => {
+    flo = sign_up("flo")
+    for i in 0..4 { _ = post(flo, "bird-{i}") }
+    replies = simulate(only: [], () => tasks.map_index(3, i => try_post(flo, "extra-{i}")))
+    expect replies.count(reply => reply.status() == 201) == 1
+    expect replies.count(reply => is_refused(reply, "too_many_this_week")) == 2
+    expect flo.get("/pictures").int_at("items.size") == 5
   })
 }
 
