@@ -1,6 +1,7 @@
 // How often a reviewer and each other member have reviewed each other lately.
 part proofs/counting
 
+import ./tally { list_has_size_of, once_each, same_keys_same_size }
 import ./state { Deal, DealKey, State }
 
 const memory = 14 * 24h
@@ -96,14 +97,6 @@ fn indexed_deal(state: State, key: DealKey) -> Deal {
   claim state.deals.row(key) == some(result)
 
   state.deals.get(key) else panic("an index finds only rows that exist")
-}
-
-// These indexes have each deal once already, but a proof can't see that.
-fn once_each(keys: [DealKey]) -> List<DealKey> {
-  claim result.all_distinct(key => key)
-  claim every key: DealKey { result.has(key) == keys.has(key) }
-
-  Set.of(keys).keys()
 }
 
 // How many times `reviewer` has reviewed `photographer` in the last 14 days.

@@ -13,23 +13,6 @@ spec fn listed_reviews(
   )
 }
 
-proof fn list_has_size_of(found: SpecMap<DealKey, Deal>, keys: [DealKey]) {
-  require keys.all_distinct(key => key),
-    every key: DealKey {
-      if found.has(key) { keys.has(key) }
-    }
-
-  claim keys.count(key => found.has(key)) == found.size()
-  decreases keys.size
-
-  if keys.last() is some(last) {
-    rest = keys[..keys.size - 1]
-    list_has_size_of(found.without(last), rest)
-  } else if found.keys().first() is some(key) {
-    prove found.has(key)  // The empty list doesn't have it, so there's no such key.
-  }
-}
-
 // A list that has each of the pair's reviews once gives the right count.
 proof fn listed_reviews_add_up(
   state: State,
@@ -50,18 +33,6 @@ proof fn listed_reviews_add_up(
 
   found = state.deals.contents().filter((_, deal) => is_review(deal, reviewer, photographer, now))
   list_has_size_of(found, keys)
-}
-
-proof fn same_keys_same_size(a: SpecMap<DealKey, Deal>, b: SpecMap<DealKey, Deal>) {
-  require every key: DealKey { a.has(key) == b.has(key) }
-  claim a.size() == b.size()
-  decreases a.size()
-
-  if a.keys().first() is some(key) {
-    same_keys_same_size(a.without(key), b.without(key))
-  } else if b.keys().first() is some(key) {
-    prove b.has(key)  // `a` is empty, so there's no such key.
-  }
 }
 
 // A new deal adds one review to its pair, and none to any other.
