@@ -28,6 +28,14 @@ pub State is saved_state.Stored {
       quotas_hold(before, after),
     )
     proved require in_quota
+    dated =
+      tx.keeps_rule("a picture is dated when it's posted", dates_are_true(before, after, tx.now))
+    proved require dated
+    paced = tx.keeps_rule(
+      "a member posts at most 5 pictures in any 7 days",
+      posts_are_paced(before, after, tx.now),
+    )
+    proved require paced
 
     not_own = tx.keeps_rule(
       "a member is dealt only other members' pictures",
@@ -147,6 +155,22 @@ inline fn quotas_hold(before: State, after: State) -> Bool {
     (not is_opened or after.pictures.count_by(it => it.open_by, new.photographer) <= 20)
       and (from is not none
         or after.pictures.count_by(it => it.photographer, new.photographer) <= 10_000)
+  })
+}
+
+// A picture that was backdated would leave its photographer's week early.
+inline fn dates_are_true(before: State, after: State, now: Moment) -> Bool {
+  after.pictures.all_changes(before.pictures, (_, from, to) => {
+    new = to else return true
+    new.posted_at == (from?.posted_at else now)
+  })
+}
+
+// This is only about adding a picture, since older data may have more than 5 in a week.
+inline fn posts_are_paced(before: State, after: State, now: Moment) -> Bool {
+  after.pictures.all_changes(before.pictures, (_, from, to) => match (from, to) {
+    (none, some(new)) => allowance.ids_after(after, new.photographer, now - 7 * 24h).size <= 5
+    else => true
   })
 }
 

@@ -5,6 +5,7 @@ import unicode
 import url
 import server/saved_state { Tx }
 import server/store
+import ./allowance
 import ./pairs
 import ./references { address_of }
 import ./turns
@@ -55,6 +56,7 @@ pub data PictureIndexes {
   photographer: store.Index<Text>,
   is_open: store.Index<Bool>,
   open_by: store.Index<Text>,
+  posted: store.Index<(Text, Moment)>,
   address: store.Index<Text>,
   credit_ends: store.Due,
 }
@@ -65,6 +67,7 @@ pub PictureIndexes is store.Indexes<Text, Picture> {
     @credit_ends.add(picture.credit_ends_at)
     @is_open.add(picture.is_open)
     if picture.is_open { @open_by.add(picture.photographer) }
+    @posted.add((picture.photographer, picture.posted_at))
 
     // A rule keeps a new picture's address to itself. The index isn't unique, since older rows may
     // share one, and the server then wouldn't start.

@@ -92,18 +92,27 @@ test "no two pictures share a reference" {
   expect broken_rule(member, s => s.pictures.put("gull", again)) == rule
 }
 
-fn add_birds(edit state: State, photographer: Str, count: Int, is_open: Bool = true) {
+fn add_birds(
+  edit state: State,
+  photographer: Str,
+  count: Int,
+  is_open: Bool = true,
+  ago: Duration = 0s,
+) {
   for _ in 0..count {
     id = "bird-{state.pictures.size()}"
-    state.pictures.insert(id, Picture { ..picture_by(photographer, id), is_open })
+    bird = Picture { ..picture_by(photographer, id), is_open, posted_at: noon - ago }
+    state.pictures.insert(id, bird)
   }
 }
 
 test "a member has at most 20 open pictures, and 10,000 in all" {
   set_time_limit(120s)
   rule = "a member has at most 20 open pictures, and 10,000 in all"
-  expect broken_rule("bo", s => add_birds(edit s, "bo", 20)) == ""
-  expect broken_rule("bo", s => add_birds(edit s, "bo", 21)) == rule
+  var busy = sample()
+  add_birds(edit busy, "bo", 19, ago: 7 * 24h)
+  expect broken_from(busy, "bo", s => add_birds(edit s, "bo", 1)) == ""
+  expect broken_from(busy, "bo", s => add_birds(edit s, "bo", 2)) == rule
 
   var full = sample()
   add_birds(edit full, "ann", 20)
@@ -111,9 +120,38 @@ test "a member has at most 20 open pictures, and 10,000 in all" {
   expect broken_from(full, "ann", s => edit_heron(edit s, it => { it.is_open = true })) == rule
 
   var prolific = sample()
-  add_birds(edit prolific, "bo", 9_999, is_open: false)
+  add_birds(edit prolific, "bo", 9_999, is_open: false, ago: 7 * 24h)
   expect broken_from(prolific, "bo", s => add_birds(edit s, "bo", 1)) == ""
   expect broken_from(prolific, "bo", s => add_birds(edit s, "bo", 2)) == rule
+}
+
+test "a picture is dated when it's posted" {
+  rule = "a picture is dated when it's posted"
+  ago = each(1ms, -1ms, 7 * 24h)
+  expect broken_rule("bo", s => add_birds(edit s, "bo", 1, ago: ago)) == rule
+  expect broken_rule("ann", s => edit_heron(edit s, it => { it.posted_at -= ago })) == rule
+}
+
+// Bo has posted this many pictures, and Ann one.
+fn posted(count: Int, ago: Duration, is_open: Bool = true) -> State {
+  var state = sample()
+  add_birds(edit state, "bo", count, is_open, ago)
+  state
+}
+
+test "a member posts at most 5 pictures in any 7 days" {
+  rule = "a member posts at most 5 pictures in any 7 days"
+  expect broken_rule("bo", s => add_birds(edit s, "bo", 5)) == ""
+  expect broken_rule("bo", s => add_birds(edit s, "bo", 6)) == rule
+
+  // A picture is dated in the future if the clock has been set back.
+  (ago, is_open) = (each(0s, 7 * 24h - 1ms, -24h * 365), each(true, false))
+  expect broken_from(posted(4, ago, is_open), "bo", s => add_birds(edit s, "bo", 1)) == ""
+  expect broken_from(posted(5, ago, is_open), "bo", s => add_birds(edit s, "bo", 1)) == rule
+  expect broken_from(posted(5, 7 * 24h), "bo", s => add_birds(edit s, "bo", 5)) == ""
+  expect broken_from(posted(8, ago, is_open), "bo", s => {
+    expect s.pictures.update("bird-1", it => { it.is_open = not is_open })
+  }) == ""
 }
 
 test "a member is dealt only other members' pictures" {
