@@ -7,9 +7,6 @@ SPEC.md is a brief, so these were decided here. The owner may want another answe
   spare accounts can earn credit from themselves, which only rule 3 limits. They can also draw a
   picture and sit on it, which counts as its hearing for 48 hours. And they can fill the server's
   memory, after which it refuses everyone's new pictures and critiques.
-- **How fast may a member post?** As fast as they like, if they close pictures to stay within 20.
-  Each new one gets a first hearing, so one member can keep everyone else from a second critique.
-  The alternative is a limit for each day.
 - **Is any text a critique?** Yes, if it isn't just spaces. So "." or an invisible character spends
   the photographer's credit. The alternative is a least length, or a way to dispute one.
 
@@ -26,6 +23,8 @@ SPEC.md is a brief, so these were decided here. The owner may want another answe
 6. If a reviewer ignores my picture, it's dealt again.
 7. A critique is read only by its writer and its recipient, and is never lost or rewritten.
 8. I'm not told whose picture I hold, or who reviews mine, even by a refusal.
+9. Nobody adds a picture while 5 of theirs are under 7 days old, however they close, reopen or race
+   their requests.
 
 ## Other rules that a member would notice
 The owner has decided these:
@@ -55,6 +54,11 @@ And these fill gaps in the brief:
 - A new member has no credit.
 - A member may have 20 open pictures, and 10,000 in all. A caption has up to 500 characters, a
   critique 4,000, and a reference 2,000 bytes.
+- A post's refusals come in this order: `already_posted`, `too_many_pictures`, `too_many_this_week`,
+  `too_many_open`.
+- Pictures that were saved before rule 9 count by when they were posted, and are all dealt, even if
+  a member has more than 5 in the week. One that's dated in the future, because the clock was set
+  back, counts until 7 days after its date.
 - A reference with a scheme other than http or https is refused, and so is one that's been posted
   before, even if that picture is closed.
 - Spaces and non-ASCII letters in a reference are saved as percent escapes, which count toward its

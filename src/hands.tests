@@ -49,8 +49,8 @@ test "a closed picture isn't dealt until it's reopened" {
 
 test "reviewers who draw at the same time get different pictures" {
   with_server(() => {
-    (ann, reviewers) = (sign_up("ann"), [sign_up("bo"), sign_up("cy")])
-    ids = ["a", "b", "c", "d", "e", "f"].map(name => post(ann, name))
+    reviewers = [sign_up("bo"), sign_up("cy")]
+    ids = ["a", "b", "c", "d", "e", "f"].map(name => post(sign_up(name), name))
     hands = simulate(only: [], () => tasks.map_index(4, i => deal_to(reviewers[i % 2])))
     expect hands[0] == hands[2] and hands[1] == hands[3]
     expect (hands[0] + hands[1]).sorted() == ids

@@ -66,7 +66,8 @@ test "a member has at most 16 requests open, and that holds up nobody else" {
       },
     )
 
-    expect statuses.count(status => status == 201) == 16 and statuses.has(429)
+    // Of the 16 that are let in, 11 are over the week's limit.
+    expect [201, 409, 429].map(wanted => statuses.count(status => status == wanted)) == [5, 11, 1]
     expect meanwhile == [429, 200]
     expect ann.get("/credit").status() == 200
   })

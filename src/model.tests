@@ -3,14 +3,22 @@
 import random
 import server/scenarios { TestClient, kill, start }
 import ./circle {
-  cards_in, critique, deal_to, log_in, mark_useful, pass_time, post, sign_up, spend, with_server,
+  cards_in, critique, deal_to, is_refused, log_in, mark_useful, pass_time, sign_up, spend, try_post,
+  with_server,
 }
 
 with scenarios
 
 const names = ["ann", "bo", "cy", "di"]
 
-data Photo { id: Text, owner: Int, is_open: Bool = true, credit: Int = 0, funded_hour: Int = 0 }
+data Photo {
+  id: Text,
+  owner: Int,
+  hour: Int,
+  is_open: Bool = true,
+  credit: Int = 0,
+  funded_hour: Int = 0,
+}
 
 type Status = pending | ignored | written(Text) | useful
 data Turn { reviewer: Int, photo: Int, hour: Int, cost: Int, status: Status = :pending }
@@ -93,10 +101,12 @@ fn step(edit model: Model, edit clients: List<TestClient>, edit rng: random.Rng)
   own = List.filled_by(model.photos.size, at => at).filter(at => model.photos[at].owner == member)
   match rng.below(20) {
     0..=2 => if own.size < 20 {
-      model.photos.push(Photo {
-        id: post(clients[member], "bird-{model.photos.size}"),
-        owner: member,
-      })
+      reply = try_post(clients[member], "bird-{model.photos.size}")
+      if own.count(at => model.hour - model.photos[at].hour < 7 * 24) >= 5 {
+        expect is_refused(reply, "too_many_this_week")
+      } else {
+        model.photos.push(Photo { id: reply.text_at("id"), owner: member, hour: model.hour })
+      }
     }
     3..=7 => {
       model.draw(member)

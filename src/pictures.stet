@@ -4,6 +4,7 @@ import json { Json }
 import server/http { Created, Reply, Request, Response, SignedIn }
 import server/verbs { Verbs }
 import ./access
+import ./allowance
 import ./credit
 import ./paging { Listing, Wanted }
 import ./references { address_of }
@@ -42,8 +43,7 @@ fn view(id: Str, picture: Picture) -> PictureView {
   }
 }
 
-// These are for each member. Every new picture goes to the front of the line, so without the second
-// limit, one member could fill the line. It doesn't limit how fast they post (NOTES.md).
+// These are for each member. allowance.stet limits how fast they post.
 const max_pictures = 10_000
 const max_open_pictures = 20
 
@@ -84,6 +84,7 @@ pub fn add_picture(
   claim succeeds
     == ((old state).pictures.rows_with(it => it.address, address_of(new.reference)).is_empty()
       and (old state).pictures.rows_with(it => it.photographer, member).size() < 10_000
+      and allowance.posts_after(old state, member, now - 7 * 24h).size() < 5
       and (old state).pictures.rows_with(it => it.open_by, member).size() < 20)
 
   if state.pictures.count_by(it => it.address, address_of(new.reference)) > 0 {
@@ -94,6 +95,8 @@ pub fn add_picture(
     fail error.conflict("A member can post {max_pictures} pictures.", code: "too_many_pictures")
   }
 
+  // This comes first, so that nobody closes a picture for nothing.
+  allowance.check_room_to_post(state, member, now)
   check_room_to_open(state, member)
   picture = Picture {
     photographer: member,
@@ -103,6 +106,7 @@ pub fn add_picture(
   }
 
   state.pictures.insert(id, picture)
+  proof allowance.a_post_counts_once(old state, state, id, member, now - 7 * 24h)
   view(id, picture)
 }
 

@@ -1,6 +1,7 @@
 import tasks
+import time
 import server/scenarios { anonymous, kill, start }
-import ./circle { deal_to, is_refused, post, sign_up, try_post, with_server }
+import ./circle { deal_to, is_refused, pass_time, post, sign_up, try_post, with_server }
 
 with scenarios
 
@@ -100,7 +101,11 @@ test "a sixth picture in a week is refused, even if the five are closed" {
 
     kill()
     start([])
-    expect is_refused(try_post(flo, "seven.jpg"), "too_many_this_week")
+    refused = try_post(flo, "seven.jpg")
+    expect is_refused(refused, "too_many_this_week")
+    first = time.parse(flo.get("/pictures/{ids[0]}").text_at("posted_at")) else panic("no date")
+    expect refused.text_at("message")
+      == "A member can post 5 pictures in 7 days. You can post again at {first + 7 * 24h}."
   })
 }
 
@@ -119,7 +124,13 @@ test "a member has at most 20 open pictures" {
   with_server(() => {
     ann = sign_up("ann")
     first = post(ann, "first")
-    for i in 1..20 { _ = post(ann, "bird-{i}") }
+    for i in 1..20 {
+      if i % 5 == 0 { pass_time(7 * 24h) }
+      _ = post(ann, "bird-{i}")
+    }
+
+    expect is_refused(try_post(ann, "extra"), "too_many_this_week")
+    pass_time(7 * 24h)
     expect is_refused(try_post(ann, "extra"), "too_many_open")
     expect ann.post("/pictures/{first}/reopen", "").status() == 200  // It was open already.
 
@@ -133,19 +144,20 @@ test "a member has at most 20 open pictures" {
 
 test "a member has at most 10,000 pictures, counting the closed ones" {
   set_time_limit(120s)
-  var state = State {}
+  var state = State {}, now = Moment.epoch()
   for i in 0..10_000 {
+    if i % 5 == 0 { now += 7 * 24h }
     new = NewPicture { reference: "bird-{i}", caption: "At dawn" }
-    _ = add_picture(edit state, "ann", "{i}", new, Moment.epoch())
+    _ = add_picture(edit state, "ann", "{i}", new, now)
     _ = stop_dealing(edit state, "ann", "{i}")
   }
 
   extra = NewPicture { reference: "extra", caption: "At dawn" }
-  expect add_picture(edit state, "ann", "extra", extra, Moment.epoch()) fails error.Error {
+  expect add_picture(edit state, "ann", "extra", extra, now) fails error.Error {
     status: 409,
     code: "too_many_pictures",
     ..,
   }
 
-  expect add_picture(edit state, "bo", "extra", extra, Moment.epoch()) succeeds
+  expect add_picture(edit state, "bo", "extra", extra, now) succeeds
 }

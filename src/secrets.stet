@@ -2,6 +2,7 @@
 // Lists can't be compared in this way, so `hands.hand_of` and the lists in critiques.stet have
 // claims of their own.
 import error
+import ./allowance
 import ./credit { Amount, Statement }
 import ./critiques { CritiqueView }
 import ./pictures { NewPicture, PictureView }
@@ -26,6 +27,11 @@ pub fn posting_tells_nothing(
   claim result
 
   spec alike = look_alike(a, b, member)
+  prove if alike {
+    allowance.fifth_newest_after(a, member, now - 7 * 24h)
+      == allowance.fifth_newest_after(b, member, now - 7 * 24h)
+  }
+
   first = answer(() => pictures.add_picture(edit a, member, id, new, now))
   second = answer(() => pictures.add_picture(edit b, member, id, new, now))
   proof_only(not alike or identical(first, second))
@@ -132,7 +138,13 @@ spec fn look_alike(one: State, other: State, member: Str) -> Bool {
     and one.pictures.rows_with(it => it.open_by, member).size()
       == other.pictures.rows_with(it => it.open_by, member).size()
 
-  rows and references and quotas and one.wallets.row(member) == other.wallets.row(member)
+  // This follows from `rows`, as `quotas` does.
+  dates = every since: Moment {
+    allowance.posts_after(one, member, since).size()
+      == allowance.posts_after(other, member, since).size()
+  }
+
+  rows and references and quotas and dates and one.wallets.row(member) == other.wallets.row(member)
 }
 
 spec fn own_picture(state: State, member: Str, id: Str) -> Picture? {

@@ -17,9 +17,9 @@ data Hand is Json { cards: List<Card> }
 data Picture is Json { finished: Int }
 data Pictures is Json { items: List<Picture> }
 
-const members = 30
-const pictures_each = 20
-const rounds = 10
+const members = 120
+const pictures_each = 5
+const rounds = 3
 
 // Starts the server, and waits until it says that it's ready.
 fn start() -> exec.Child {
@@ -73,7 +73,7 @@ fn main() {
     circle.flat_map(member => member.get_json<Pictures>("/pictures").items.map(it => it.finished))
   if counts.sum() != members * rounds * 3 { panic("a critique is lost") }
 
-  // There were 900 critiques for 600 pictures.
+  // There were 1,080 critiques for 600 pictures.
   if not counts.all(count => 1 <= count <= 2) { panic("the critiques weren't spread evenly") }
 
   // On Windows, :term is a kill.
