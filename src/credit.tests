@@ -2,7 +2,7 @@ import tasks
 import server/scenarios { TestClient, day }
 import ./circle {
   critique, deal_to, is_refused, mark_useful, pass_time, post, post_heard, sign_up,
-  sign_up_with_credit, spend, with_server,
+  sign_up_with_credit, spend, try_critique, with_server,
 }
 
 with scenarios
@@ -39,6 +39,32 @@ test "credit is spent on a critique that arrives, and returned for one that does
     expect credit_of(ann) == [1, 0, 2, 0]
     _ = critique(bo, heron)
     expect credit_of(ann) == [1, 0, 1, 1]
+    pass_time(48h)
+    expect credit_of(ann) == [2, 0, 0, 1]
+  })
+}
+
+test "a full stop isn't a critique, and costs nobody anything" {
+  with_server(() => {
+    (ann, bo, cy, di) = (sign_up_with_credit("ann"), sign_up("bo"), sign_up("cy"), sign_up("di"))
+    heron = post_heard(ann, "heron")
+    _ = spend(ann, heron, 1)
+    hand = bo.post("/hand", "")
+    for text in [".", "\u{200b}", "\u{3164}".repeat(10), "👍".repeat(10), "Great shot!", " ", ""] {
+      refused = try_critique(bo, heron, text)
+      expect refused.status() == 400 and refused.text_at("field") == "text"
+      expect refused.text_at("message").contains("at least 10 letters or digits")
+    }
+
+    expect bo.get("/hand").body == hand.body and credit_of(ann) == [2, 0, 1, 0]
+    expect try_critique(bo, heron, "Try f/8, ISO 50").status() == 201
+    expect credit_of(ann) == [2, 0, 0, 1]
+    _ = deal_to(cy)
+    expect try_critique(cy, heron, "左边的树枝太抢眼了，裁掉吧").status() == 201
+
+    _ = spend(ann, heron, 1)
+    _ = deal_to(di)
+    expect try_critique(di, heron, ".").status() == 400 and credit_of(ann) == [1, 0, 1, 1]
     pass_time(48h)
     expect credit_of(ann) == [2, 0, 0, 1]
   })
