@@ -1,3 +1,4 @@
+import random
 import tasks
 import server/scenarios
 import ./circle {
@@ -35,6 +36,42 @@ test "a reviewer critiques only what they're dealt, and only once" {
     expect try_critique(bo, heron, "é".repeat(4_000)).status() == 201
     expect is_refused(try_critique(bo, heron), "already_critiqued")
     expect cards_in(bo.get("/hand")) == [] and deal_to(bo) == []
+  })
+}
+
+// Letters and digits in several scripts. The last letters are a length mark and a hieroglyph.
+const letters = "aZéßЖλשبकก左あ한ー𓀀7٣९７"
+
+// Spaces, punctuation, symbols, combining marks, invisible characters, and then those of each kind
+// that Unicode calls letters.
+const padding = " \n\u{a0}\u{3000}.!_，…+€©👍\u{2800}\u{301}\u{93e}\u{345}\u{20dd}\u{fe0f}"
+  + "\u{1}\u{ad}\u{200b}\u{200d}\u{202e}\u{feff}\u{e0041}"
+  + "\u{115f}\u{1160}\u{3164}\u{ffa0}\u{13441}\u{13442}\u{ff9e}\u{ff9f}\u{2139}"
+
+// That many letters, mixed with every kind of padding.
+fn padded(count: Int, edit rng: random.Rng) -> Text {
+  var chars = padding.char_list()
+  for _ in 0..count {
+    chars.push(rng.choice(letters.char_list()) else panic("there are some"))
+  }
+
+  rng.shuffle(edit chars)
+  chars.map(c => "{c}").join("")
+}
+
+test "a critique is accepted just if it has 10 letters or digits, whatever else it has" {
+  seed = each(0..12)
+  with_server(() => {
+    (ann, bo) = (sign_up("ann"), sign_up("bo"))
+    heron = post(ann, "heron")
+    _ = deal_to(bo)
+    var rng = random.new(u64(seed))
+    for count in 0..10 {
+      expect try_critique(bo, heron, padded(count, edit rng)).status() == 400
+    }
+
+    text = padded(10, edit rng)
+    expect try_critique(bo, heron, text).text_at("text") == text
   })
 }
 

@@ -75,6 +75,11 @@ pub State is saved_state.Stored {
       critiques_answer_deals(before, after, tx.user_id, tx.now),
     )
     proved require answers
+    worded = tx.keeps_rule(
+      "a new critique has at least 10 letters or digits",
+      critiques_have_words(before, after),
+    )
+    proved require worded
     finished = tx.keeps_rule("a picture counts its critiques", finished_adds_up(before, after))
     proved require finished
 
@@ -273,6 +278,14 @@ inline fn critiques_answer_deals(before: State, after: State, member: Str, now: 
       and deal.photographer == new.photographer
       and deal.is_paid == new.is_paid
       and after.deals.get((new.reviewer, new.picture))?.outcome == some(Outcome.critiqued(id))
+    else => true
+  })
+}
+
+// Older critiques may be shorter, and can still be found useful.
+inline fn critiques_have_words(before: State, after: State) -> Bool {
+  after.critiques.all_changes(before.critiques, (_, from, to) => match (from, to) {
+    (none, some(new)) => letter_count(new.text) >= 10
     else => true
   })
 }

@@ -24,6 +24,22 @@ pub type CritiqueText = Text
   where not unicode.trim(it).is_empty() and it.char_count() <= 4_000,
     "must be 1 to 4,000 characters"
 
+// Counts the letters and digits, in any script.
+fn letter_count(text: Str) -> Int {
+  text.char_list()
+    .count(c => (unicode.is_letter(c) or unicode.is_digit(c)) and not is_false_letter(c))
+}
+
+// Unicode calls some of these letters, but a reader wouldn't.
+fn is_false_letter(c: Char) -> Bool {
+  match c {
+    '\u{13441}' | '\u{13442}' => true  // blank hieroglyphs
+    '\u{ff9e}' | '\u{ff9f}' => true  // half-width marks, which combine with the kana before them
+    '\u{2139}' => true  // the emoji for information
+    else => unicode.is_default_ignorable(c)  // invisible, as the Hangul fillers are
+  }
+}
+
 pub type Reference = Text
   where is_reference(it), "must be an http or https URL, a path or an id, of up to 2,000 bytes"
 

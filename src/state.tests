@@ -22,7 +22,13 @@ fn add_deal(edit state: State, reviewer: Str, id: Str = "heron") {
 
 // Each critique has its writer's name for an id.
 fn critique_by(reviewer: Str) -> Critique {
-  Critique { reviewer, picture: "heron", photographer: "ann", text: "Crop it.", written_at: noon }
+  Critique {
+    reviewer,
+    picture: "heron",
+    photographer: "ann",
+    text: "Crop it tighter.",
+    written_at: noon,
+  }
 }
 
 fn add_critique(edit state: State, reviewer: Str) {
@@ -253,6 +259,19 @@ test "a critique answers one of its writer's deals" {
   for name in ["bo", "di", "ed"] {
     expect broken_rule(name, s => s.critiques.put("extra", critique_by(name))) == rule
   }
+}
+
+test "a new critique has at least 10 letters or digits" {
+  rule = "a new critique has at least 10 letters or digits"
+  (text, broken) = each(("Great shot!", rule), ("Great shots", ""))
+  expect broken_rule("di", s => {
+    add_critique(edit s, "di")
+    expect s.critiques.update("di", it => { it.text = text })
+  }) == broken
+
+  var older = sample()
+  edit_critique(edit older, it => { it.text = "ok" })
+  expect broken_from(older, "ann", s => reward_ed(edit s, 1)) == ""
 }
 
 test "a picture counts its critiques" {
