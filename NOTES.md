@@ -7,8 +7,6 @@ SPEC.md is a brief, so these were decided here. The owner may want another answe
   spare accounts can earn credit from themselves, which only rule 3 limits. They can also draw a
   picture and sit on it, which counts as its hearing for 48 hours. And they can fill the server's
   memory, after which it refuses everyone's new pictures and critiques.
-- **Is any text a critique?** Yes, if it isn't just spaces. So "." or an invisible character spends
-  the photographer's credit. The alternative is a least length, or a way to dispute one.
 
 ## Rules that must always hold
 1. I'm never dealt my own picture, or the same picture twice.
@@ -25,6 +23,7 @@ SPEC.md is a brief, so these were decided here. The owner may want another answe
 8. I'm not told whose picture I hold, or who reviews mine, even by a refusal.
 9. Nobody adds a picture while 5 of theirs are under 7 days old, however they close, reopen or race
    their requests.
+10. A refused critique costs neither me nor the reviewer anything.
 
 ## Other rules that a member would notice
 The owner has decided these:
@@ -48,6 +47,10 @@ And these fill gaps in the brief:
 - A picture that every other member has been dealt isn't dealt again until someone joins, even if
   they all ignored it. Rule 1 wins over rule 6.
 - A reviewer who holds a picture may still critique it after it's closed.
+- A critique's letters and digits are Unicode's (categories L and Nd), so `½` and a vowel sign don't
+  count. Nor do the few "letters" that are invisible, combine with another or are emoji.
+- Shorter critiques that were saved before the 10-letter rule are listed and counted, and can be
+  found useful.
 - Finding a critique useful can't be undone, and has no deadline. A paid critique that arrives is
   paid for, useful or not.
 - A deal that was made before credit was added is free.

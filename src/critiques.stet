@@ -5,7 +5,7 @@ import server/http { Created, Reply, Request, Response, SignedIn }
 import server/verbs { Verbs }
 import ./access
 import ./paging { Listing, Wanted }
-import ./state { Critique, CritiqueText, database, State }
+import ./state { Critique, database, NewCritiqueText, State }
 
 pub fn add_routes(edit router: http.Router<Text>) {
   router.write("POST /pictures/:id/critiques", create)
@@ -44,7 +44,7 @@ pub proof fn a_view_names_nobody(id: Text, critique: Critique, other: Text, is_p
     == view(critique.reviewer, id, Critique { ..critique, photographer: other, is_paid })
 }
 
-data NewCritique is Json { text: CritiqueText }
+data NewCritique is Json { text: NewCritiqueText }
 
 fn create(caller: SignedIn<Text>, request: Request, id: Str, new: NewCritique) -> Response {
   database.write(request, caller, (state, tx) => {
@@ -58,7 +58,7 @@ pub fn write(
   reviewer: Str,
   picture_id: Str,
   id: Str,
-  text: CritiqueText,
+  text: NewCritiqueText,
   now: Moment,
 ) -> CritiqueView {
   // A critique that's in time is always accepted, and is saved as it was sent.

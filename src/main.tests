@@ -17,7 +17,7 @@ fn review(reviewer: TestClient, photographer: TestClient) {
 
   // The tests post pictures of their own, which may be ahead in line.
   while not deal_to(reviewer).has(pictures[0]) { _ = critique(reviewer, deal_to(reviewer)[0]) }
-  id = try_critique(reviewer, pictures[0], "Crop it, {photographer.name}.").text_at("id")
+  id = try_critique(reviewer, pictures[0], "Crop it tighter, {photographer.name}.").text_at("id")
   expect mark_useful(photographer, id).status() == 200
 
   // These are closed so that the next pair's set-up isn't dealt them.

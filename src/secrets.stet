@@ -6,7 +6,7 @@ import ./allowance
 import ./credit { Amount, Statement }
 import ./critiques { CritiqueView }
 import ./pictures { NewPicture, PictureView }
-import ./state { Critique, CritiqueText, Deal, Picture, State }
+import ./state { Critique, Deal, NewCritiqueText, Picture, State }
 
 type Answer<T> = reply(T) | refusal(error.Error)
 
@@ -93,7 +93,7 @@ pub fn critiquing_tells_nothing(
   member: Str,
   id: Str,
   new_id: Str,
-  text: CritiqueText,
+  text: NewCritiqueText,
   now: Moment,
 ) -> ProofOnly<Bool> fails nothing {
   claim result

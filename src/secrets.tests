@@ -78,7 +78,7 @@ test "another reviewer of the picture and a host can't tell what a critique says
     _ = worlds.secretly_either(
       owner: ann,
       outsiders: [cy, host, anonymous()],
-      () => try_critique(bo, heron, "Lovely."),
+      () => try_critique(bo, heron, "Lovely light."),
       () => try_critique(bo, heron, "The horizon leans to the left."),
     )
 

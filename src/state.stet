@@ -20,9 +20,14 @@ pub type Credit = Int where 0 <= it <= max_credit
 pub type Caption = Text
   where not unicode.trim(it).is_empty() and it.char_count() <= 500, "must be 1 to 500 characters"
 
+// What's saved may be shorter than a new critique has to be.
 pub type CritiqueText = Text
   where not unicode.trim(it).is_empty() and it.char_count() <= 4_000,
     "must be 1 to 4,000 characters"
+
+pub type NewCritiqueText = Text
+  where letter_count(it) >= 10, "must have at least 10 letters or digits",
+    it.char_count() <= 4_000, "must be at most 4,000 characters"
 
 // Counts the letters and digits, in any script.
 fn letter_count(text: Str) -> Int {
