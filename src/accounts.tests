@@ -1,5 +1,8 @@
 import json
-import server/scenarios { Reply, anonymous, checkpoint, run_command, start }
+import server/scenarios {
+  BodyType, Reply, anonymous, checkpoint, count_writes_containing, fill_in_path, run_command,
+  served_routes, start,
+}
 import ./circle { with_server }
 import ./main
 
@@ -62,5 +65,79 @@ test "without a join code, anyone may join, and any code is ignored" {
     expect try_join("bo").status() == 200 and try_join("cy", "x").status() == 200
     expect anonymous().post("/join", `{"name":"di","password":"di password","code":7}`).status()
       == 200
+  })
+}
+
+// Each differs from the code, in a way that a loose comparison might let pass.
+fn near_misses() -> List<Text> {
+  var misses = [
+    "",
+    " {code}",
+    "{code} ",
+    "{code}\n",
+    "{code}\u{0}",
+    "{code}\u{200b}",
+    code + code,
+  ].map(text => copy text)
+  misses.extend([code.upper_ascii(), code.replace(" ", "+"), code.replace("h", "ｈ")])
+  for at in 0..code.size {
+    misses.extend([copy code[..at], copy code[at + 1..], "{code[..at]}x{code[at + 1..]}"])
+  }
+
+  misses
+}
+
+// This finds each route by itself, so it covers another way in that's added later.
+test "no route makes an account without the exact join code" {
+  with_code(() => {
+    login = `"name":"eve","password":"eve password"`
+    not_text = ["null", "true", "0", "[]", "\{}", "[{json.quote(code)}]"]
+    values = not_text + near_misses().map(miss => json.quote(miss))
+    var attempts = values.map(value => ("\{{login},\"code\":{value}}", BodyType.json))
+    attempts.extend([("\{{login}}", :json), ("\{{login}", :json), ("", :json)])
+    form = "name=eve&password=eve+password"
+    attempts.push((form, :form))
+    for miss in near_misses() {
+      attempts.push(("{form}&code={miss.percent_encode()}", :form))
+    }
+
+    for (body, body_type) in attempts {
+      expect is_uninvited(anonymous().post("/join", body, body_type))
+    }
+
+    for (method, pattern) in served_routes() {
+      for path in fill_in_path(pattern, ["eve"]) {
+        for sent in [none, some("gulls at first light")] {
+          _ = anonymous().call(method, path, login_of("eve", sent))
+        }
+      }
+    }
+
+    // The name is still free.
+    expect anonymous().post("/join", "{form}&code={code.percent_encode()}", :form).status() == 200
+  })
+}
+
+test "no reply, log or file shows the join code" {
+  scenarios.run(main.main, autostart: false, () => {
+    since = checkpoint()
+    start(["JOIN_CODE={code}"])
+    replies = [
+      try_join("ann"),
+      try_join("ann", "{code}!"),
+      try_join("ann", code),
+      try_join("ann", code),
+      try_join("", code),
+      anonymous().post("/login", login_of("ann", code)),
+      anonymous().post("/join?code={code.percent_encode()}", login_of("bo")),
+    ]
+
+    expect replies.map(reply => reply.status()) == [403, 403, 200, 409, 400, 200, 403]
+    expect not replies.any(reply => reply.contains(code))
+    expect since.was_logged("/join") and count_writes_containing("ann") > 0
+    expect not since.output().contains(code) and count_writes_containing(code) == 0
+    since.check_places_reached([("the join code", code)], """
+      the join code: nowhere
+      """)
   })
 }
