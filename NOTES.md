@@ -1,12 +1,9 @@
 # Notes
 
 ## Open questions
-SPEC.md is a brief, so these were decided here. The owner may want another answer.
-
-- **Who may join?** Anyone, and inviting members would be the alternative. As it is, one person with
-  spare accounts can earn credit from themselves, which only rule 3 limits. They can also draw a
-  picture and sit on it, which counts as its hearing for 48 hours. And they can fill the server's
-  memory, after which it refuses everyone's new pictures and critiques.
+- **Should wrong join codes be slowed down?** The ticket gives no limit, and says that a wrong code
+  gets 403, so a stranger may guess as fast as the server answers. A host should choose a code that
+  can't be guessed. The alternative is a 429 after several wrong codes from one address.
 
 ## Rules that must always hold
 1. I'm never dealt my own picture, or the same picture twice.
@@ -24,6 +21,7 @@ SPEC.md is a brief, so these were decided here. The owner may want another answe
 9. Nobody adds a picture while 5 of theirs are under 7 days old, however they close, reopen or race
    their requests.
 10. A refused critique costs neither me nor the reviewer anything.
+11. While there's a join code, nobody joins without it.
 
 ## Other rules that a member would notice
 The owner has decided these:
@@ -54,6 +52,9 @@ And these fill gaps in the brief:
 - Finding a critique useful can't be undone, and has no deadline. A paid critique that arrives is
   paid for, useful or not.
 - A deal that was made before credit was added is free.
+- While there's a join code, `not_invited` comes before any refusal of the name or the password. A
+  code that isn't text, or a body that can't be read, counts as no code.
+- A host who's added by the `ADMIN` settings needs no join code.
 - A new member has no credit.
 - A member may have 20 open pictures, and 10,000 in all. A caption has up to 500 characters, a
   critique 4,000, and a reference 2,000 bytes.

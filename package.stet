@@ -8,6 +8,7 @@ limits src/main.stet
   may edit ($DATA or data) including $MORE_DATA
   // A change that called this would escape the proofs in src/rules.stet.
   nobody may use saved_state.Tx.skip_proof
+  only src/accounts may use settings.Secret.expose
   // Each of these makes an account, so a new way in would have to ask for the join code too.
   only src/accounts may use members.sign_up_by_name
   nobody may use members.sign_up, members.sign_up_and_log_in, members.add_account

@@ -134,7 +134,7 @@ test "no reply, log or file shows the join code" {
 
     expect replies.map(reply => reply.status()) == [403, 403, 200, 409, 400, 200, 403]
     expect not replies.any(reply => reply.contains(code))
-    expect since.was_logged("/join") and count_writes_containing("ann") > 0
+    expect since.was_logged("logged in") and count_writes_containing("ann") > 0
     expect not since.output().contains(code) and count_writes_containing(code) == 0
     since.check_places_reached([("the join code", code)], """
       the join code: nowhere

@@ -21,6 +21,9 @@ import ./state { database }
 
 const host_role = 1
 
+// No route signs anyone up until their request's join code has been checked.
+claim before members.sign_up_by_name(request, _) { accounts.check_invited(request) returned _ }
+
 fn add_routes(edit router: http.Router<Text>) {
   accounts.add_routes(edit router)
   pictures.add_routes(edit router)
@@ -48,7 +51,8 @@ fn main() {
 
   // Check the settings first, since opening the data may upgrade it, and that can't be undone.
   http_config.validate(host)
-  with saved_state.Store = database.open() {
+  door = accounts.Door.from_settings()
+  with saved_state.Store = database.open(), settings.Given = settings.give(door) {
     members.add_admin_from_env("ADMIN_NAME", "ADMIN_PASSWORD", database, role: host_role)
     cores.each(config.core_count(port), _ => {
       http.serve(
