@@ -1,0 +1,52 @@
+// older_data/ was saved by the program as it was at commit b20d711, before the weekly limit and the
+// least length of a critique. Flo posted eight pictures within two seconds, and Bo's critique of
+// the first is "ok".
+import time
+import server/scenarios { TestClient, as_user, checkpoint, move_clock, start, write_file }
+import ./circle { deal_to, is_refused, mark_useful, sign_up, try_post }
+import ./main
+
+with scenarios
+
+const saved = embed "older_data/"
+
+// A scene can't check a real password's hash, so these use the sessions that are in the data.
+fn in_session(name: Str, token: Str) -> TestClient {
+  as_user(name).with_header("authorization", "Bearer {token}")
+}
+
+fn set_clock(to: Str) {
+  move_clock((time.parse(to) else panic("that isn't a time")) - Moment.from_ms(checkpoint().at))
+}
+
+test "older data opens with its short critique, and its eight pictures from one day" {
+  scenarios.run(main.main, autostart: false, () => {
+    for (name, bytes) in saved { write_file("data/{name}", bytes) }
+    set_clock("2027-01-06T15:00:00Z")
+    start([])
+    flo = in_session("flo", "s_e74b512c12a45467a44b233edaad5ba3")
+    bo = in_session("bo", "s_5374879180ebc983e4fdf1505b9bcc3c")
+    listed = flo.get("/pictures")
+    ids = List.filled_by(8, i => listed.text_at("items.{7 - i}.id"))
+
+    critiques = flo.get("/pictures/{ids[0]}/critiques")
+    expect critiques.text_at("items.0.text") == "ok" and listed.int_at("items.7.finished") == 1
+    expect mark_useful(flo, critiques.text_at("items.0.id")).status() == 200
+    expect bo.get("/credit").int_at("balance") == 1
+
+    dealt = ["cy", "di", "ed"].flat_map(name => deal_to(sign_up(name)))
+    expect ids.all(id => dealt.has(id))
+
+    // By the second of these times, her first three are a week old.
+    expect listed.text_at("items.4.posted_at") == "2027-01-06T14:34:51.809Z"
+    for now in ["2027-01-06T16:00:00Z", "2027-01-13T14:34:51.700Z"] {
+      set_clock(now)
+      refused = try_post(flo, "bird-9")
+      expect is_refused(refused, "too_many_this_week")
+      expect refused.text_at("message").contains("2027-01-13T14:34:51.809Z")
+    }
+
+    set_clock("2027-01-13T14:34:51.809Z")
+    expect try_post(flo, "bird-9").status() == 201
+  })
+}
