@@ -51,7 +51,7 @@ fn post_pictures(member: web.Client, number: Int) {
 }
 
 fn review(member: web.Client) {
-  critique = json.encode(NewCritique { text: "📷".repeat(4_000) })
+  critique = json.encode(NewCritique { text: "𠀀".repeat(4_000) })  // a letter of four bytes
   for _ in 0..rounds {
     cards = member.post_json<Hand>("/hand", "\{}").cards
     if cards.size != 3 { panic("a hand isn't full") }
