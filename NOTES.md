@@ -52,8 +52,8 @@ And these fill gaps in the brief:
 - Finding a critique useful can't be undone, and has no deadline. A paid critique that arrives is
   paid for, useful or not.
 - A deal that was made before credit was added is free.
-- While there's a join code, `not_invited` comes before any refusal of the name or the password. A
-  code that isn't text, or a body that can't be read, counts as no code.
+- While there's a join code, `not_invited` comes before any refusal of the name or the password.
+  A code that isn't text, or a body that can't be read, counts as no code.
 - A host who's added by the `ADMIN` settings needs no join code.
 - A new member has no credit.
 - A member may have 20 open pictures, and 10,000 in all. A caption has up to 500 characters, a
