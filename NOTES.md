@@ -1,27 +1,35 @@
 # Notes
 
 ## Open questions
-- **Should wrong join codes be slowed down?** The ticket gives no limit, and says that a wrong code
-  gets 403, so a stranger may guess as fast as the server answers. A host should choose a code that
-  can't be guessed. The alternative is a 429 after several wrong codes from one address.
+- **May a host who has flagged a picture decide another member's flag on it?** The ticket bars a
+  host only from their own flag, so they may. If they uphold the other, their own is upheld with it.
+  The alternative is to hide all of that picture's flags from them, which in a circle with one host
+  would leave nobody to remove it.
 
 ## Rules that must always hold
 1. I'm never dealt my own picture, or the same picture twice.
 2. Among the pictures that a reviewer could be dealt, mine goes before any with equal credit and
-   more critiques, counting both the finished and the pending ones.
+   more critiques, counting both the finished and the pending ones. A struck one is neither.
 3. Nobody can buy my hearing away. If my picture has no critique, finished or pending, it goes
    before every picture that has one, and credit gets no picture ahead of it. It never waits behind
    one with over 3 more than it has.
-4. If I spend credit on a critique that never arrives, I get all of it back.
+4. If I spend credit on a critique that never arrives or is struck, or on a deal that's withdrawn, I
+   get all of it back, exactly once.
 5. I earn one credit for each critique that its recipient finds useful, and in no other way. Nobody
-   else can spend it, and I can't spend it twice.
+   else can spend it, I can't spend it twice, and no flag takes it away.
 6. If a reviewer ignores my picture, it's dealt again.
-7. A critique is read only by its writer and its recipient, and is never lost or rewritten.
-8. I'm not told whose picture I hold, or who reviews mine, even by a refusal.
+7. A critique is read only by its writer and its recipient, and by a host while its flag is open.
+   It's never lost or rewritten.
+8. I'm not told whose picture I hold, or who reviews mine, even by a refusal. No reply tells anyone
+   else, even a host, who posted, wrote or flagged something.
 9. Nobody adds a picture while 5 of theirs are under 7 days old, however they close, reopen or race
    their requests.
 10. A refused critique costs neither me nor the reviewer anything.
 11. While there's a join code, nobody joins without it.
+12. A flag changes no count, hand or credit until a host with no part in it upholds it. A decision
+    is final.
+13. Nobody is dealt a card while 3 of their critiques were struck under 30 days ago.
+14. A removed picture is in no hand, and is never opened again.
 
 ## Other rules that a member would notice
 The owner has decided these:
@@ -38,19 +46,20 @@ The owner has decided these:
 - A member of a small circle may guess who reviewed them, as from the pictures that they're dealt,
   so long as no reply tells them (rule 8).
 - The report counts pictures that were closed with no critique.
+- Wrong join codes aren't limited.
 
 And these fill gaps in the brief:
 - The hosts' report has no names or texts.
 - A reviewer can't pass on a picture, since they could then fish for favorites. They can only wait.
 - A picture that every other member has been dealt isn't dealt again until someone joins, even if
   they all ignored it. Rule 1 wins over rule 6.
-- A reviewer who holds a picture may still critique it after it's closed.
+- A reviewer who holds a picture may still critique it after it's closed, unless it's removed.
 - A critique's letters and digits are Unicode's (categories L and Nd), so `½` and a vowel sign don't
   count. Nor do the few "letters" that are invisible, combine with another or are emoji.
 - Shorter critiques that were saved before the 10-letter rule are listed and counted, and can be
   found useful.
 - Finding a critique useful can't be undone, and has no deadline. A paid critique that arrives is
-  paid for, useful or not.
+  paid for, useful or not, unless it's struck.
 - A deal that was made before credit was added is free.
 - While there's a join code, `not_invited` comes before any refusal of the name or the password.
   A code that isn't text, or a body that can't be read, counts as no code.
@@ -68,4 +77,12 @@ And these fill gaps in the brief:
 - Spaces and non-ASCII letters in a reference are saved as percent escapes, which count toward its
   2,000 bytes. A host has to be in ASCII (`xn--…`).
 - Pictures, critiques and accounts can't be edited or deleted.
+- A flag's refusals come in this order: 400 for its `reason`, 404, `already_flagged`,
+  `found_useful`. A host with a part in a flag gets 404 even once it's decided.
+- A flag that every host has a part in stays open until another host is added.
+- A card that's already past its deadline when its picture is removed counts as ignored, and not as
+  withdrawn. A critique for it gets `too_late`.
+- Putting credit on a removed picture gets `closed`, and closing it changes nothing.
+- A paused member gets `paused` even if their hand is full. A strike that's dated in the future,
+  because the clock was set back, counts until 30 days after its date.
 - A member may have 16 requests open at once, and gets 429 for more.
