@@ -81,3 +81,8 @@ pub fn sign_up_with_credit(name: Str) -> TestClient {
 
   member
 }
+
+// `kind` is "critiques" or "pictures".
+pub fn try_flag(member: TestClient, kind: Str, id: Str, reason: Str = "Pasted") -> Reply {
+  member.post("/{kind}/{id}/flag", json.object().put("reason", reason).finish())
+}

@@ -15,13 +15,16 @@ pub fn add_routes(edit router: http.Router<Text>) {
 }
 
 // It doesn't name its writer, so that they can be honest.
-pub data CritiqueView is Json {
+pub data CritiqueView {
   id: Text,
   picture: Text,
   text: Text,
   written_at: Moment,
   is_useful: Bool,
+  flag: Text?,
 }
+
+pub CritiqueView is Json { writes_null = true }
 
 fn view(member: Str, id: Str, critique: Critique) -> CritiqueView? {
   claim (result is not none) == (member == critique.reviewer or member == critique.photographer)
@@ -33,6 +36,7 @@ fn view(member: Str, id: Str, critique: Critique) -> CritiqueView? {
     text: critique.text,
     written_at: critique.written_at,
     is_useful: critique.is_useful,
+    flag: critique.flag.map(status => copy status.word()),
   }
 }
 
@@ -152,12 +156,19 @@ fn mark_useful(caller: SignedIn<Text>, request: Request, id: Str) -> Response {
 
 // This can't be undone, since the writer may spend the credit at once.
 pub fn find_useful(edit state: State, member: Str, id: Str) -> CritiqueView {
-  claim succeeds == ((old state).critiques.row(id)?.photographer == some(member))
+  claim succeeds
+    == ((old state).critiques.row(id) is some(own)
+      and own.photographer == member
+      and own.flag is none | some(:dismissed))
   claim if succeeds and (old state).critiques.row(id) is some(was) {
     state.balance_of(was.reviewer) == (old state).balance_of(was.reviewer) + Int(not was.is_useful)
   }
 
   var critique = access.received_critique(state, member, id)
+  if critique.is_flagged() {
+    fail error.conflict("You've flagged that critique.", code: "flagged")
+  }
+
   if not critique.is_useful {
     critique.is_useful = true
     state.critiques.put(id, critique)

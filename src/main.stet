@@ -13,6 +13,7 @@ import server/saved_state
 import ./accounts
 import ./credit
 import ./critiques
+import ./flags
 import ./hands
 import ./pictures
 import ./report
@@ -30,6 +31,7 @@ fn add_routes(edit router: http.Router<Text>) {
   hands.add_routes(edit router)
   critiques.add_routes(edit router)
   credit.add_routes(edit router)
+  flags.add_routes(edit router)
   report.add_routes(edit router)
   router.health("/healthz", () => true)
 }

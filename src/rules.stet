@@ -9,7 +9,7 @@ pub State is saved_state.Stored {
 
   fn rules(before: State, after: State, edit tx: Tx) {
     // A new table won't compile until it's listed here. Give it rules too.
-    State { pictures: _, deals: _, critiques: _, wallets: _ } = after
+    State { pictures: _, deals: _, critiques: _, wallets: _, flags: _ } = after
 
     stays = tx.keeps_rule(
       "a picture stays with the member who posted it",
@@ -116,6 +116,19 @@ pub State is saved_state.Stored {
       deals_take_credit(before, after),
     )
     proved require paid
+
+    final = tx.keeps_rule(
+      "a flag is never lost or rewritten, and is decided once",
+      flags_stay(before, after, tx.now),
+    )
+    proved require final
+    entitled = tx.keeps_rule(
+      "a member flags only what was sent to them, and only once",
+      flags_are_own(before, after, tx.user_id),
+    )
+    proved require entitled
+    shown = tx.keeps_rule("a critique follows its flag", critiques_follow_flags(before, after))
+    proved require shown
 
     // These two are only proved. To test them, each write would have to read rows that it doesn't
     // touch.
@@ -263,7 +276,7 @@ inline fn pending_adds_up(before: State, after: State) -> Bool {
 
 inline fn critiques_stay(before: State, after: State) -> Bool {
   after.critiques.all_changes(before.critiques, (_, from, to) => match (from, to) {
-    (some(was), some(new)) => new == Critique { ..was, is_useful: new.is_useful }
+    (some(was), some(new)) => new == Critique { ..was, is_useful: new.is_useful, flag: new.flag }
     (some(_), none) => false
     (none, _) => true
   })
@@ -306,7 +319,8 @@ inline fn finished_adds_up(before: State, after: State) -> Bool {
 inline fn recipients_judge(before: State, after: State, member: Str) -> Bool {
   after.critiques.all_changes(before.critiques, (_, from, to) => match (from, to) {
     (none, some(new)) => not new.is_useful
-    (some(was), some(new)) => new.is_useful and was.photographer == member
+    (some(was), some(new)) =>
+      new.is_useful == was.is_useful or (new.is_useful and was.photographer == member)
     (_, none) => true
   })
 }
@@ -390,4 +404,50 @@ inline fn deals_take_credit(before: State, after: State) -> Bool {
       and picture.credit == was.credit - Int(new.is_paid)
     else => true
   })
+}
+
+// ## Flags
+
+inline fn flags_stay(before: State, after: State, now: Moment) -> Bool {
+  after.flags.all_changes(before.flags, (_, from, to) => match (from, to) {
+    (_, none) => false
+    (none, some(new)) => new.status is :open and new.flagged_at == now
+    (some(was), some(new)) => was.status is :open
+      and (new == Flag { ..was, status: :upheld(now) } or new == Flag { ..was, status: :dismissed })
+  })
+}
+
+inline fn flags_are_own(before: State, after: State, member: Str) -> Bool {
+  after.flags.all_changes(before.flags, (_, from, to) => match (from, to) {
+    (none, some(new)) => new.raised_by == member and match new.subject {
+      :critique(id) => before.critiques.get(id) is some(critique)
+        and critique.photographer == member
+        and critique.flag is none
+    }
+    else => true
+  })
+}
+
+// Whether this change has raised or edited a flag, from and to rows that pass the test.
+inline fn any_flag_changed(before: State, after: State, test: fn(Flag?, Flag) -> Bool) -> Bool {
+  not after.flags.all_changes(before.flags, (_, from, to) => {
+    not (to is some(new) and test(from, new))
+  })
+}
+
+// A critique has a copy of its flag's status, and neither changes without the other.
+inline fn critiques_follow_flags(before: State, after: State) -> Bool {
+  copied = after.flags.all_changes(before.flags, (_, _, to) => {
+    some(Flag { subject: :critique(id), status, .. }) = to else return true
+    after.critiques.get(id) is some(critique) and critique.flag == some(status)
+  })
+
+  caused = after.critiques.all_changes(before.critiques, (id, from, to) => {
+    (was, new) = (from?.flag, to?.flag)
+    was == new or any_flag_changed(before, after, (earlier, flag) => {
+      flag.subject == :critique(id) and earlier?.status == was
+    })
+  })
+
+  copied and caused
 }

@@ -20,6 +20,8 @@ pub type Credit = Int where 0 <= it <= max_credit
 pub type Caption = Text
   where not unicode.trim(it).is_empty() and it.char_count() <= 500, "must be 1 to 500 characters"
 
+pub type Reason = Caption  // why something was flagged
+
 // What's saved may be shorter than a new critique has to be.
 pub type CritiqueText = Text
   where not unicode.trim(it).is_empty() and it.char_count() <= 4_000,
@@ -143,7 +145,12 @@ pub data Critique {
   written_at: Moment,
   is_paid: Bool = false,
   is_useful: Bool = false,
+  flag: FlagStatus? = none,  // Only its recipient may flag it, so it has at most one.
 }
+  // So striking a critique never takes away a credit that its writer has earned.
+  where not is_useful or flag is none | some(:dismissed)
+
+pub fn Critique.is_flagged(self) -> Bool { @flag is some(:open | :upheld(_)) }
 
 pub data CritiqueIndexes { reviewer: store.Index<Text>, picture: store.Index<Text> }
 
@@ -152,6 +159,25 @@ pub CritiqueIndexes is store.Indexes<Text, Critique> {
     @reviewer.add(critique.reviewer)
     @picture.add(critique.picture)
   }
+}
+
+pub type FlagStatus = open | upheld(Moment) | dismissed
+
+pub table FlagStatus.word(self) -> Str {
+  :open      => "open"
+  :upheld(_) => "upheld"
+  :dismissed => "dismissed"
+}
+
+pub type Subject = critique(Text)  // with its id
+
+// A member's request that a host look at something. It's kept for good.
+pub data Flag {
+  raised_by: Text,
+  subject: Subject,
+  reason: Reason,
+  flagged_at: Moment,
+  status: FlagStatus = :open,
 }
 
 // Where each credit that a member has earned is now (credit.stet).
@@ -169,6 +195,7 @@ pub type State {
   pub deals: store.Table<DealKey, Deal, store.InMemory, DealIndexes> = store.Table(),
   pub critiques: store.Table<Text, Critique, store.InMemory, CritiqueIndexes> = store.Table(),
   pub wallets: store.Table<Text, Wallet> = store.Table(),  // by member
+  pub flags: store.Table<Text, Flag> = store.Table(),
 }
 
 pub State is store.Tables

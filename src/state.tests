@@ -384,3 +384,58 @@ test "a first hearing is free, and any other deal takes a credit if there is one
   expect broken_from(staked, "bo", s => add_deal(edit s, "bo")) == ""
   expect broken_from(staked, "bo", add_paid_deal) == rule
 }
+
+fn flag_by(member: Str, subject: Subject) -> Flag {
+  Flag { raised_by: member, subject, reason: "Pasted", flagged_at: noon }
+}
+
+// Flags Ed's critique.
+fn add_flag(edit state: State, member: Str = "ann", id: Str = "flag") {
+  state.flags.put(id, flag_by(member, :critique("ed")))
+  edit_critique(edit state, it => { it.flag = some(:open) })
+}
+
+fn edit_flag(edit state: State, make_edit: fn(edit Flag)) {
+  expect state.flags.update("flag", make_edit)
+}
+
+// The sample, once Ann's flag on Ed's critique has this status.
+fn flagged(status: FlagStatus = :open) -> State {
+  var state = sample()
+  add_flag(edit state)
+  set_status(edit state, status)
+  state
+}
+
+fn set_status(edit state: State, status: FlagStatus) {
+  edit_flag(edit state, it => { it.status = status })
+  edit_critique(edit state, it => { it.flag = status })
+}
+
+test "a flag is never lost or rewritten, and is decided once" {
+  rule = "a flag is never lost or rewritten, and is decided once"
+  expect broken_rule("ann", s => add_flag(edit s), later: 1ms) == rule
+  expect broken_rule("ann", s => {
+    add_flag(edit s)
+    set_status(edit s, :dismissed)
+  }) == rule
+
+  expect broken_from(flagged(), "ann", s => s.flags.remove("flag")) == rule
+  expect broken_from(flagged(), "ann", s => edit_flag(edit s, it => { it.reason = "Rude" })) == rule
+  expect broken_from(flagged(:dismissed), "ann", s => set_status(edit s, :open)) == rule
+}
+
+test "a member flags only what was sent to them, and only once" {
+  rule = "a member flags only what was sent to them, and only once"
+  expect broken_rule("ann", s => add_flag(edit s)) == ""
+  expect broken_rule("ed", s => add_flag(edit s)) == rule
+  expect broken_rule("ed", s => add_flag(edit s, "ed")) == rule
+  expect broken_from(flagged(:dismissed), "ann", s => add_flag(edit s, id: "again")) == rule
+}
+
+test "a critique follows its flag" {
+  rule = "a critique follows its flag"
+  expect broken_rule("ann", s => s.flags.put("flag", flag_by("ann", :critique("ed")))) == rule
+  expect broken_rule("ann", s => edit_critique(edit s, it => { it.flag = some(:open) })) == rule
+  expect broken_from(flagged(), "ann", s => edit_critique(edit s, it => { it.flag = none })) == rule
+}

@@ -1,0 +1,48 @@
+// Raising flags. A flag only asks a host to look, so raising one changes no count, hand or credit.
+import error
+import json { Json }
+import server/http { Created, Reply, Request, Response, SignedIn }
+import server/verbs { Verbs }
+import ./access
+import ./state { database, Flag, Reason, State }
+
+pub fn add_routes(edit router: http.Router<Text>) {
+  router.write("POST /critiques/:id/flag", flag_critique)
+}
+
+data NewFlag is Json { reason: Reason }
+
+// Only hosts see a reason, so it isn't sent back.
+pub data Receipt is Json { id: Text }
+
+fn flag_critique(caller: SignedIn<Text>, request: Request, id: Str, new: NewFlag) -> Response {
+  database.write(request, caller, (state, tx) => {
+    flag_id = tx.new_id()
+    Created(raise_on_critique(edit state, tx.user_id, id, flag_id, new.reason, tx.now)).respond()
+  })
+}
+
+pub fn raise_on_critique(
+  edit state: State,
+  member: Str,
+  critique_id: Str,
+  id: Str,
+  reason: Reason,
+  now: Moment,
+) -> Receipt {
+  var critique = access.received_critique(state, member, critique_id)
+  if critique.flag is not none { fail already_flagged() }
+  if critique.is_useful {
+    fail error.conflict("You found that critique useful.", code: "found_useful")
+  }
+
+  critique.flag = some(:open)
+  state.critiques.put(critique_id, critique)
+  flag = Flag { raised_by: member, subject: :critique(critique_id), reason, flagged_at: now }
+  state.flags.insert(id, flag)
+  Receipt { id }
+}
+
+fn already_flagged() -> error.Error {
+  error.conflict("You've flagged that before.", code: "already_flagged")
+}
