@@ -1,7 +1,7 @@
 // Who may see what. Handlers find rows by an id from outside only through these functions. Someone
 // else's row gets 404, as if it didn't exist.
 import error
-import ./state { Critique, Picture, State }
+import ./state { Critique, Flag, host_role, Picture, State }
 
 pub fn own_picture(state: State, member: Str, id: Str) -> Picture {
   claim if succeeds {
@@ -25,4 +25,19 @@ pub fn received_critique(state: State, member: Str, id: Str) -> Critique {
   critique = error.found(state.critiques.get(id))
   if critique.photographer != member { fail error.not_found() }
   critique
+}
+
+// Whether the member raised the flag, or it's about something of theirs.
+pub fn has_part_in(state: State, member: Str, flag: Flag) -> Bool {
+  member == flag.raised_by or match flag.subject {
+    :critique(id) => may_read(member, state.critique(id))
+  }
+}
+
+// The route has tested the role too, but the rules' proofs can't see that.
+pub fn flag_to_decide(state: State, member: Str, role: Int, id: Str) -> Flag {
+  if role < host_role { fail error.forbidden() }
+  flag = error.found(state.flags.get(id))
+  if has_part_in(state, member, flag) { fail error.not_found() }
+  flag
 }

@@ -1,10 +1,19 @@
 // What the scenes share. They run the real server on a simulated network, disk and clock.
 import json
-import server/scenarios { Reply, TestClient, anonymous, as_user, move_clock, wait }
+import server/scenarios { Reply, TestClient, anonymous, as_user, move_clock, start, wait }
 import ./main
 
 pub fn with_server(scene: fn()) {
   scenarios.run(main.main, settings: ["ADMIN_NAME=host", "ADMIN_PASSWORD=host password"], scene)
+}
+
+// Adds the hosts Hal and Ida, by starting the server with each name.
+pub fn two_hosts() -> (TestClient, TestClient) {
+  for name in ["hal", "ida"] {
+    start(["ADMIN_NAME={name}", "ADMIN_PASSWORD={name} password"])
+  }
+
+  (log_in("hal"), log_in("ida"))
 }
 
 pub fn sign_up(name: Str) -> TestClient {
@@ -85,4 +94,14 @@ pub fn sign_up_with_credit(name: Str) -> TestClient {
 // `kind` is "critiques" or "pictures".
 pub fn try_flag(member: TestClient, kind: Str, id: Str, reason: Str = "Pasted") -> Reply {
   member.post("/{kind}/{id}/flag", json.object().put("reason", reason).finish())
+}
+
+// Raises a raise_flag, and returns its id.
+pub fn raise_flag(member: TestClient, kind: Str, id: Str) -> Text {
+  try_flag(member, kind, id).text_at("id")
+}
+
+// `action` is "uphold" or "dismiss".
+pub fn try_deciding(host: TestClient, id: Str, action: Str) -> Reply {
+  host.post("/flags/{id}/{action}", "")
 }

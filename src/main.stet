@@ -13,14 +13,13 @@ import server/saved_state
 import ./accounts
 import ./credit
 import ./critiques
+import ./decisions
 import ./flags
 import ./hands
 import ./pictures
 import ./report
 import ./secrets
-import ./state { database }
-
-const host_role = 1
+import ./state { database, host_role }
 
 // No route signs anyone up until their request's join code has been checked.
 claim before members.sign_up_by_name(request, _) { accounts.check_invited(request) returned _ }
@@ -32,6 +31,7 @@ fn add_routes(edit router: http.Router<Text>) {
   critiques.add_routes(edit router)
   credit.add_routes(edit router)
   flags.add_routes(edit router)
+  decisions.add_routes(edit router)
   report.add_routes(edit router)
   router.health("/healthz", () => true)
 }

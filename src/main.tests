@@ -4,21 +4,30 @@ import server/access_test { Customer }
 import server/request_search
 import server/scenarios { TestClient, wait }
 import ./circle {
-  critique, deal_to, log_in, mark_useful, post, sign_up, spend, try_critique, try_post, with_server,
+  critique, deal_to, log_in, mark_useful, post, sign_up, spend, try_critique, try_flag, try_post,
+  with_server,
 }
 
 with scenarios
 
-// The reviewer critiques one of the photographer's pictures.
+// The tests post pictures of their own, which may be ahead in line.
+fn draw_until(reviewer: TestClient, picture: Str) {
+  while not deal_to(reviewer).has(picture) { _ = critique(reviewer, deal_to(reviewer)[0]) }
+}
+
+// The reviewer critiques the photographer's pictures.
 fn review(reviewer: TestClient, photographer: TestClient) {
   pictures = ["heron", "gull"].map(bird => post(photographer, "{photographer.name}-{bird}"))
 
   _ = spend(photographer, pictures[0], 1)  // The second of the pair has earned this.
 
-  // The tests post pictures of their own, which may be ahead in line.
-  while not deal_to(reviewer).has(pictures[0]) { _ = critique(reviewer, deal_to(reviewer)[0]) }
+  draw_until(reviewer, pictures[0])
   id = try_critique(reviewer, pictures[0], "Crop it tighter, {photographer.name}.").text_at("id")
   expect mark_useful(photographer, id).status() == 200
+
+  // One flag is left open for a host to decide.
+  draw_until(reviewer, pictures[1])
+  _ = try_flag(photographer, "critiques", critique(reviewer, pictures[1]))
 
   // These are closed so that the next pair's set-up isn't dealt them.
   for picture in pictures { _ = photographer.post("/pictures/{picture}/close", "") }
@@ -32,7 +41,7 @@ fn set_up_pair(name: Str) -> Customer {
   Customer {
     people: [member, friend],
     staff: [log_in("host")],
-    staff_only: ["/report"],
+    staff_only: ["/report", "/flags/*"],
     leavers: [(spare, spare.new_request("POST", "/logout", ""))],
   }
 }

@@ -127,6 +127,11 @@ pub State is saved_state.Stored {
       flags_are_own(before, after, tx.user_id),
     )
     proved require entitled
+    impartial = tx.keeps_rule(
+      "only a host with no part in a flag decides it",
+      hosts_decide(before, after, tx.user_id, tx.role),
+    )
+    proved require impartial
     shown = tx.keeps_rule("a critique follows its flag", critiques_follow_flags(before, after))
     proved require shown
 
@@ -426,6 +431,21 @@ inline fn flags_are_own(before: State, after: State, member: Str) -> Bool {
     }
     else => true
   })
+}
+
+inline fn hosts_decide(before: State, after: State, member: Str, role: Int) -> Bool {
+  after.flags.all_changes(before.flags, (_, from, _) => {
+    was = from else return true
+    role >= 1 and is_impartial(before, member, was)
+  })
+}
+
+pub inline fn is_impartial(state: State, member: Str, flag: Flag) -> Bool {
+  flag.raised_by != member and match flag.subject {
+    :critique(id) => state.critiques.get(id) is some(critique)
+      and critique.reviewer != member
+      and critique.photographer != member
+  }
 }
 
 // Whether this change has raised or edited a flag, from and to rows that pass the test.

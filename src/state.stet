@@ -10,6 +10,8 @@ import ./pairs
 import ./references { address_of }
 import ./turns
 
+pub const host_role = 1
+
 pub const hand_size = 3
 pub const time_to_critique = 48h
 pub const time_to_wait = 7 * 24h  // how long credit waits on a picture for a reviewer
@@ -180,6 +182,12 @@ pub data Flag {
   status: FlagStatus = :open,
 }
 
+pub data FlagIndexes { is_open: store.Index<Bool> }
+
+pub FlagIndexes is store.Indexes<Text, Flag> {
+  fn add_keys(edit self, _id: Text, flag: Flag) { @is_open.add(flag.status is :open) }
+}
+
 // Where each credit that a member has earned is now (credit.stet).
 pub data Wallet { earned: Size = 0, waiting: Size = 0, held: Size = 0, spent: Size = 0 }
   where waiting + held + spent <= earned
@@ -195,7 +203,7 @@ pub type State {
   pub deals: store.Table<DealKey, Deal, store.InMemory, DealIndexes> = store.Table(),
   pub critiques: store.Table<Text, Critique, store.InMemory, CritiqueIndexes> = store.Table(),
   pub wallets: store.Table<Text, Wallet> = store.Table(),  // by member
-  pub flags: store.Table<Text, Flag> = store.Table(),
+  pub flags: store.Table<Text, Flag, store.InMemory, FlagIndexes> = store.Table(),
 }
 
 pub State is store.Tables
@@ -205,6 +213,10 @@ pub const database = saved_state.Database<State>.new()
 // For an id that came from another row.
 pub fn State.picture(self, id: Str) -> Picture {
   @pictures.get(id) else panic("a picture is never removed")
+}
+
+pub fn State.critique(self, id: Str) -> Critique {
+  @critiques.get(id) else panic("a critique is never removed")
 }
 
 pub fn State.deal(self, key: DealKey) -> Deal? {

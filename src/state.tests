@@ -64,8 +64,9 @@ fn broken_from(
   member: Str,
   make_edit: fn(edit State),
   later: Duration = 0s,
+  role: Int = 0,
 ) -> Text {
-  var after = copy before, tx = saved_state.fake_tx(member, noon + later)
+  var after = copy before, tx = saved_state.fake_tx(member, noon + later, role)
   make_edit(edit after)
   saved_state.run_rules(before, after, edit tx)
   if tx.broken_rule is some(broken) { "{broken.text()}" } else { "" }
@@ -433,9 +434,21 @@ test "a member flags only what was sent to them, and only once" {
   expect broken_from(flagged(:dismissed), "ann", s => add_flag(edit s, id: "again")) == rule
 }
 
+fn broken_by_host(before: State, make_edit: fn(edit State), host: Str = "hal") -> Text {
+  broken_from(before, host, make_edit, role: 1)
+}
+
+test "only a host with no part in a flag decides it" {
+  rule = "only a host with no part in a flag decides it"
+  expect broken_by_host(flagged(), s => set_status(edit s, :dismissed)) == ""
+  expect broken_from(flagged(), each("bo", ""), s => set_status(edit s, :dismissed)) == rule
+  expect broken_by_host(flagged(), s => set_status(edit s, :dismissed), each("ann", "ed")) == rule
+}
+
 test "a critique follows its flag" {
   rule = "a critique follows its flag"
   expect broken_rule("ann", s => s.flags.put("flag", flag_by("ann", :critique("ed")))) == rule
   expect broken_rule("ann", s => edit_critique(edit s, it => { it.flag = some(:open) })) == rule
   expect broken_from(flagged(), "ann", s => edit_critique(edit s, it => { it.flag = none })) == rule
+  expect broken_by_host(flagged(), s => edit_flag(edit s, it => { it.status = :dismissed })) == rule
 }
