@@ -79,10 +79,16 @@ pub fn spend(member: TestClient, picture: Str, amount: Int) -> Reply {
   member.post("/pictures/{picture}/credit", json.object().put("amount", amount).finish())
 }
 
-// Returns a new member with 3 credits. Call it before any picture is open.
-pub fn sign_up_with_credit(name: Str) -> TestClient {
+// The member's balance, and then what's waiting, held and spent.
+pub fn credit_of(member: TestClient) -> List<Int> {
+  reply = member.get("/credit")
+  ["balance", "waiting", "held", "spent"].map(name => reply.int_at(name))
+}
+
+// Returns a new member with up to 3 credits. Call it before any picture is open.
+pub fn sign_up_with_credit(name: Str, credits: Int = 3) -> TestClient {
   (member, admirer) = (sign_up(name), sign_up("{name}-admirer"))
-  for i in 0..3 { _ = post(admirer, "{name}-admirer-{i}") }
+  for i in 0..credits { _ = post(admirer, "{name}-admirer-{i}") }
   for picture in deal_to(member) {
     _ = mark_useful(admirer, critique(member, picture))
     _ = admirer.post("/pictures/{picture}/close", "")

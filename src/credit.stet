@@ -2,8 +2,8 @@
 //
 // A credit starts in its owner's balance. They put it on one of their pictures, where
 // it's *waiting*. A first hearing is free, but the credit goes with the picture's next deal after
-// that, and is *held*. It's *spent* if the critique arrives. By every other road, it goes back to
-// the balance.
+// that, and is *held*. It's *spent* if the critique arrives, unless a host then strikes that. By
+// every other road, it goes back to the balance.
 import error
 import json { Json }
 import server/http { Request, Response, SignedIn }

@@ -1,7 +1,7 @@
 import tasks
-import server/scenarios { TestClient, day }
+import server/scenarios { day }
 import ./circle {
-  critique, deal_to, is_refused, mark_useful, pass_time, post, post_heard, sign_up,
+  credit_of, critique, deal_to, is_refused, mark_useful, pass_time, post, post_heard, sign_up,
   sign_up_with_credit, spend, try_critique, with_server,
 }
 
@@ -21,12 +21,6 @@ test "a critique earns one credit, once its recipient finds it useful" {
     expect bo.get("/credit").int_at("earned") == 1 and ann.get("/credit").int_at("earned") == 0
     expect bo.get("/critiques").json_at("items.0.is_useful") == "true"
   })
-}
-
-// The member's balance, and then what's waiting, held and spent.
-fn credit_of(member: TestClient) -> List<Int> {
-  reply = member.get("/credit")
-  ["balance", "waiting", "held", "spent"].map(name => reply.int_at(name))
 }
 
 test "credit is spent on a critique that arrives, and returned for one that doesn't" {

@@ -9,6 +9,7 @@ import ./state { database, Flag, FlagStatus, State }
 
 pub fn add_routes(edit router: http.Router<Text>) {
   router.read("GET /flags", list)
+  router.write("POST /flags/:id/uphold", uphold)
   router.write("POST /flags/:id/dismiss", dismiss)
 }
 
@@ -60,6 +61,12 @@ fn open_flags(state: State, host: Str, wanted: Wanted) -> Listing<FlagView> {
 // The flag is no longer open, so this has none of what it was about.
 pub data Decision is Json { id: Text, status: Text }
 
+fn uphold(caller: Staff<Text>, request: Request, id: Str) -> Response {
+  database.write(request, caller, (state, tx) => {
+    http.json_of(200, decide(edit state, tx.user_id, tx.role, id, :upheld(tx.now)))
+  })
+}
+
 fn dismiss(caller: Staff<Text>, request: Request, id: Str) -> Response {
   database.write(request, caller, (state, tx) => {
     http.json_of(200, decide(edit state, tx.user_id, tx.role, id, :dismissed))
@@ -87,4 +94,13 @@ fn decide_critique(edit state: State, id: Str, verdict: Verdict) {
   if critique.flag is not some(:open) { panic("a critique follows its flag") }
   critique.flag = verdict
   state.critiques.put(id, critique)
+  if not critique.is_struck() { return }
+
+  // Its deal is left alone, so it's still a recent review, and its writer isn't dealt it again.
+  var picture = state.picture(critique.picture)
+  picture.finished -= 1
+  state.pictures.put(critique.picture, picture)
+  if critique.is_paid {
+    state.edit_wallet(critique.photographer, wallet => { wallet.spent -= 1 })
+  }
 }

@@ -1,7 +1,8 @@
-import server/scenarios { Reply, anonymous, stored_rows }
+import tasks
+import server/scenarios { Reply, anonymous, kill, start }
 import ./circle {
-  critique, deal_to, try_deciding, raise_flag, is_refused, mark_useful, post, sign_up, try_critique,
-  try_flag, two_hosts, with_server,
+  credit_of, critique, deal_to, is_refused, mark_useful, post, raise_flag, sign_up,
+  sign_up_with_credit, spend, try_critique, try_deciding, try_flag, two_hosts, with_server,
 }
 
 with scenarios
@@ -23,7 +24,9 @@ test "a host reads a flagged critique, and dismisses the flag" {
     expect anonymous().get("/flags").status() == 401
     for member in [ann, bo, cy] {
       expect member.get("/flags").status() == 403
-      expect try_deciding(member, id, "dismiss").status() == 403
+      for action in ["uphold", "dismiss"] {
+        expect try_deciding(member, id, action).status() == 403
+      }
     }
 
     // This is the whole reply, so it has no name, no member's id and nothing of Cy's.
@@ -41,7 +44,10 @@ test "a host reads a flagged critique, and dismisses the flag" {
     expect dismissed.status() == 200
     expect dismissed.body == `{"id":"` + id + `","status":"dismissed"}`
     expect ids_in(hal.get("/flags")) == []
-    expect is_refused(try_deciding(hal, id, "dismiss"), "already_decided")
+    for action in ["uphold", "dismiss"] {
+      expect is_refused(try_deciding(hal, id, action), "already_decided")
+    }
+
     expect ann.get("/pictures/{heron}/critiques").text_at("items.1.flag") == "dismissed"
     expect bo.get("/critiques").text_at("items.0.flag") == "dismissed"
     expect ann.get("/pictures/{heron}").int_at("finished") == 2
@@ -73,5 +79,76 @@ test "flags are listed in pages, newest first, without those that the host has a
     expect try_deciding(hal, ids[0], "dismiss").status() == 404
     expect try_deciding(ida, ids[0], "dismiss").status() == 200
     expect try_deciding(hal, ids[0], "dismiss").status() == 404
+  })
+}
+
+test "a struck critique is still listed, and its picture is due a first hearing again" {
+  with_server(() => {
+    (hal, _) = two_hosts()
+    (ann, bo, cy, di) = (sign_up("ann"), sign_up("bo"), sign_up("cy"), sign_up("di"))
+    older = ["gull", "tern", "wren"].map(name => post(di, name))
+    heron = post(ann, "heron")
+    for picture in deal_to(bo) { _ = critique(bo, picture) }
+    for picture in deal_to(bo) { _ = critique(bo, picture) }
+    pasted = ann.get("/pictures/{heron}/critiques").text_at("items.0.id")
+    id = raise_flag(ann, "critiques", pasted)
+    expect try_deciding(hal, id, "uphold").body == `{"id":"` + id + `","status":"upheld"}`
+
+    expect ann.get("/pictures/{heron}").int_at("finished") == 0
+    expect ann.get("/pictures/{heron}/critiques").text_at("items.0.flag") == "upheld"
+    written = bo.get("/critiques")
+    expect written.text_at("items.1.id") == pasted and written.text_at("items.1.flag") == "upheld"
+    expect is_refused(mark_useful(ann, pasted), "flagged")
+    expect is_refused(try_critique(bo, heron), "already_critiqued")
+
+    report = hal.get("/report")
+    expect report.int_at("deals.finished") == 3 and report.int_at("deals.struck") == 1
+    expect report.int_at("pictures.without_any") == 1
+    expect deal_to(bo) == [] and deal_to(cy) == [older[0], older[1], heron]
+  })
+}
+
+test "a struck critique's credit comes back once, however many hosts uphold its flag" {
+  set_time_limit(120s)
+  with_server(() => {
+    (hal, ida) = two_hosts()
+    (ann, bo, cy) = (sign_up_with_credit("ann", 2), sign_up("bo"), sign_up("cy"))
+    heron = post(ann, "heron")
+    _ = deal_to(bo)
+    free = raise_flag(ann, "critiques", critique(bo, heron))
+    _ = spend(ann, heron, 2)
+    _ = deal_to(cy)
+    paid = raise_flag(ann, "critiques", critique(cy, heron))
+    expect credit_of(ann) == [0, 1, 0, 1]
+
+    hosts = [hal, ida]
+    replies =
+      simulate(only: [], () => tasks.map_index(2, i => try_deciding(hosts[i], paid, "uphold")))
+    expect replies.count(reply => reply.status() == 200) == 1
+    expect replies.count(reply => is_refused(reply, "already_decided")) == 1
+    expect credit_of(ann) == [1, 1, 0, 0]
+    expect try_deciding(hal, free, "uphold").status() == 200 and credit_of(ann) == [1, 1, 0, 0]
+
+    // This is a first hearing again, so it's free.
+    expect deal_to(sign_up("di")) == [heron] and credit_of(ann) == [1, 1, 0, 0]
+    kill()
+    start([])
+    expect credit_of(ann) == [1, 1, 0, 0] and hal.get("/report").int_at("deals.struck") == 2
+    expect is_refused(try_deciding(ida, paid, "uphold"), "already_decided")
+  })
+}
+
+test "a paid deal stays paid when the free critique before it is struck" {
+  with_server(() => {
+    (hal, _) = two_hosts()
+    (ann, bo, cy) = (sign_up_with_credit("ann", 1), sign_up("bo"), sign_up("cy"))
+    heron = post(ann, "heron")
+    _ = deal_to(bo)
+    id = raise_flag(ann, "critiques", critique(bo, heron))
+    _ = spend(ann, heron, 1)
+    _ = deal_to(cy)
+    expect try_deciding(hal, id, "uphold").status() == 200 and credit_of(ann) == [0, 0, 1, 0]
+    _ = critique(cy, heron)
+    expect credit_of(ann) == [0, 0, 0, 1]
   })
 }

@@ -1,5 +1,7 @@
 import server/scenarios { TestClient, day }
-import ./circle { critique, deal_to, pass_time, post, sign_up, with_server }
+import ./circle {
+  critique, deal_to, log_in, pass_time, post, raise_flag, sign_up, try_deciding, with_server,
+}
 
 with scenarios
 
@@ -34,6 +36,18 @@ test "pending critiques count toward a rest, and ignored ones don't" {
     expect deal_to(ann) == []
     pass_time(48h)
     expect deal_to(ann) == [gull]
+  })
+}
+
+test "a struck critique still counts toward a rest" {
+  with_server(() => {
+    (ann, bo) = (sign_up("ann"), sign_up("bo"))
+    review_three(ann, bo)
+    review_three(bo, ann)
+    id = raise_flag(ann, "critiques", bo.get("/critiques").text_at("items.0.id"))
+    expect try_deciding(log_in("host"), id, "uphold").status() == 200
+    _ = (post(ann, "heron"), post(bo, "gull"))
+    expect deal_to(ann) == [] and deal_to(bo) == []
   })
 }
 

@@ -312,7 +312,7 @@ inline fn finished_adds_up(before: State, after: State) -> Bool {
   after.critiques.totals_match(
     before.critiques,
     key: critique => critique.picture,
-    amount: _ => 1,
+    amount: critique => if critique.flag is some(:upheld(_)) { 0 } else { 1 },
     totals: after.pictures,
     totals_before: before.pictures,
     total: picture => picture.finished,
@@ -341,7 +341,8 @@ inline fn earned_adds_up(before: State, after: State) -> Bool {
   )
 }
 
-// An ignored deal is in none of these totals, so its credit can't stay out of the balance.
+// An ignored deal and a struck critique are in none of these totals, so their credit can't stay out
+// of the balance.
 inline fn credit_adds_up(before: State, after: State) -> Bool {
   waiting = after.pictures.totals_match(
     before.pictures,
@@ -362,7 +363,11 @@ inline fn credit_adds_up(before: State, after: State) -> Bool {
   spent = after.critiques.totals_match(
     before.critiques,
     key: critique => critique.photographer,
-    amount: critique => if critique.is_paid { 1 } else { 0 },
+    amount: critique => if critique.is_paid and critique.flag is not some(:upheld(_)) {
+      1
+    } else {
+      0
+    },
     totals: after.wallets,
     totals_before: before.wallets,
     total: wallet => wallet.spent,

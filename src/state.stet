@@ -66,7 +66,7 @@ pub data Picture {
   caption: Caption,
   posted_at: Moment,
   is_open: Bool = true,            // Only an open picture is dealt.
-  finished: Size = 0,              // how many critiques it has had
+  finished: Size = 0,              // how many critiques it has had, less those struck
   pending: Size = 0,               // how many hands it's in
   credit: Credit = 0,              // what's waiting to go with its next deals
   credit_ends_at: Moment? = none,  // when that's returned
@@ -145,7 +145,7 @@ pub data Critique {
   photographer: Text,
   text: CritiqueText,
   written_at: Moment,
-  is_paid: Bool = false,
+  is_paid: Bool = false,  // as its deal was, even if the credit has since been returned
   is_useful: Bool = false,
   flag: FlagStatus? = none,  // Only its recipient may flag it, so it has at most one.
 }
@@ -154,12 +154,20 @@ pub data Critique {
 
 pub fn Critique.is_flagged(self) -> Bool { @flag is some(:open | :upheld(_)) }
 
-pub data CritiqueIndexes { reviewer: store.Index<Text>, picture: store.Index<Text> }
+// A struck critique is kept and listed, but it doesn't count as finished and isn't paid for.
+pub fn Critique.is_struck(self) -> Bool { @flag is some(:upheld(_)) }
+
+pub data CritiqueIndexes {
+  reviewer: store.Index<Text>,
+  picture: store.Index<Text>,
+  struck_on: store.Index<Text>,
+}
 
 pub CritiqueIndexes is store.Indexes<Text, Critique> {
   fn add_keys(edit self, _id: Text, critique: Critique) {
     @reviewer.add(critique.reviewer)
     @picture.add(critique.picture)
+    if critique.is_struck() { @struck_on.add(critique.picture) }
   }
 }
 

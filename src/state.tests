@@ -452,3 +452,26 @@ test "a critique follows its flag" {
   expect broken_from(flagged(), "ann", s => edit_critique(edit s, it => { it.flag = none })) == rule
   expect broken_by_host(flagged(), s => edit_flag(edit s, it => { it.status = :dismissed })) == rule
 }
+
+fn strike(edit state: State) {
+  set_status(edit state, :upheld(noon))
+  edit_heron(edit state, it => { it.finished -= 1 })
+}
+
+test "a critique stops counting, and is refunded, just when it's struck" {
+  expect broken_by_host(flagged(), strike) == ""
+  expect broken_by_host(flagged(), s => set_status(edit s, :upheld(noon)))
+    == "a picture counts its critiques"
+  expect broken_from(flagged(), "hal", strike, later: 1ms, role: 1)
+    == "a flag is never lost or rewritten, and is decided once"
+
+  var paid = flagged()
+  edit_critique(edit paid, it => { it.is_paid = true })
+  paid.wallets.put("ann", Wallet { earned: 3, held: 1, spent: 2 })
+  (is_upheld, refund) = (each(true, false), each(0, 1, 2))
+  rule = "credit is out of a balance only while a critique may come, or has"
+  expect broken_by_host(paid, s => {
+    if is_upheld { strike(edit s) } else { set_status(edit s, :dismissed) }
+    s.edit_wallet("ann", it => { it.spent -= refund })
+  }) == if refund == Int(is_upheld) { "" } else { rule }
+}
