@@ -2,7 +2,7 @@
 // new picture goes to the front of the line, so without this, one member could take every deal.
 import error
 import ./state { Picture, State }
-import ./tally { list_has_size_of, once_each, same_keys_same_size }
+import ./tally { list_has_size_of, nth_latest, once_each, same_keys_same_size }
 
 const max_per_week = 5
 const week = 7 * 24h
@@ -71,16 +71,7 @@ pub fn fifth_newest_after(state: State, member: Str, since: Moment) -> Moment? {
     }
   }
 
-  dates = dates_after(state, member, since).sorted()
-  at = dates.size - max_per_week
-  if at < 0 { return none }
-  prove every later: Moment {
-    (dates.count(date => date > later) >= 5) == (dates[at] > later)
-  } by {
-    later_dates_come_last(dates, at, later)
-  }
-
-  dates[at]
+  nth_latest(dates_after(state, member, since), max_per_week)
 }
 
 fn dates_after(state: State, member: Str, since: Moment) -> List<Moment> {
@@ -102,14 +93,6 @@ fn dates_after(state: State, member: Str, since: Moment) -> List<Moment> {
   }
 
   dates
-}
-
-proof fn later_dates_come_last(dates: [Moment], at: Int, later: Moment) {
-  require dates.is_sorted(), 0 <= at < dates.size
-  claim (dates.count(date => date > later) >= dates.size - at) == (dates[at] > later)
-  decreases dates.size
-
-  if at < dates.size - 1 { later_dates_come_last(dates[..dates.size - 1], at, later) }
 }
 
 pub proof fn a_post_counts_once(before: State, after: State, id: Text, member: Str, since: Moment) {
