@@ -1,6 +1,9 @@
 // What the scenes share. They run the real server on a simulated network, disk and clock.
 import json
-import server/scenarios { Reply, TestClient, anonymous, as_user, move_clock, start, wait }
+import time
+import server/scenarios {
+  Reply, TestClient, anonymous, as_user, checkpoint, move_clock, start, wait,
+}
 import ./main
 
 pub fn with_server(scene: fn()) {
@@ -69,6 +72,10 @@ pub fn post_heard(member: TestClient, reference: Str) -> Text {
 pub fn pass_time(duration: Duration) {
   move_clock(duration)
   wait(3s)
+}
+
+pub fn set_clock(to: Str) {
+  move_clock((time.parse(to) else panic("that isn't a time")) - Moment.from_ms(checkpoint().at))
 }
 
 pub fn mark_useful(recipient: TestClient, id: Str) -> Reply {

@@ -7,6 +7,7 @@ import server/jobs
 import server/verbs { Verbs }
 import ./dealing
 import ./pairs
+import ./strikes
 import ./turns
 import ./state { database, Deal, DealKey, hand_size, Outcome, Picture, State, time_to_critique }
 
@@ -65,6 +66,7 @@ fn show(caller: SignedIn<Text>, request: Request) -> Hand {
 
 fn draw(caller: SignedIn<Text>, request: Request) -> Response {
   database.write(request, caller, (state, tx) => {
+    strikes.check_not_paused(state, tx.user_id, tx.now)
     fill_hand(edit state, tx.user_id, tx.now)
     http.json_of(200, hand_of(state, tx.user_id))
   })

@@ -1,9 +1,8 @@
 // older_data/ was saved by the program as it was at commit b20d711, before the weekly limit and the
 // least length of a critique. Flo posted eight pictures within two seconds, and Bo's critique of
 // the first is "ok".
-import time
-import server/scenarios { TestClient, as_user, checkpoint, move_clock, start, write_file }
-import ./circle { deal_to, is_refused, mark_useful, sign_up, try_post }
+import server/scenarios { TestClient, as_user, start, write_file }
+import ./circle { deal_to, is_refused, mark_useful, set_clock, sign_up, try_post }
 import ./main
 
 with scenarios
@@ -13,10 +12,6 @@ const saved = embed "older_data/"
 // A scene can't check a real password's hash, so these use the sessions that are in the data.
 fn in_session(name: Str, token: Str) -> TestClient {
   as_user(name).with_header("authorization", "Bearer {token}")
-}
-
-fn set_clock(to: Str) {
-  move_clock((time.parse(to) else panic("that isn't a time")) - Moment.from_ms(checkpoint().at))
 }
 
 test "older data opens with its short critique, and its eight pictures from one day" {

@@ -53,6 +53,11 @@ pub State is saved_state.Stored {
       pairs_rest(before, after, tx.user_id, tx.now),
     )
     proved require rested
+    unpaused = tx.keeps_rule(
+      "a member with 3 strikes in 30 days is dealt nothing",
+      pauses_hold(before, after, tx.user_id, tx.now),
+    )
+    proved require unpaused
     due = tx.keeps_rule(
       "a deal is due 48 hours after it's made",
       deals_fall_due(before, after, tx.now),
@@ -245,6 +250,11 @@ inline fn pairs_rest(before: State, after: State, member: Str, now: Moment) -> B
       or (history.received.get(new.photographer) else 0) < 3
     else => true
   })
+}
+
+inline fn pauses_hold(before: State, after: State, member: Str, now: Moment) -> Bool {
+  deals_nothing = after.deals.all_changes(before.deals, (_, from, _) => from is not none)
+  deals_nothing or strikes.ids_after(before, member, now - 30 * 24h).size < 3
 }
 
 // `deals_stay` keeps both times from changing afterward.

@@ -8,6 +8,7 @@ import server/store
 import ./allowance
 import ./pairs
 import ./references { address_of }
+import ./strikes
 import ./turns
 
 pub const host_role = 1
@@ -161,13 +162,17 @@ pub data CritiqueIndexes {
   reviewer: store.Index<Text>,
   picture: store.Index<Text>,
   struck_on: store.Index<Text>,
+  strikes: store.Index<(Text, Moment)>,
 }
 
 pub CritiqueIndexes is store.Indexes<Text, Critique> {
   fn add_keys(edit self, _id: Text, critique: Critique) {
     @reviewer.add(critique.reviewer)
     @picture.add(critique.picture)
-    if critique.is_struck() { @struck_on.add(critique.picture) }
+    if critique.flag is some(:upheld(at)) {
+      @struck_on.add(critique.picture)
+      @strikes.add((critique.reviewer, at))
+    }
   }
 }
 

@@ -226,6 +226,28 @@ test "a resting pair aren't dealt to each other" {
   expect broken_from(pair(3, 3, 14 * 24h), "bo", s => deal_birds(edit s, "bo", [6])) == ""
 }
 
+// This many of Bo's critiques have been struck.
+fn struck(count: Int, ago: Duration) -> State {
+  var state = sample()
+  for i in 0..count {
+    state.critiques.put("old-{i}", Critique {
+      ..critique_by("bo"),
+      flag: some(:upheld(noon - ago)),
+    })
+  }
+
+  state
+}
+
+test "a member with 3 strikes in 30 days is dealt nothing" {
+  rule = "a member with 3 strikes in 30 days is dealt nothing"
+  ago = each(0s, 30 * 24h - 1ms, -24h * 365)
+  expect broken_from(struck(2, ago), "bo", s => add_deal(edit s, "bo")) == ""
+  expect broken_from(struck(3, ago), "bo", s => add_deal(edit s, "bo")) == rule
+  expect broken_from(struck(3, ago), "cy", s => add_deal(edit s, "cy")) == ""
+  expect broken_from(struck(3, 30 * 24h), "bo", s => add_deal(edit s, "bo")) == ""
+}
+
 test "a deal is due 48 hours after it's made" {
   rule = "a deal is due 48 hours after it's made"
   (made, due) = each((0h, 48h + 1ms), (0h, 48h - 1ms), (0h, 24h * 36_500), (-1h, 48h), (1h, 49h))
