@@ -27,10 +27,17 @@ pub fn received_critique(state: State, member: Str, id: Str) -> Critique {
   critique
 }
 
+// A card that's past its deadline is gone, even if the job hasn't taken it back yet.
+pub fn check_holds_card(state: State, member: Str, picture: Str, now: Moment) {
+  deal = error.found(state.deal((member, picture)))
+  if deal.outcome is not :pending or now >= deal.due_at { fail error.not_found() }
+}
+
 // Whether the member raised the flag, or it's about something of theirs.
 pub fn has_part_in(state: State, member: Str, flag: Flag) -> Bool {
   member == flag.raised_by or match flag.subject {
     :critique(id) => may_read(member, state.critique(id))
+    :picture(id) => member == state.picture(id).photographer
   }
 }
 

@@ -30,13 +30,15 @@ FlagView is Json { writes_null = true }
 
 fn view(state: State, host: Str, id: Str, flag: Flag) -> FlagView? {
   if flag.status is not :open or access.has_part_in(state, host, flag) { return none }
-  (kind, picture, text) = match flag.subject {
+  (kind, picture_id, text): (Kind, Text, Text?) = match flag.subject {
+    :picture(picture_id) => (:picture, picture_id, none)
     :critique(critique_id) => {
       critique = state.critique(critique_id)
-      (Kind.critique, state.picture(critique.picture), some(critique.text))
+      (:critique, critique.picture, critique.text)
     }
   }
 
+  picture = state.picture(picture_id)
   FlagView {
     id,
     kind,
@@ -84,6 +86,7 @@ pub fn decide(edit state: State, host: Str, role: Int, id: Str, verdict: Verdict
   state.flags.put(id, Flag { ..flag, status: verdict })
   match flag.subject {
     :critique(critique_id) => decide_critique(edit state, critique_id, verdict)
+    :picture(_) => {}
   }
 
   Decision { id, status: verdict.word() }

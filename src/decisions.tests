@@ -152,3 +152,24 @@ test "a paid deal stays paid when the free critique before it is struck" {
     expect credit_of(ann) == [0, 0, 0, 1]
   })
 }
+
+test "a host neither sees nor decides a flag that they have a part in" {
+  action = each("uphold", "dismiss")
+  with_server(() => {
+    (hal, ida) = two_hosts()
+    (ann, bo, cy) = (sign_up("ann"), sign_up("bo"), sign_up("cy"))
+    (own, gull, heron) = (post(hal, "own"), post(cy, "gull"), post(ann, "heron"))
+    expect deal_to(bo).has(own) and deal_to(hal) == [gull, heron]
+    ids = [
+      raise_flag(bo, "pictures", own),
+      raise_flag(hal, "pictures", gull),
+      raise_flag(ann, "critiques", critique(hal, heron)),
+    ]
+
+    expect ids_in(hal.get("/flags")) == [] and ids_in(ida.get("/flags")) == ids.reversed()
+    for id in ids {
+      expect try_deciding(hal, id, action).status() == 404
+      expect try_deciding(ida, id, action).status() == 200
+    }
+  })
+}

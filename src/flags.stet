@@ -8,6 +8,7 @@ import ./state { database, Flag, Reason, State }
 
 pub fn add_routes(edit router: http.Router<Text>) {
   router.write("POST /critiques/:id/flag", flag_critique)
+  router.write("POST /pictures/:id/flag", flag_picture)
 }
 
 data NewFlag is Json { reason: Reason }
@@ -39,6 +40,29 @@ pub fn raise_on_critique(
   critique.flag = some(:open)
   state.critiques.put(critique_id, critique)
   flag = Flag { raised_by: member, subject: :critique(critique_id), reason, flagged_at: now }
+  state.flags.insert(id, flag)
+  Receipt { id }
+}
+
+fn flag_picture(caller: SignedIn<Text>, request: Request, id: Str, new: NewFlag) -> Response {
+  database.write(request, caller, (state, tx) => {
+    flag_id = tx.new_id()
+    Created(raise_on_picture(edit state, tx.user_id, id, flag_id, new.reason, tx.now)).respond()
+  })
+}
+
+pub fn raise_on_picture(
+  edit state: State,
+  member: Str,
+  picture_id: Str,
+  id: Str,
+  reason: Reason,
+  now: Moment,
+) -> Receipt {
+  access.check_holds_card(state, member, picture_id, now)
+  if state.flags.count_by(it => it.card, (member, picture_id)) > 0 { fail already_flagged() }
+
+  flag = Flag { raised_by: member, subject: :picture(picture_id), reason, flagged_at: now }
   state.flags.insert(id, flag)
   Receipt { id }
 }

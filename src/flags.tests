@@ -1,8 +1,10 @@
 import tasks
 import server/scenarios
 import ./circle {
-  critique, deal_to, is_refused, log_in, mark_useful, post, sign_up, try_flag, with_server,
+  critique, deal_to, is_refused, log_in, mark_useful, post, sign_up, try_critique, try_deciding,
+  try_flag, with_server,
 }
+import ./state { Deal }
 
 with scenarios
 
@@ -52,4 +54,55 @@ test "a critique that's flagged and found useful at once ends up as one or the o
       expect flagged.status() == 201 and is_refused(marked, "flagged")
     }
   })
+}
+
+test "only a reviewer who holds a picture flags it, once, and they keep the card" {
+  with_server(() => {
+    (ann, bo, cy, di) = (sign_up("ann"), sign_up("bo"), sign_up("cy"), sign_up("di"))
+    heron = post(ann, "heron")
+    hand = bo.post("/hand", "")
+    _ = deal_to(cy)
+    _ = critique(cy, heron)
+    for other in [ann, cy, di, log_in("host")] {
+      expect try_flag(other, "pictures", heron).status() == 404
+    }
+
+    shown = ann.get("/pictures/{heron}")
+    expect try_flag(bo, "pictures", heron, " ").text_at("field") == "reason"
+    replies = simulate(only: [], () => tasks.map_index(2, _ => try_flag(bo, "pictures", heron)))
+    expect replies.count(reply => reply.status() == 201) == 1
+    expect replies.count(reply => is_refused(reply, "already_flagged")) == 1
+    expect bo.get("/hand").body == hand.body and ann.get("/pictures/{heron}").body == shown.body
+
+    host = log_in("host")
+    listed = host.get("/flags")
+    expect listed.text_at("items.0.kind") == "picture" and listed.json_at("items.0.text") == "null"
+    expect try_deciding(host, listed.text_at("items.0.id"), "dismiss").status() == 200
+    expect bo.get("/hand").body == hand.body and ann.get("/pictures/{heron}").body == shown.body
+    expect is_refused(try_flag(bo, "pictures", heron), "already_flagged")
+    expect try_critique(bo, heron).status() == 201
+  })
+}
+
+test "a card can't be flagged from its deadline on, even before it's taken back" {
+  var state = State {}
+  due_at = Moment.epoch() + 48h
+  deal = Deal {
+    reviewer: "bo",
+    picture: "heron",
+    photographer: "ann",
+    dealt_at: Moment.epoch(),
+    due_at,
+  }
+
+  state.deals.insert(("bo", "heron"), deal)
+  expect raise_on_picture(
+    edit state,
+    "bo",
+    "heron",
+    "flag",
+    "Dead link",
+    due_at,
+  ) fails error.Error { status: 404, .. }
+  expect raise_on_picture(edit state, "bo", "heron", "flag", "Dead link", due_at - 1ms).id == "flag"
 }

@@ -25,8 +25,9 @@ fn review(reviewer: TestClient, photographer: TestClient) {
   id = try_critique(reviewer, pictures[0], "Crop it tighter, {photographer.name}.").text_at("id")
   expect mark_useful(photographer, id).status() == 200
 
-  // One flag is left open for a host to decide.
+  // A flag of each kind is left open for a host to decide.
   draw_until(reviewer, pictures[1])
+  _ = try_flag(reviewer, "pictures", pictures[1])
   _ = try_flag(photographer, "critiques", critique(reviewer, pictures[1]))
 
   // These are closed so that the next pair's set-up isn't dealt them.

@@ -129,7 +129,7 @@ pub State is saved_state.Stored {
     proved require final
     entitled = tx.keeps_rule(
       "a member flags only what was sent to them, and only once",
-      flags_are_own(before, after, tx.user_id),
+      flags_are_own(before, after, tx.user_id, tx.now),
     )
     proved require entitled
     impartial = tx.keeps_rule(
@@ -437,12 +437,16 @@ inline fn flags_stay(before: State, after: State, now: Moment) -> Bool {
   })
 }
 
-inline fn flags_are_own(before: State, after: State, member: Str) -> Bool {
+inline fn flags_are_own(before: State, after: State, member: Str, now: Moment) -> Bool {
   after.flags.all_changes(before.flags, (_, from, to) => match (from, to) {
     (none, some(new)) => new.raised_by == member and match new.subject {
       :critique(id) => before.critiques.get(id) is some(critique)
         and critique.photographer == member
         and critique.flag is none
+      :picture(id) => before.deals.get((member, id)) is some(deal)
+        and deal.outcome is :pending
+        and now < deal.due_at
+        and after.flags.count_by(it => it.card, (member, id)) == 1
     }
     else => true
   })
@@ -460,6 +464,7 @@ pub inline fn is_impartial(state: State, member: Str, flag: Flag) -> Bool {
     :critique(id) => state.critiques.get(id) is some(critique)
       and critique.reviewer != member
       and critique.photographer != member
+    :picture(id) => state.pictures.get(id) is some(picture) and picture.photographer != member
   }
 }
 

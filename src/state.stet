@@ -184,7 +184,7 @@ pub table FlagStatus.word(self) -> Str {
   :dismissed => "dismissed"
 }
 
-pub type Subject = critique(Text)  // with its id
+pub type Subject = critique(Text) | picture(Text)  // with its id
 
 // A member's request that a host look at something. It's kept for good.
 pub data Flag {
@@ -195,10 +195,13 @@ pub data Flag {
   status: FlagStatus = :open,
 }
 
-pub data FlagIndexes { is_open: store.Index<Bool> }
+pub data FlagIndexes { is_open: store.Index<Bool>, card: store.Index<DealKey> }
 
 pub FlagIndexes is store.Indexes<Text, Flag> {
-  fn add_keys(edit self, _id: Text, flag: Flag) { @is_open.add(flag.status is :open) }
+  fn add_keys(edit self, _id: Text, flag: Flag) {
+    @is_open.add(flag.status is :open)
+    if flag.subject is :picture(picture) { @card.add((flag.raised_by, picture)) }
+  }
 }
 
 // Where each credit that a member has earned is now (credit.stet).

@@ -430,6 +430,16 @@ fn flagged(status: FlagStatus = :open) -> State {
   state
 }
 
+fn flag_heron(edit state: State, member: Str, id: Str = "flag") {
+  state.flags.put(id, flag_by(member, :picture("heron")))
+}
+
+fn heron_flagged() -> State {
+  var state = sample()
+  flag_heron(edit state, "di")
+  state
+}
+
 fn set_status(edit state: State, status: FlagStatus) {
   edit_flag(edit state, it => { it.status = status })
   edit_critique(edit state, it => { it.flag = status })
@@ -454,6 +464,15 @@ test "a member flags only what was sent to them, and only once" {
   expect broken_rule("ed", s => add_flag(edit s)) == rule
   expect broken_rule("ed", s => add_flag(edit s, "ed")) == rule
   expect broken_from(flagged(:dismissed), "ann", s => add_flag(edit s, id: "again")) == rule
+
+  expect broken_rule("di", s => flag_heron(edit s, "di")) == ""
+  for member in ["ann", "bo", "ed"] {
+    expect broken_rule(member, s => flag_heron(edit s, member)) == rule
+  }
+
+  late = Flag { ..flag_by("di", :picture("heron")), flagged_at: noon + 48h }
+  expect broken_rule("di", s => s.flags.put("flag", late), later: 48h) == rule
+  expect broken_from(heron_flagged(), "di", s => flag_heron(edit s, "di", "again")) == rule
 }
 
 fn broken_by_host(before: State, make_edit: fn(edit State), host: Str = "hal") -> Text {
@@ -465,6 +484,13 @@ test "only a host with no part in a flag decides it" {
   expect broken_by_host(flagged(), s => set_status(edit s, :dismissed)) == ""
   expect broken_from(flagged(), each("bo", ""), s => set_status(edit s, :dismissed)) == rule
   expect broken_by_host(flagged(), s => set_status(edit s, :dismissed), each("ann", "ed")) == rule
+  for (host, broken) in [("ed", ""), ("ann", rule), ("di", rule)] {
+    expect broken_by_host(
+      heron_flagged(),
+      s => edit_flag(edit s, it => { it.status = :dismissed }),
+      host,
+    ) == broken
+  }
 }
 
 test "a critique follows its flag" {
