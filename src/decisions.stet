@@ -5,6 +5,7 @@ import server/http { Request, Response, Staff }
 import server/verbs { Verbs }
 import ./access
 import ./paging { Listing, Wanted }
+import ./removals
 import ./state { database, Flag, FlagStatus, State }
 
 pub fn add_routes(edit router: http.Router<Text>) {
@@ -86,7 +87,7 @@ pub fn decide(edit state: State, host: Str, role: Int, id: Str, verdict: Verdict
   state.flags.put(id, Flag { ..flag, status: verdict })
   match flag.subject {
     :critique(critique_id) => decide_critique(edit state, critique_id, verdict)
-    :picture(_) => {}
+    :picture(picture) => if verdict is :upheld(now) { removals.remove(edit state, picture, now) }
   }
 
   Decision { id, status: verdict.word() }

@@ -135,10 +135,22 @@ fn take_back(edit state: State, key: DealKey, now: Moment) {
         == (old state).balance_of(was.photographer) + if was.is_paid { 1 } else { 0 }
   }
 
-  var deal = state.deal(key) else panic("a deal is never removed")
+  deal = state.deal(key) else panic("a deal is never removed")
   if deal.outcome is not :pending or now < deal.due_at { return }
-  deal.outcome = :ignored
-  state.deals.put(key, deal)
+  end_unanswered(edit state, deal, :ignored)
+}
+
+// Takes a removed picture out of every hand. A card that's past its deadline was ignored, even if
+// the job hasn't come to it yet.
+pub fn withdraw(edit state: State, picture: Str, now: Moment) {
+  for key in state.deals.all_with_key(it => it.pending_on, picture).keys() {
+    deal = state.deal(key) else panic("a deal is never removed")
+    end_unanswered(edit state, deal, if now < deal.due_at { :withdrawn } else { :ignored })
+  }
+}
+
+fn end_unanswered(edit state: State, deal: Deal, outcome: Outcome) {
+  state.deals.put((deal.reviewer, deal.picture), Deal { ..deal, outcome })
 
   var picture = state.picture(deal.picture)
   picture.pending -= 1

@@ -107,7 +107,7 @@ pub spec fn reviews(state: State, reviewer: Str, photographer: Str, now: Moment)
 spec fn is_review(deal: Deal, reviewer: Str, photographer: Str, now: Moment) -> Bool {
   deal.reviewer == reviewer
     and deal.photographer == photographer
-    and deal.outcome is not :ignored
+    and deal.outcome is :pending | :critiqued(_)
     and deal.dealt_at > now - 14 * 24h
 }
 

@@ -51,6 +51,19 @@ test "a struck critique still counts toward a rest" {
   })
 }
 
+test "a withdrawn deal doesn't count toward a rest" {
+  with_server(() => {
+    (ann, bo) = (sign_up("ann"), sign_up("bo"))
+    review_three(ann, bo)
+    gull = post(bo, "gull")
+    for name in ["a", "b", "c"] { _ = post(ann, name) }
+    id = raise_flag(bo, "pictures", deal_to(bo)[0])
+    expect deal_to(ann) == []
+    expect try_deciding(log_in("host"), id, "uphold").status() == 200
+    expect deal_to(ann) == [gull]
+  })
+}
+
 test "of pictures that tie, a reviewer gets those of members they've met least" {
   with_server(() => {
     (ann, bo, cy) = (sign_up("ann"), sign_up("bo"), sign_up("cy"))

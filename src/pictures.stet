@@ -25,6 +25,7 @@ pub data PictureView is Json {
   caption: Text,
   posted_at: Moment,
   is_open: Bool,
+  is_removed: Bool,
   finished: Int,
   pending: Int,
   credit: Int,
@@ -37,6 +38,7 @@ fn view(id: Str, picture: Picture) -> PictureView {
     caption: picture.caption,
     posted_at: picture.posted_at,
     is_open: picture.is_open,
+    is_removed: picture.is_removed,
     finished: picture.finished,
     pending: picture.pending,
     credit: picture.credit,
@@ -150,6 +152,10 @@ fn reopen(caller: SignedIn<Text>, request: Request, id: Str) -> Response {
 
 pub fn resume_dealing(edit state: State, member: Str, id: Str) -> PictureView {
   var picture = access.own_picture(state, member, id)
+  if picture.is_removed {
+    fail error.conflict("A host has removed that picture.", code: "removed")
+  }
+
   if not picture.is_open { check_room_to_open(state, member) }
   picture.is_open = true
   state.pictures.put(id, picture)

@@ -9,7 +9,13 @@ pub fn add_routes(edit router: http.Router<Text>) { router.read("GET /report", s
 
 const newcomer_pictures = 3  // A member is a newcomer for this many pictures.
 
-data Deals { finished: Int = 0, pending: Int = 0, ignored: Int = 0, struck: Int = 0 }
+data Deals {
+  finished: Int = 0,
+  pending: Int = 0,
+  ignored: Int = 0,
+  struck: Int = 0,
+  withdrawn: Int = 0,
+}
 
 // Each Spread is of finished critiques.
 data Report is Json {
@@ -45,6 +51,7 @@ fn report(state: State, since: Moment?) -> Report {
     deals.pending += picture.pending
     deals.ignored += state.deals.count_by(it => it.ignored, row.key())
     deals.struck += state.critiques.count_by(it => it.struck_on, row.key())
+    deals.withdrawn += state.deals.count_by(it => it.withdrawn, row.key())
   }
 
   Report {

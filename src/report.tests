@@ -26,7 +26,7 @@ test "the report shows how critiques were spread" {
     _ = critique(cy, wren)
 
     all = host.get("/report")
-    expect all.json_at("deals") == `{"finished":4,"pending":1,"ignored":3,"struck":0}`
+    expect all.json_at("deals") == `{"finished":4,"pending":1,"ignored":3,"struck":0,"withdrawn":0}`
     expect all.json_at("pictures")
       == `{"count":5,"critiques":4,"without_any":2,"fewest":0,"median":1,"most":2,"gini":0.5}`
     expect all.int_at("newcomers_pictures.count") == 4
@@ -36,7 +36,8 @@ test "the report shows how critiques were spread" {
 
     // Ann's earlier pictures are left out, but she still isn't a newcomer.
     recent = host.get("/report?days=2")
-    expect recent.json_at("deals") == `{"finished":1,"pending":1,"ignored":0,"struck":0}`
+    expect recent.json_at("deals")
+      == `{"finished":1,"pending":1,"ignored":0,"struck":0,"withdrawn":0}`
     expect recent.int_at("regulars_pictures.count") == 1
       and recent.int_at("photographers.most") == 1
     expect host.get("/report?days=0").status() == 400

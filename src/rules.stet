@@ -64,7 +64,7 @@ pub State is saved_state.Stored {
     )
     proved require due
     ends = tx.keeps_rule(
-      "a deal ends with a critique or at its deadline",
+      "a deal ends with a critique, at its deadline or when its picture is removed",
       deals_end_truly(before, after, tx.now),
     )
     proved require ends
@@ -140,6 +140,17 @@ pub State is saved_state.Stored {
     shown = tx.keeps_rule("a critique follows its flag", critiques_follow_flags(before, after))
     proved require shown
 
+    removed = tx.keeps_rule(
+      "a picture is removed for good, just when a host with no part in its flag upholds that",
+      removals_follow_flags(before, after, tx.user_id),
+    )
+    proved require removed
+    cleared = tx.keeps_rule(
+      "a removed picture is in no hand, and has no open flag",
+      removals_are_whole(before, after),
+    )
+    proved require cleared
+
     // These two are only proved. To test them, each write would have to read rows that it doesn't
     // touch.
     if not tx.skips_proof {
@@ -160,10 +171,11 @@ inline fn pictures_stay(before: State, after: State, member: Str) -> Bool {
   })
 }
 
+// A removed picture is closed too, and `removals_follow_flags` says who may do that.
 inline fn edits_are_own(before: State, after: State, member: Str) -> Bool {
   after.pictures.all_changes(before.pictures, (_, from, to) => match (from, to) {
-    (some(was), some(new)) =>
-      was.photographer == member or (was.is_open == new.is_open and was.caption == new.caption)
+    (some(was), some(new)) => was.photographer == member
+      or (was.caption == new.caption and (was.is_open == new.is_open or new.is_removed))
     else => true
   })
 }
@@ -270,6 +282,7 @@ inline fn deals_end_truly(before: State, after: State, now: Moment) -> Bool {
     some(deal) => match deal.outcome {
       :pending => true
       :ignored => deal.due_at <= now
+      :withdrawn => now < deal.due_at and is_removed(after, deal.picture)
       :critiqued(id) => after.critiques.has(id) and not before.critiques.has(id)
     }
     none => true
@@ -351,8 +364,8 @@ inline fn earned_adds_up(before: State, after: State) -> Bool {
   )
 }
 
-// An ignored deal and a struck critique are in none of these totals, so their credit can't stay out
-// of the balance.
+// An ignored or withdrawn deal and a struck critique are in none of these totals, so their credit
+// can't stay out of the balance.
 inline fn credit_adds_up(before: State, after: State) -> Bool {
   waiting = after.pictures.totals_match(
     before.pictures,
@@ -452,10 +465,13 @@ inline fn flags_are_own(before: State, after: State, member: Str, now: Moment) -
   })
 }
 
+// A picture's other flags are upheld when it's removed, whoever raised them.
 inline fn hosts_decide(before: State, after: State, member: Str, role: Int) -> Bool {
-  after.flags.all_changes(before.flags, (_, from, _) => {
+  after.flags.all_changes(before.flags, (_, from, to) => {
     was = from else return true
-    role >= 1 and is_impartial(before, member, was)
+    is_swept =
+      was.subject is :picture(id) and is_removed(after, id) and to?.status is some(:upheld(_))
+    role >= 1 and (is_impartial(before, member, was) or is_swept)
   })
 }
 
@@ -490,4 +506,34 @@ inline fn critiques_follow_flags(before: State, after: State) -> Bool {
   })
 
   copied and caused
+}
+
+inline fn is_removed(state: State, id: Str) -> Bool { state.pictures.get(id)?.is_removed == true }
+
+inline fn removals_follow_flags(before: State, after: State, member: Str) -> Bool {
+  done = after.flags.all_changes(before.flags, (_, _, to) => {
+    some(Flag { subject: :picture(id), status: :upheld(_), .. }) = to else return true
+    is_removed(after, id)
+  })
+
+  caused = after.pictures.all_changes(before.pictures, (id, _, _) => {
+    if is_removed(before, id) { return is_removed(after, id) }
+    not is_removed(after, id) or any_flag_changed(before, after, (_, flag) => {
+      flag.subject == :picture(id)
+        and flag.status is :upheld(_)
+        and is_impartial(before, member, flag)
+    })
+  })
+
+  done and caused
+}
+
+// It's closed, so it's never dealt again, and then nobody can flag it.
+inline fn removals_are_whole(before: State, after: State) -> Bool {
+  after.pictures.all_changes(before.pictures, (id, _, _) => {
+    is_removed(before, id)
+      or not is_removed(after, id)
+      or (after.deals.count_by(it => it.pending_on, id) == 0
+        and after.flags.count_by(it => it.open_on, id) == 0)
+  })
 }

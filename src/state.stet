@@ -67,11 +67,12 @@ pub data Picture {
   caption: Caption,
   posted_at: Moment,
   is_open: Bool = true,            // Only an open picture is dealt.
+  is_removed: Bool = false,        // by a host, for good
   finished: Size = 0,              // how many critiques it has had, less those struck
   pending: Size = 0,               // how many hands it's in
   credit: Credit = 0,              // what's waiting to go with its next deals
   credit_ends_at: Moment? = none,  // when that's returned
-}
+} where not (is_removed and is_open)
 
 // A first hearing isn't for sale, so credit counts for nothing until the picture has a critique.
 pub fn Picture.head_start(self) -> Credit {
@@ -101,7 +102,8 @@ pub PictureIndexes is store.Indexes<Text, Picture> {
   }
 }
 
-pub type Outcome = pending | ignored | critiqued(Text)  // with the critique's id
+// A critiqued deal has its critique's id. A deal is withdrawn when its picture is removed.
+pub type Outcome = pending | ignored | critiqued(Text) | withdrawn
 
 // One picture, dealt to one reviewer. It's kept for good, which is what stops a second deal.
 pub data Deal {
@@ -122,17 +124,22 @@ pub data DealIndexes {
   given: store.Index<(Text, Moment)>,
   received: store.Index<(Text, Moment)>,
   ignored: store.Index<Text>,
+  withdrawn: store.Index<Text>,
+  pending_on: store.Index<Text>,
 }
 
 pub DealIndexes is store.Indexes<DealKey, Deal> {
   fn add_keys(edit self, _key: DealKey, deal: Deal) {
     if deal.outcome is :pending {
       @in_hand.add(deal.reviewer)
+      @pending_on.add(deal.picture)
       @due.add(deal.due_at)
     }
 
     if deal.outcome is :ignored {
       @ignored.add(deal.picture)
+    } else if deal.outcome is :withdrawn {
+      @withdrawn.add(deal.picture)
     } else {
       @given.add((deal.reviewer, deal.dealt_at))
       @received.add((deal.photographer, deal.dealt_at))
@@ -195,12 +202,19 @@ pub data Flag {
   status: FlagStatus = :open,
 }
 
-pub data FlagIndexes { is_open: store.Index<Bool>, card: store.Index<DealKey> }
+pub data FlagIndexes {
+  is_open: store.Index<Bool>,
+  card: store.Index<DealKey>,
+  open_on: store.Index<Text>,
+}
 
 pub FlagIndexes is store.Indexes<Text, Flag> {
   fn add_keys(edit self, _id: Text, flag: Flag) {
     @is_open.add(flag.status is :open)
-    if flag.subject is :picture(picture) { @card.add((flag.raised_by, picture)) }
+    if flag.subject is :picture(picture) {
+      @card.add((flag.raised_by, picture))
+      if flag.status is :open { @open_on.add(picture) }
+    }
   }
 }
 

@@ -308,10 +308,12 @@ fn ignore(edit state: State) {
   edit_heron(edit state, it => { it.pending -= 1 })
 }
 
-test "a deal ends with a critique or at its deadline" {
-  rule = "a deal ends with a critique or at its deadline"
+test "a deal ends with a critique, at its deadline or when its picture is removed" {
+  rule = "a deal ends with a critique, at its deadline or when its picture is removed"
   expect broken_rule("", ignore, later: 48h) == ""
   expect broken_rule("", ignore, later: 48h - 1ms) == rule
+  expect broken_by_host(heron_flagged(), withdraw) == rule
+  expect broken_from(heron_flagged(), "hal", remove_heron, later: 48h, role: 1) == rule
   for id in ["missing", "ed"] {
     expect broken_rule("di", s => edit_deal(edit s, it => { it.outcome = :critiqued(id) })) == rule
   }
@@ -522,4 +524,55 @@ test "a critique stops counting, and is refunded, just when it's struck" {
     if is_upheld { strike(edit s) } else { set_status(edit s, :dismissed) }
     s.edit_wallet("ann", it => { it.spent -= refund })
   }) == if refund == Int(is_upheld) { "" } else { rule }
+}
+
+fn withdraw(edit state: State) {
+  ignore(edit state)
+  edit_deal(edit state, it => { it.outcome = :withdrawn })
+}
+
+fn mark_removed(edit state: State) {
+  edit_heron(edit state, it => { it = Picture { ..it, is_open: false, is_removed: true } })
+}
+
+fn uphold(edit state: State, id: Str = "flag") {
+  expect state.flags.update(id, it => { it.status = :upheld(noon) })
+}
+
+fn remove_heron(edit state: State) {
+  uphold(edit state)
+  mark_removed(edit state)
+  withdraw(edit state)
+}
+
+test "a picture is removed for good, just when a host with no part in its flag upholds that" {
+  rule = "a picture is removed for good, just when a host with no part in its flag upholds that"
+  expect broken_by_host(heron_flagged(), remove_heron) == ""
+  expect broken_by_host(heron_flagged(), remove_heron, each("ann", "di")) == rule
+  expect broken_by_host(heron_flagged(), s => uphold(edit s)) == rule
+  expect broken_by_host(heron_flagged(), s => {
+    remove_heron(edit s)
+    edit_flag(edit s, it => { it.status = :dismissed })
+  }) == rule
+
+  var removed = heron_flagged()
+  remove_heron(edit removed)
+  expect broken_from(removed, "ann", s => edit_heron(edit s, it => { it.is_removed = false }))
+    == rule
+}
+
+test "a removed picture is in no hand, and has no open flag" {
+  rule = "a removed picture is in no hand, and has no open flag"
+  expect broken_by_host(heron_flagged(), s => {
+    uphold(edit s)
+    mark_removed(edit s)
+  }) == rule
+
+  var twice = heron_flagged()
+  flag_heron(edit twice, "hal", "own")
+  expect broken_by_host(twice, remove_heron) == rule
+  expect broken_by_host(twice, s => {
+    remove_heron(edit s)
+    uphold(edit s, "own")
+  }) == ""
 }
