@@ -2,12 +2,19 @@
 // least length of a critique. Flo posted eight pictures within two seconds, and Bo's critique of
 // the first is "ok".
 import server/scenarios { TestClient, as_user, start, write_file }
-import ./circle { deal_to, is_refused, mark_useful, set_clock, sign_up, try_post }
+import ./circle {
+  cards_in, credit_of, deal_to, is_refused, mark_useful, raise_flag, set_clock, sign_up,
+  try_deciding, try_post, two_hosts,
+}
 import ./main
 
 with scenarios
 
 const saved = embed "older_data/"
+
+// This was saved at commit bbfe338. Di's critique of Ann's picture was free, and Bo's was paid for.
+// Cy holds the picture on a paid deal.
+const saved_before_flags = embed "data_before_flags/"
 
 // A scene can't check a real password's hash, so these use the sessions that are in the data.
 fn in_session(name: Str, token: Str) -> TestClient {
@@ -43,5 +50,27 @@ test "older data opens with its short critique, and its eight pictures from one 
 
     set_clock("2027-01-13T14:34:51.809Z")
     expect try_post(flo, "bird-9").status() == 201
+  })
+}
+
+test "a critique and a deal that were paid for before there were flags are refunded" {
+  scenarios.run(main.main, autostart: false, () => {
+    for (name, bytes) in saved_before_flags { write_file("data/{name}", bytes) }
+    set_clock("2027-01-07T12:00:00Z")
+    (hal, _) = two_hosts()
+    ann = in_session("ann", "s_89cdfd89e042d8ddc3cf1b517b589de7")
+    cy = in_session("cy", "s_d5fe66a005548f70fbdbc29841c901ea")
+    heron = cards_in(cy.get("/hand"))[0]
+    critiques = ann.get("/pictures/{heron}/critiques")
+    expect critiques.json_at("items.0.flag") == "null"
+    expect ann.get("/pictures/{heron}").json_at("is_removed") == "false"
+    expect credit_of(ann) == [0, 0, 1, 1]
+
+    on_critique = raise_flag(ann, "critiques", critiques.text_at("items.0.id"))
+    for id in [on_critique, raise_flag(cy, "pictures", heron)] {
+      expect try_deciding(hal, id, "uphold").status() == 200
+    }
+
+    expect credit_of(ann) == [2, 0, 0, 0] and cards_in(cy.get("/hand")) == []
   })
 }
