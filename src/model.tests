@@ -3,8 +3,8 @@
 import random
 import server/scenarios { TestClient, kill, start }
 import ./circle {
-  cards_in, critique, deal_to, is_refused, log_in, mark_useful, pass_time, sign_up, spend, try_post,
-  with_server,
+  cards_in, critique, deal_to, is_refused, log_in, mark_useful, pass_time, sign_up_with_credit,
+  spend, try_deciding, try_flag, try_post, with_server,
 }
 
 with scenarios
@@ -16,29 +16,34 @@ data Photo {
   owner: Int,
   hour: Int,
   is_open: Bool = true,
+  is_removed: Bool = false,
   credit: Int = 0,
   funded_hour: Int = 0,
 }
 
-type Status = pending | ignored | written(Text) | useful
+type Status = pending | ignored | written(Text) | useful | struck(hour: Int) | withdrawn
 data Turn { reviewer: Int, photo: Int, hour: Int, cost: Int, status: Status = :pending }
+
+// A flag is on a turn's critique, or else on its picture.
+data Flag { id: Text, turn: Int, is_on_critique: Bool, is_open: Bool = true }
 
 type Model {
   hour: Int = 0,
   photos: List<Photo> = [],
   turns: List<Turn> = [],
-  balances: List<Int> = [0, 0, 0, 0],
+  flags: List<Flag> = [],
+  balances: List<Int>,
 }
 
 fn Model.attention(self, photo: Int) -> Int {
-  @turns.count(turn => turn.photo == photo and turn.status is not :ignored)
+  @turns.count(turn => turn.photo == photo and turn.status is :pending | :written(_) | :useful)
 }
 
 fn Model.reviews(self, reviewer: Int, owner: Int) -> Int {
   @turns.count(
     turn => turn.reviewer == reviewer
       and @photos[turn.photo].owner == owner
-      and turn.status is not :ignored
+      and turn.status is not :ignored | :withdrawn
       and @hour - turn.hour < 14 * 24
   )
 }
@@ -70,6 +75,13 @@ fn Model.next(self, reviewer: Int) -> Int? {
   })
 }
 
+fn Model.is_paused(self, member: Int) -> Bool {
+  strikes = @turns.count(
+    turn => turn.reviewer == member and turn.status is :struck(hour) and @hour - hour < 30 * 24
+  )
+  strikes >= 3
+}
+
 fn Model.draw(edit self, reviewer: Int) {
   while @hand(reviewer).size < 3 {
     photo = @next(reviewer) else return
@@ -95,11 +107,65 @@ fn Model.pass(edit self, hours: Int) {
   }
 }
 
+fn Model.uphold(edit self, flag: Flag) {
+  Turn { photo, cost, .. } = @turns[flag.turn]
+  owner = @photos[photo].owner
+  if flag.is_on_critique {
+    @turns[flag.turn].status = :struck(@hour)
+    @balances[owner] += cost
+    return
+  }
+
+  @balances[owner] += @photos[photo].credit
+  @photos[photo] = Photo { ..@photos[photo], is_open: false, is_removed: true, credit: 0 }
+  for edit turn in @turns {
+    if turn.photo == photo and turn.status is :pending {
+      turn.status = :withdrawn
+      @balances[owner] += turn.cost
+    }
+  }
+
+  for edit other in @flags {
+    if not other.is_on_critique and @turns[other.turn].photo == photo { other.is_open = false }
+  }
+}
+
+// Flags a turn's critique if it has one, and otherwise its picture.
+fn flag_turn(edit model: Model, clients: [TestClient], at: Int) {
+  turn = model.turns[at]
+  photo = model.photos[turn.photo]
+  (reply, is_on_critique) = match turn.status {
+    :written(id) => (try_flag(clients[photo.owner], "critiques", id), true)
+    else => (try_flag(clients[turn.reviewer], "pictures", photo.id), false)
+  }
+
+  if not is_on_critique and turn.status is not :pending {
+    expect reply.status() == 404
+  } else if model.flags.any(flag => flag.turn == at and flag.is_on_critique == is_on_critique) {
+    expect is_refused(reply, "already_flagged")
+  } else {
+    model.flags.push(Flag { id: reply.text_at("id"), turn: at, is_on_critique })
+  }
+}
+
+fn decide_flag(edit model: Model, host: TestClient, at: Int, is_upheld: Bool) {
+  flag = model.flags[at]
+  reply = try_deciding(host, flag.id, if is_upheld { "uphold" } else { "dismiss" })
+  if not flag.is_open {
+    expect is_refused(reply, "already_decided")
+    return
+  }
+
+  expect reply.status() == 200
+  model.flags[at].is_open = false
+  if is_upheld { model.uphold(flag) }
+}
+
 // Takes one random step on both.
-fn step(edit model: Model, edit clients: List<TestClient>, edit rng: random.Rng) {
+fn step(edit model: Model, edit clients: List<TestClient>, edit rng: random.Rng, has_flags: Bool) {
   member = rng.below(names.size)
   own = List.filled_by(model.photos.size, at => at).filter(at => model.photos[at].owner == member)
-  match rng.below(20) {
+  match rng.below(if has_flags { 25 } else { 20 }) {
     0..=2 => if own.size < 20 {
       reply = try_post(clients[member], "bird-{model.photos.size}")
       if own.count(at => model.hour - model.photos[at].hour < 7 * 24) >= 5 {
@@ -108,15 +174,24 @@ fn step(edit model: Model, edit clients: List<TestClient>, edit rng: random.Rng)
         model.photos.push(Photo { id: reply.text_at("id"), owner: member, hour: model.hour })
       }
     }
+    3..=7 if model.is_paused(member) => {
+      expect is_refused(clients[member].post("/hand", ""), "paused")
+    }
     3..=7 => {
       model.draw(member)
       expect deal_to(clients[member]) == model.hand(member)
     }
-    8..=12 => for edit turn in model.turns {
+    8..=12 => for at, edit turn in model.turns {
       if turn.reviewer != member or rng.below(3) == 0 { continue }
       photo = model.photos[turn.photo]
       if turn.status is :written(id) {
-        expect mark_useful(clients[photo.owner], id).status() == 200
+        reply = mark_useful(clients[photo.owner], id)
+        if model.flags.any(flag => flag.turn == at and flag.is_on_critique and flag.is_open) {
+          expect is_refused(reply, "flagged")
+          continue
+        }
+
+        expect reply.status() == 200
         turn.status = :useful
         model.balances[member] += 1
       } else if turn.status is :pending {
@@ -136,9 +211,28 @@ fn step(edit model: Model, edit clients: List<TestClient>, edit rng: random.Rng)
     17 => {
       edit photo = model.photos[rng.choice(own) else return]
       action = if photo.is_open { "close" } else { "reopen" }
-      expect clients[member].post("/pictures/{photo.id}/{action}", "").status() == 200
+      reply = clients[member].post("/pictures/{photo.id}/{action}", "")
+      if photo.is_removed {
+        expect is_refused(reply, "removed")
+        return
+      }
+
+      expect reply.status() == 200
       photo.is_open = not photo.is_open
       model.balances[member] += replace(edit photo.credit, 0)
+    }
+    20..=22 => for at in max(model.turns.size - 8, 0)..model.turns.size {
+      // Paid deals are the fewest, so all of those are flagged.
+      odds = if model.turns[at].status is :written(_) { 3 } else { 12 }
+      if model.turns[at].cost > 0 or rng.below(odds) == 0 { flag_turn(edit model, clients, at) }
+    }
+    23..=24 => {
+      host = log_in("host")
+      for at in max(model.flags.size - 8, 0)..model.flags.size {
+        if rng.below(4) > 0 {
+          decide_flag(edit model, host, at, is_upheld: rng.below(3) > 0)
+        }
+      }
     }
     else => {
       // No number of these comes within an hour of a deadline, so the seconds in between can't
@@ -156,17 +250,35 @@ fn step(edit model: Model, edit clients: List<TestClient>, edit rng: random.Rng)
   }
 }
 
-fn play(seed: u64) {
-  var model = Model {}, clients = names.map(name => sign_up(name)), rng = random.new(seed)
+fn play(seed: u64, has_flags: Bool) {
+  // With flags, less is found useful, so members begin with credit to spend.
+  start_credit = if has_flags { 3 } else { 0 }
+  var model = Model { balances: List.filled(names.size, start_credit) }, rng = random.new(seed)
+  var clients = names.map(name => sign_up_with_credit(name, start_credit))
   for _ in 0..20 {
-    for _ in 0..10 { step(edit model, edit clients, edit rng) }
+    for _ in 0..10 { step(edit model, edit clients, edit rng, has_flags) }
     for member, client in clients {
       expect client.get("/credit").int_at("balance") == model.balances[member]
       expect cards_in(client.get("/hand")) == model.hand(member)
     }
   }
 
-  // In the end, members have paid only for the critiques that came.
+  host = log_in("host")
+  expect host.get("/flags?limit=200").int_at("items.size")
+    == model.flags.count(flag => flag.is_open)
+  report = host.get("/report")
+  counts = ["finished", "pending", "ignored", "struck", "withdrawn"].map(
+    name => report.int_at("deals.{name}")
+  )
+  expect counts == [
+    model.turns.count(turn => turn.status is :written(_) | :useful) + names.size * start_credit,
+    model.turns.count(turn => turn.status is :pending),
+    model.turns.count(turn => turn.status is :ignored),
+    model.turns.count(turn => turn.status is :struck(_)),
+    model.turns.count(turn => turn.status is :withdrawn),
+  ]
+
+  // In the end, members have paid only for the critiques that came and weren't struck.
   pass_time(1h * 175)
   for member, client in clients {
     earned = model.turns.count(turn => turn.reviewer == member and turn.status is :useful)
@@ -175,12 +287,18 @@ fn play(seed: u64) {
       if has_come and model.photos[turn.photo].owner == member { turn.cost } else { 0 }
     })
 
-    expect client.get("/credit").int_at("balance") == earned - paid
+    expect client.get("/credit").int_at("balance") == start_credit + earned - paid
   }
 }
 
 test "the server agrees with a plain model" {
   set_time_limit(120s)
   seed = each(0..12)
-  with_server(() => play(u64(seed)))
+  with_server(() => play(u64(seed), has_flags: false))
+}
+
+test "the server agrees with a plain model when members raise flags" {
+  set_time_limit(120s)
+  seed = each(0..24)
+  with_server(() => play(u64(seed), has_flags: true))
 }
