@@ -17,7 +17,7 @@ fn draw_until(reviewer: TestClient, picture: Str) {
 
 // The reviewer critiques the photographer's pictures.
 fn review(reviewer: TestClient, photographer: TestClient) {
-  pictures = ["heron", "gull"].map(bird => post(photographer, "{photographer.name}-{bird}"))
+  pictures = ["heron", "gull", "tern"].map(bird => post(photographer, "{photographer.name}-{bird}"))
 
   _ = spend(photographer, pictures[0], 1)  // The second of the pair has earned this.
 

@@ -3,8 +3,8 @@
 import server/scenarios { Reply, TestClient, anonymous }
 import server/two_worlds
 import ./circle {
-  deal_to, is_refused, log_in, mark_useful, pass_time, post, sign_up, spend, try_critique, try_post,
-  with_server,
+  critique, deal_to, is_refused, log_in, mark_useful, pass_time, post, raise_flag, sign_up, spend,
+  try_critique, try_deciding, try_flag, try_post, two_hosts, with_server,
 }
 
 with scenarios
@@ -12,6 +12,10 @@ with scenarios
 // two_worlds can't make up this request by itself.
 fn try_spending(outsiders: [TestClient], picture: Str) {
   for outsider in outsiders { _ = spend(outsider, picture, 1) }
+}
+
+fn try_flagging(outsiders: [TestClient], kind: Str, id: Str) {
+  for outsider in outsiders { _ = try_flag(outsider, kind, id) }
 }
 
 // The reviewer ignores one of the pictures, critiques one, and still holds the third at the end.
@@ -33,6 +37,8 @@ test "a reviewer and a host can't tell whose pictures they are" {
     expect is_refused(try_post(cy, "heron"), "already_posted")
     for member in [ann, bo] { _ = mark_useful(member, id) }
     try_spending([cy, host], hand[1])
+    try_flagging([cy, host], "critiques", id)
+    try_flagging([cy, host], "pictures", hand[1])
   })
 }
 
@@ -60,6 +66,11 @@ test "a photographer and a host can't tell who reviews a picture" {
 
     expect mark_useful(ann, written.text_at("id")).status() == 200
     try_spending([ann, host], ids[0])
+    try_flagging([ann, host], "critiques", written.text_at("id"))
+    other = ann.get("/pictures/{ids[1]}/critiques").text_at("items.0.id")
+    flag = raise_flag(ann, "critiques", other)
+    expect try_deciding(host, flag, "uphold").status() == 200
+    expect is_refused(try_deciding(host, flag, "dismiss"), "already_decided")
   })
 }
 
@@ -95,5 +106,103 @@ test "nobody else can tell how much credit a member has" {
     _ = deal_to(bo)
     id = try_critique(bo, heron).text_at("id")
     _ = worlds.secretly(owner: bo, outsiders: [cy, host, anonymous()], () => mark_useful(ann, id))
+  })
+}
+
+// A picture and its critique are both flagged. The reply is to the critique.
+fn flag_both(photographer: TestClient, writer: TestClient, flagger: TestClient) -> Reply {
+  heron = post(photographer, "heron")
+  expect deal_to(writer) == [heron] and deal_to(flagger) == [heron]
+  written = try_critique(writer, heron)
+  _ = raise_flag(photographer, "critiques", written.text_at("id"))
+  _ = raise_flag(flagger, "pictures", heron)
+  written
+}
+
+test "a host can't tell who posted, wrote or flagged something" {
+  set_time_limit(5m)
+  two_worlds.run(with_server, worlds => {
+    (ann, bo, cy, host) = (sign_up("ann"), sign_up("bo"), sign_up("cy"), log_in("host"))
+    written = worlds.secretly_either(
+      owner: ann,
+      outsiders: [host, anonymous()],
+      () => flag_both(ann, bo, cy),
+      () => flag_both(bo, cy, ann),
+    )
+
+    first = host.get("/flags?limit=1")
+    second = host.get("/flags?limit=1&from={first.text_at("next")}")
+    for page in [first, second] {
+      id = page.text_at("items.0.id")
+      expect try_deciding(host, id, "uphold").status() == 200
+      expect is_refused(try_deciding(host, id, "dismiss"), "already_decided")
+    }
+
+    try_spending([host], written.text_at("picture"))
+    expect mark_useful(host, written.text_at("id")).status() == 404
+  })
+}
+
+test "a host can't read a critique once its flag is decided, nor one beside a flagged one" {
+  set_time_limit(5m)
+  action = each("uphold", "dismiss")
+  two_worlds.run(with_server, worlds => {
+    (ann, bo, cy, host) = (sign_up("ann"), sign_up("bo"), sign_up("cy"), log_in("host"))
+    heron = post(ann, "heron")
+    expect deal_to(bo) == [heron] and deal_to(cy) == [heron]
+    written = worlds.secretly_either(
+      owner: ann,
+      outsiders: [host, anonymous()],
+      () => try_critique(bo, heron, "Lovely light."),
+      () => try_critique(bo, heron, "The horizon leans to the left."),
+    )
+
+    id = raise_flag(ann, "critiques", written.text_at("id"))
+    expect try_deciding(host, id, action).status() == 200
+    _ = raise_flag(cy, "pictures", heron)
+    _ = raise_flag(ann, "critiques", critique(cy, heron))
+    try_spending([host], heron)
+    expect mark_useful(host, written.text_at("id")).status() == 404
+  })
+}
+
+test "only a host with no part in a flag can tell its reason" {
+  set_time_limit(5m)
+  two_worlds.run(with_server, worlds => {
+    (ann, cy) = (sign_up("ann"), sign_up("cy"))
+    (hal, ida) = two_hosts()
+    heron = post(ann, "heron")
+    _ = deal_to(hal)
+    id = critique(hal, heron)
+    _ = worlds.secretly_either(
+      owner: ida,
+      outsiders: [ann, cy, hal, anonymous()],
+      () => try_flag(ann, "critiques", id, "Pasted"),
+      () => try_flag(ann, "critiques", id, "Rude"),
+    )
+
+    try_spending([ann, cy, hal], heron)
+    for outsider in [ann, cy, hal] { _ = mark_useful(outsider, id) }
+  })
+}
+
+test "a photographer can't tell that their picture is flagged, even if they're a host" {
+  set_time_limit(5m)
+  two_worlds.run(with_server, worlds => {
+    (ann, bo, cy) = (sign_up("ann"), sign_up("bo"), sign_up("cy"))
+    (hal, ida) = two_hosts()
+    (own, heron) = (post(hal, "own"), post(ann, "heron"))
+    expect deal_to(bo) == [own, heron] and deal_to(cy) == [own, heron]
+    raised = worlds.secretly(
+      owner: ida,
+      outsiders: [hal, cy, anonymous()],
+      () => try_flag(bo, "pictures", own),
+    )
+
+    _ = raise_flag(bo, "pictures", heron)
+    expect try_deciding(hal, raised.text_at("id"), "dismiss").status() == 404
+    try_flagging([hal, cy], "pictures", own)
+    try_spending([hal, cy], own)
+    worlds.also_get(["/flags?limit=1"])
   })
 }
