@@ -2,8 +2,8 @@
 import tasks
 import server/scenarios { Reply, TestClient, wait }
 import ./circle {
-  cards_in, deal_to, mark_useful, pass_time, post_heard, sign_up, sign_up_with_credit, spend,
-  try_critique, with_server,
+  cards_in, credit_of, critique, deal_to, is_refused, log_in, mark_useful, pass_time, post_heard,
+  raise_flag, sign_up, sign_up_with_credit, spend, try_critique, try_deciding, with_server,
 }
 
 with scenarios
@@ -76,5 +76,54 @@ test "a critique that races its deadline is either paid for or refunded" {
     if sent.end is :status(201) { expect arrived == 1 }
     expect ann.get("/credit").int_at("balance") == 3 - arrived
     expect cards_in(bo.get("/hand")) == []
+  })
+}
+
+test "whatever fails, a strike and a removal are whole, and their credit comes back once" {
+  set_time_limit(120s)
+  with_server(() => {
+    (ann, host) = (sign_up_with_credit("ann"), log_in("host"))
+    (bo, cy) = (sign_up("bo"), sign_up("cy"))
+    heron = post_heard(ann, "heron")
+    _ = spend(ann, heron, 3)
+    expect deal_to(bo) == [heron] and deal_to(cy) == [heron]
+    flags = [raise_flag(ann, "critiques", critique(bo, heron)), raise_flag(cy, "pictures", heron)]
+    sent = simulate(() => flags.map(id => try_deciding(host, id, "uphold")))
+
+    is_struck = bo.get("/critiques").text_at("items.0.flag") == "upheld"
+    is_removed = ann.get("/pictures/{heron}").json_at("is_removed") == "true"
+    expect ann.get("/credit").int_at("balance") == Int(is_struck) + 2 * Int(is_removed)
+    expect cards_in(cy.get("/hand")).is_empty() == is_removed
+    for at, is_done in [is_struck, is_removed] {
+      if sent[at].end is :status(200) { expect is_done }
+      expect try_deciding(host, flags[at], "uphold").status() == if is_done { 409 } else { 200 }
+    }
+
+    expect credit_of(ann) == [3, 0, 0, 0]
+  })
+}
+
+test "a critique and a draw that race a removal leave no card, and no credit astray" {
+  set_time_limit(120s)
+  with_server(() => {
+    (ann, host) = (sign_up_with_credit("ann"), log_in("host"))
+    (bo, cy) = (sign_up("bo"), sign_up("cy"))
+    heron = post_heard(ann, "heron")
+    _ = spend(ann, heron, 3)
+    _ = deal_to(bo)
+    id = raise_flag(bo, "pictures", heron)
+    (sent, upheld, _) = simulate(
+      only: [],
+      () => tasks.all(
+        () => try_critique(bo, heron),
+        () => try_deciding(host, id, "uphold"),
+        () => deal_to(cy),
+      ),
+    )
+
+    arrived = ann.get("/pictures/{heron}/critiques").int_at("items.size") - 1  // less the free one
+    expect if arrived == 1 { sent.status() == 201 } else { is_refused(sent, "removed") }
+    expect upheld.status() == 200 and credit_of(ann) == [3 - arrived, 0, 0, arrived]
+    expect cards_in(bo.get("/hand")) == [] and cards_in(cy.get("/hand")) == []
   })
 }

@@ -64,13 +64,13 @@ test "a photographer and a host can't tell who reviews a picture" {
       () => review(cy, ids[..2]),
     )
 
+    flag = raise_flag(ann, "critiques", written.text_at("id"))
+    expect try_deciding(host, flag, "dismiss").status() == 200
     expect mark_useful(ann, written.text_at("id")).status() == 200
     try_spending([ann, host], ids[0])
     try_flagging([ann, host], "critiques", written.text_at("id"))
     other = ann.get("/pictures/{ids[1]}/critiques").text_at("items.0.id")
-    flag = raise_flag(ann, "critiques", other)
-    expect try_deciding(host, flag, "uphold").status() == 200
-    expect is_refused(try_deciding(host, flag, "dismiss"), "already_decided")
+    expect try_deciding(host, raise_flag(ann, "critiques", other), "uphold").status() == 200
   })
 }
 

@@ -11,11 +11,15 @@ data Login is Json { name: Text, password: Text }
 data Joined is Json { token: Text }
 data NewPicture is Json { reference: Text, caption: Text }
 data NewCritique is Json { text: Text }
+data NewFlag is Json { reason: Text }
 data Saved is Json { id: Text }
+data Listing is Json { items: List<Saved> }
 data Card is Json { picture: Text }
 data Hand is Json { cards: List<Card> }
 data Picture is Json { finished: Int }
 data Pictures is Json { items: List<Picture> }
+data Deals is Json { pending: Int, struck: Int, withdrawn: Int }
+data Report is Json { deals: Deals }
 
 const members = 120
 const pictures_each = 5
@@ -24,18 +28,26 @@ const rounds = 3
 // Starts the server, and waits until it says that it's ready.
 fn start() -> exec.Child {
   program = settings.program("PROGRAM") else panic("PROGRAM isn't set")
-  options = exec.Start { output: :pipe, overrides: exec.any_environment() }
+  options = exec.Start {
+    output: :pipe,
+    overrides: exec.any_environment(),
+    settings: [
+      exec.EnvVar { name: "ADMIN_NAME", value: "host" },
+      exec.EnvVar { name: "ADMIN_PASSWORD", value: "a long password" },
+    ],
+  }
+
   :started(server) = exec.start(program, options) else panic("the server didn't start")
   if Exec.stream(server, :output)?.next() is none { panic("the server didn't start") }
   server
 }
 
-fn join(number: Int) -> web.Client {
+fn enter(route: Str, name: Str) -> web.Client {
   url = settings.url("URL") else panic("URL isn't set")
   var api = web.Client { site: web.site(url) }
-  login = Login { name: "member-{number}", password: "a long password" }
+  login = Login { name, password: "a long password" }
   api.auth =
-    web.bearer_from_secret(copy api.post_json<Joined>("/join", json.encode(login)).token, url)
+    web.bearer_from_secret(copy api.post_json<Joined>("/{route}", json.encode(login)).token, url)
   api
 }
 
@@ -61,9 +73,48 @@ fn review(member: web.Client) {
   }
 }
 
+fn flag(member: web.Client, kind: Str, id: Str) -> Saved {
+  member.post_json<Saved>("/{kind}/{id}/flag", json.encode(NewFlag { reason: "📷".repeat(500) }))
+}
+
+// Closes the member's pictures, and flags every critique of them.
+fn close_and_flag(member: web.Client) {
+  for picture in member.get_json<Listing>("/pictures").items {
+    _ = member.post_json<Saved>("/pictures/{picture.id}/close", "\{}")
+    for critique in member.get_json<Listing>("/pictures/{picture.id}/critiques").items {
+      _ = flag(member, "critiques", critique.id)
+    }
+  }
+}
+
+// Every member flags the one picture that's left, and the host upholds every flag.
+fn moderate(circle: [web.Client]) {
+  _ = tasks.map_index(members, number => close_and_flag(circle[number]))
+  (host, newcomer) = (enter("login", "host"), enter("join", "newcomer"))
+  picture = newcomer.post_json<Saved>("/pictures", json.encode(NewPicture {
+    reference: "dead-link",
+    caption: "Gone",
+  }))
+
+  flags = tasks.map_index(members, number => {
+    _ = circle[number].post_json<Hand>("/hand", "\{}")
+    flag(circle[number], "pictures", picture.id)
+  })
+
+  _ = host.post_json<Saved>("/flags/{flags[0].id}/uphold", "\{}")
+  loop {
+    page = host.get_json<Listing>("/flags?limit=200").items
+    if page.is_empty() { break }
+    for open in page { _ = host.post_json<Saved>("/flags/{open.id}/uphold", "\{}") }
+  }
+
+  expected = Deals { pending: 0, struck: members * rounds * 3, withdrawn: members }
+  if host.get_json<Report>("/report").deals != expected { panic("a flag wasn't acted on") }
+}
+
 fn main() {
   var server = start()
-  circle = List.filled_by(members, number => join(number))
+  circle = List.filled_by(members, number => enter("join", "member-{number}"))
   _ = tasks.map_index(members, number => post_pictures(circle[number], number))
   _ = tasks.map_index(members, number => review(circle[number]))
 
@@ -75,6 +126,8 @@ fn main() {
 
   // There were 1,080 critiques for 600 pictures.
   if not counts.all(count => 1 <= count <= 2) { panic("the critiques weren't spread evenly") }
+
+  moderate(circle)
 
   // On Windows, :term is a kill.
   stopped = exec.stop(server, :term, 10s)
