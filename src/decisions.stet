@@ -6,7 +6,7 @@ import server/verbs { Verbs }
 import ./access
 import ./paging { Listing, Wanted }
 import ./removals
-import ./state { database, Flag, FlagStatus, State }
+import ./state { database, Flag, FlagStatus, is_impartial, is_removed, State }
 
 pub fn add_routes(edit router: http.Router<Text>) {
   router.read("GET /flags", list)
@@ -30,6 +30,10 @@ data FlagView {
 FlagView is Json { writes_null = true }
 
 fn view(state: State, host: Str, id: Str, flag: Flag) -> FlagView? {
+  claim if result is some(item) and state.flags.row(id) == some(flag) {
+    is_fit_to_show(state, host, item)
+  }
+
   if flag.status is not :open or access.has_part_in(state, host, flag) { return none }
   (kind, picture_id, text): (Kind, Text, Text?) = match flag.subject {
     :picture(picture_id) => (:picture, picture_id, none)
@@ -56,9 +60,36 @@ fn list(caller: Staff<Text>, request: Request, wanted: Wanted) -> Listing<FlagVi
 }
 
 fn open_flags(state: State, host: Str, wanted: Wanted) -> Listing<FlagView> {
+  claim every item in result.items { is_fit_to_show(state, host, item) }
+
   newest_first = state.flags.all_with_key(it => it.is_open, true).reversed()
   page = newest_first.page(wanted.from, wanted.limit, (id, flag) => view(state, host, id, flag))
   Listing { items: page.items, next: page.next }
+}
+
+// This gives every field, so an item has nothing from a row's names.
+spec fn is_fit_to_show(state: State, host: Str, item: FlagView) -> Bool {
+  flag = state.flags.row(item.id) else return false
+  is_about = match flag.subject {
+    :picture(id) => item.kind is :picture and item.text is none and shows_picture(state, id, item)
+    :critique(id) => item.kind is :critique
+      and state.critiques.row(id) is some(critique)
+      and item.text == some(critique.text)
+      and shows_picture(state, critique.picture, item)
+  }
+
+  FlagView { id: _, kind: _, reason, flagged_at, reference: _, caption: _, text: _ } = item
+  flag.status is :open
+    and is_impartial(state, host, flag)
+    and reason == flag.reason
+    and flagged_at == flag.flagged_at
+    and is_about
+}
+
+spec fn shows_picture(state: State, id: Str, item: FlagView) -> Bool {
+  state.pictures.row(id) is some(picture)
+    and item.reference == picture.reference
+    and item.caption == picture.caption
 }
 
 // The flag is no longer open, so this has none of what it was about.
@@ -76,9 +107,34 @@ fn dismiss(caller: Staff<Text>, request: Request, id: Str) -> Response {
   })
 }
 
-type Verdict = FlagStatus where it is not :open
+pub type Verdict = FlagStatus where it is not :open
 
 pub fn decide(edit state: State, host: Str, role: Int, id: Str, verdict: Verdict) -> Decision {
+  // A host with no part in an open flag can always decide it.
+  claim succeeds
+    == (role >= 1
+      and (old state).flags.row(id) is some(was)
+      and was.status is :open
+      and is_impartial(old state, host, was))
+  claim if succeeds { state.flags.row(id)?.status == some(verdict) }
+  claim if fails or verdict is :dismissed { state.has_same_standing(old state) }
+
+  // It removes the picture that an upheld flag is on, and no other.
+  claim every picture: Text {
+    if succeeds and (old state).flags.row(id) is some(was) {
+      is_removed(state, picture)
+        == (is_removed(old state, picture)
+          or (verdict is :upheld(_) and was.subject == :picture(picture)))
+    }
+  }
+
+  // Whatever is decided, nobody is the poorer for it.
+  claim every member: Text {
+    state.balance_of(member) >= (old state).balance_of(member)
+      and (state.wallets.row(member)?.earned else 0)
+        == ((old state).wallets.row(member)?.earned else 0)
+  }
+
   flag = access.flag_to_decide(state, host, role, id)
   if flag.status is not :open {
     fail error.conflict("That flag has been decided.", code: "already_decided")
@@ -94,6 +150,11 @@ pub fn decide(edit state: State, host: Str, role: Int, id: Str, verdict: Verdict
 }
 
 fn decide_critique(edit state: State, id: Str, verdict: Verdict) {
+  claim if (old state).critiques.row(id) is some(was) {
+    state.balance_of(was.photographer)
+      == (old state).balance_of(was.photographer) + Int(was.is_paid and verdict is :upheld(_))
+  }
+
   var critique = state.critique(id)
   if critique.flag is not some(:open) { panic("a critique follows its flag") }
   critique.flag = verdict

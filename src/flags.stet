@@ -31,6 +31,13 @@ pub fn raise_on_critique(
   reason: Reason,
   now: Moment,
 ) -> Receipt {
+  claim succeeds
+    == ((old state).critiques.row(critique_id) is some(own)
+      and own.photographer == member
+      and own.flag is none
+      and not own.is_useful)
+  claim state.has_same_standing(old state)
+
   var critique = access.received_critique(state, member, critique_id)
   if critique.flag is not none { fail already_flagged() }
   if critique.is_useful {
@@ -59,6 +66,13 @@ pub fn raise_on_picture(
   reason: Reason,
   now: Moment,
 ) -> Receipt {
+  claim succeeds
+    == ((old state).deals.row((member, picture_id)) is some(held)
+      and held.outcome is :pending
+      and now < held.due_at
+      and (old state).flags.rows_with(it => it.card, (member, picture_id)).is_empty())
+  claim state.has_same_standing(old state)
+
   access.check_holds_card(state, member, picture_id, now)
   if state.flags.count_by(it => it.card, (member, picture_id)) > 0 { fail already_flagged() }
 

@@ -1,5 +1,5 @@
 // The few pictures that each reviewer has been asked to critique.
-part proofs/drawing
+part proofs/drawing, proofs/withdrawing
 
 import json { Json }
 import server/http { Request, Response, SignedIn }
@@ -8,8 +8,11 @@ import server/verbs { Verbs }
 import ./dealing
 import ./pairs
 import ./strikes
+import ./tally
 import ./turns
-import ./state { database, Deal, DealKey, hand_size, Outcome, Picture, State, time_to_critique }
+import ./state {
+  database, Deal, DealKey, hand_size, Outcome, Picture, State, time_to_critique, Wallet,
+}
 
 pub fn add_routes(edit router: http.Router<Text>) {
   router.read("GET /hand", show)
@@ -137,20 +140,38 @@ fn take_back(edit state: State, key: DealKey, now: Moment) {
 
   deal = state.deal(key) else panic("a deal is never removed")
   if deal.outcome is not :pending or now < deal.due_at { return }
-  end_unanswered(edit state, deal, :ignored)
+  end_unanswered(edit state, key, deal, :ignored)
 }
 
 // Takes a removed picture out of every hand. A card that's past its deadline was ignored, even if
 // the job hasn't come to it yet.
 pub fn withdraw(edit state: State, picture: Str, now: Moment) {
-  for key in state.deals.all_with_key(it => it.pending_on, picture).keys() {
+  claim every key: DealKey { is_withdrawn(old state, state, key, picture, now) }
+  claim only_ends_deals(old state, state)
+  claim state.deals.rows_with(it => it.pending_on, picture).size() == 0 by {
+    tally.no_keys_no_size(state.deals.rows_with(it => it.pending_on, picture))
+  }
+
+  keys = state.deals.all_with_key(it => it.pending_on, picture).keys()
+  for done, key in keys {
+    invariant every other: DealKey {
+      if keys[..done].has(other) {
+        is_withdrawn(old state, state, other, picture, now)
+      } else {
+        state.deals.row(other) == (old state).deals.row(other)
+      }
+    }
+
+    invariant only_ends_deals(old state, state)
+
     deal = state.deal(key) else panic("a deal is never removed")
-    end_unanswered(edit state, deal, if now < deal.due_at { :withdrawn } else { :ignored })
+    if deal.outcome is not :pending { panic("the index has only pending deals") }
+    end_unanswered(edit state, key, deal, if now < deal.due_at { :withdrawn } else { :ignored })
   }
 }
 
-fn end_unanswered(edit state: State, deal: Deal, outcome: Outcome) {
-  state.deals.put((deal.reviewer, deal.picture), Deal { ..deal, outcome })
+fn end_unanswered(edit state: State, key: DealKey, deal: Deal, outcome: Outcome) {
+  state.deals.put(key, Deal { ..deal, outcome })
 
   var picture = state.picture(deal.picture)
   picture.pending -= 1

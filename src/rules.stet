@@ -508,7 +508,9 @@ inline fn critiques_follow_flags(before: State, after: State) -> Bool {
   copied and caused
 }
 
-inline fn is_removed(state: State, id: Str) -> Bool { state.pictures.get(id)?.is_removed == true }
+pub inline fn is_removed(state: State, id: Str) -> Bool {
+  state.pictures.get(id)?.is_removed == true
+}
 
 inline fn removals_follow_flags(before: State, after: State, member: Str) -> Bool {
   done = after.flags.all_changes(before.flags, (_, _, to) => {
@@ -518,14 +520,29 @@ inline fn removals_follow_flags(before: State, after: State, member: Str) -> Boo
 
   caused = after.pictures.all_changes(before.pictures, (id, _, _) => {
     if is_removed(before, id) { return is_removed(after, id) }
-    not is_removed(after, id) or any_flag_changed(before, after, (_, flag) => {
-      flag.subject == :picture(id)
-        and flag.status is :upheld(_)
-        and is_impartial(before, member, flag)
-    })
+    not is_removed(after, id) or is_fairly_upheld(before, after, member, id)
   })
 
   done and caused
+}
+
+// Whether one of the picture's open flags has been upheld, and the member had no part in that one.
+pub fn is_fairly_upheld(before: State, after: State, member: Str, picture: Str) -> Bool {
+  claim every id: Text {
+    if before.flags.row(id) is some(flag)
+        and flag.subject == :picture(picture)
+        and flag.status is :open
+        and is_impartial(before, member, flag)
+        and after.flags.row(id)?.status is some(:upheld(_)) {
+      result
+    }
+  }
+
+  before.flags.all_with_key(it => it.open_on, picture).keys().any(id => {
+    before.flags.get(id) is some(flag)
+      and is_impartial(before, member, flag)
+      and after.flags.get(id)?.status is some(:upheld(_))
+  })
 }
 
 // It's closed, so it's never dealt again, and then nobody can flag it.

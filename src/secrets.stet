@@ -1,12 +1,14 @@
 // Proves that replies and refusals don't depend on who the other members are. Nothing calls this.
-// Lists can't be compared in this way, so `hands.hand_of` and the lists in critiques.stet have
-// claims of their own.
+// Lists can't be compared in this way, so `hands.hand_of` and the lists in critiques.stet and
+// decisions.stet have claims of their own.
 import error
 import ./allowance
 import ./credit { Amount, Statement }
 import ./critiques { CritiqueView }
+import ./decisions { Verdict }
+import ./flags
 import ./pictures { NewPicture, PictureView }
-import ./state { Critique, Deal, NewCritiqueText, Picture, State }
+import ./state { Critique, Deal, FlagStatus, is_impartial, NewCritiqueText, Picture, Reason, State }
 
 type Answer<T> = reply(T) | refusal(error.Error)
 
@@ -116,6 +118,65 @@ pub fn finding_useful_tells_nothing(
   first = answer(() => critiques.find_useful(edit a, member, id))
   second = answer(() => critiques.find_useful(edit b, member, id))
   proof_only(not alike or identical(first, second))
+}
+
+pub fn flagging_a_critique_tells_nothing(
+  edit a: State,
+  edit b: State,
+  member: Str,
+  id: Str,
+  new_id: Str,
+  reason: Reason,
+  now: Moment,
+) -> ProofOnly<Bool> fails nothing {
+  claim result
+
+  spec alike = look_alike(a, b, member)
+  first = answer(() => flags.raise_on_critique(edit a, member, id, new_id, reason, now))
+  second = answer(() => flags.raise_on_critique(edit b, member, id, new_id, reason, now))
+  proof_only(not alike or identical(first, second))
+}
+
+pub fn flagging_a_picture_tells_nothing(
+  edit a: State,
+  edit b: State,
+  member: Str,
+  id: Str,
+  new_id: Str,
+  reason: Reason,
+  now: Moment,
+) -> ProofOnly<Bool> fails nothing {
+  claim result
+
+  // A member knows whether they've flagged it themselves.
+  spec alike = look_alike(a, b, member)
+    and a.flags.rows_with(it => it.card, (member, id)).is_empty()
+      == b.flags.rows_with(it => it.card, (member, id)).is_empty()
+  first = answer(() => flags.raise_on_picture(edit a, member, id, new_id, reason, now))
+  second = answer(() => flags.raise_on_picture(edit b, member, id, new_id, reason, now))
+  proof_only(not alike or identical(first, second))
+}
+
+// A host learns only the status of a flag that they have no part in, and anyone else not even that.
+pub fn deciding_tells_nothing(
+  edit a: State,
+  edit b: State,
+  member: Str,
+  role: Int,
+  id: Str,
+  verdict: Verdict,
+) -> ProofOnly<Bool> fails nothing {
+  claim result
+
+  spec alike = role < 1 or status_for_host(a, member, id) == status_for_host(b, member, id)
+  first = answer(() => decisions.decide(edit a, member, role, id, verdict))
+  second = answer(() => decisions.decide(edit b, member, role, id, verdict))
+  proof_only(not alike or identical(first, second))
+}
+
+spec fn status_for_host(state: State, host: Str, id: Str) -> FlagStatus? {
+  flag = try state.flags.row(id)
+  if is_impartial(state, host, flag) { flag.status } else { none }
 }
 
 // Whether two stores agree on what a member may know. They may differ in everything else: who

@@ -268,3 +268,13 @@ pub spec fn State.balance_of(self, member: Str) -> Int {
   wallet = @wallets.row(member) else return 0
   wallet.earned - wallet.waiting - wallet.held - wallet.spent
 }
+
+// Whether every count, hand and credit is as it was, and nobody has a new strike.
+pub spec fn State.has_same_standing(self, before: State) -> Bool {
+  identical(@pictures, before.pictures)
+    and identical(@deals, before.deals)
+    and identical(@wallets, before.wallets)
+    and every id: Text {
+      @critiques.row(id)?.is_struck() == before.critiques.row(id)?.is_struck()
+    }
+}

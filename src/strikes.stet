@@ -41,7 +41,22 @@ fn indexed_after(state: State, member: Str, since: Moment) -> List<Text> {
       == (state.critiques.row(id) is some(critique) and is_strike_after(critique, member, since))
   }
 
-  state.critiques.all_by(it => it.strikes).under(member).after((member, since)).keys()
+  ids = state.critiques.all_by(it => it.strikes).under(member).after((member, since)).keys()
+  prove every id in ids {
+    state.critiques.row(id) is some(critique) and is_strike_after(critique, member, since)
+  }
+
+  prove every id: Text {
+    if state.critiques.row(id) is some(critique) and is_strike_after(critique, member, since) {
+      ids.has(id)
+    }
+  } by {
+    if state.critiques.row(id) is some(critique) and critique.flag is some(:upheld(at)) {
+      prove state.critiques.rows_with(it => it.strikes, (critique.reviewer, at)).has(id)
+    }
+  }
+
+  ids
 }
 
 // A pause ends when the third newest strike stops counting, so a fourth strike lengthens it.

@@ -25,6 +25,13 @@ pub proof fn list_has_size_of<K: Key, V>(found: SpecMap<K, V>, keys: [K]) {
   }
 }
 
+pub proof fn no_keys_no_size<K: Key, V>(found: SpecMap<K, V>) {
+  require every key: K { not found.has(key) }
+  claim found.size() == 0
+
+  if found.keys().first() is some(key) { prove found.has(key) }
+}
+
 pub proof fn same_keys_same_size<K: Key, V>(a: SpecMap<K, V>, b: SpecMap<K, V>) {
   require every key: K { a.has(key) == b.has(key) }
   claim a.size() == b.size()
