@@ -28,8 +28,6 @@ pub proof fn list_has_size_of<K: Key, V>(found: SpecMap<K, V>, keys: [K]) {
 pub proof fn no_keys_no_size<K: Key, V>(found: SpecMap<K, V>) {
   require every key: K { not found.has(key) }
   claim found.size() == 0
-
-  if found.keys().first() is some(key) { prove found.has(key) }
 }
 
 pub proof fn same_keys_same_size<K: Key, V>(a: SpecMap<K, V>, b: SpecMap<K, V>) {
