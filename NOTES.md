@@ -1,13 +1,21 @@
 # Notes
 
 ## Open questions
-- **May a host who has flagged a picture decide another member's flag on it?** The ticket bars a
-  host only from their own flag, so they may. If they uphold the other, their own is upheld with it.
-  The alternative is to hide all of that picture's flags from them, which in a circle with one host
-  would leave nobody to remove it.
+- **Should a member be shown a reference that they've had before, once a correction has passed it to
+  another picture?** The ticket frees the old reference, but it doesn't name rule 1, and "the same
+  picture" is the same reference. So the rule wins, for just those members who posted the reference
+  or had it on a card. Anyone may post it or correct to it, but:
+  - They aren't dealt the picture that has it now. So if Ann slips and posts Di's `/photos/124`,
+    neither she nor those who were dealt her slip will review Di's.
+  - If they already hold the picture that's corrected to it, their card keeps the reference that it
+    had, though the ticket says that cards change at once. Refusing the correction would tell the
+    photographer who holds the picture (rule 8), and taking the card back would change a count.
+
+  The alternative is to let "the same picture" mean the same id. A member could then correct a
+  picture, post its old reference again, and have the same reviewers critique it twice.
 
 ## Rules that must always hold
-1. I'm never dealt my own picture, or the same picture twice.
+1. I'm never dealt my own picture, or the same picture twice, however references are corrected.
 2. Among the pictures that a reviewer could be dealt, mine goes before any with equal credit and
    more critiques, counting both the finished and the pending ones. A struck one is neither.
 3. Nobody can buy my hearing away. If my picture has no critique, finished or pending, it goes
@@ -29,7 +37,9 @@
 12. A flag changes no count, hand or credit until a host with no part in it upholds it. A decision
     is final.
 13. Nobody is dealt a card while 3 of their critiques were struck under 30 days ago.
-14. A removed picture is in no hand, and is never opened again.
+14. A removed picture is in no hand, and is never opened again or corrected.
+15. Nobody but me changes my picture's reference.
+16. A correction changes no count, credit or deadline, for me or anyone else.
 
 ## Other rules that a member would notice
 The owner has decided these:
@@ -42,11 +52,14 @@ The owner has decided these:
   empty.
 - "The same picture" is the same reference. The case of a URL's scheme and host, a default port, `.`
   and `..` segments and percent escapes make no difference. Another query or fragment makes another
-  picture. Whoever posts a reference first keeps it, even a bare `IMG_0001.jpg`.
+  picture. Whoever posts a reference first keeps it, even a bare `IMG_0001.jpg`, until they correct
+  it. It's then free for any member to use.
 - A member of a small circle may guess who reviewed them, as from the pictures that they're dealt,
   so long as no reply tells them (rule 8).
 - The report counts pictures that were closed with no critique.
 - Wrong join codes aren't limited.
+- A host who has flagged a picture may still decide another member's flag on it. If they uphold
+  that, their own is upheld with it.
 
 And these fill gaps in the brief:
 - The hosts' report has no names or texts.
@@ -72,11 +85,15 @@ And these fill gaps in the brief:
 - Pictures that were saved before rule 9 count by when they were posted, and are all dealt, even if
   a member has more than 5 in the week. One that's dated in the future, because the clock was set
   back, counts until 7 days after its date.
-- A reference with a scheme other than http or https is refused, and so is one that's been posted
-  before, even if that picture is closed.
+- A reference with a scheme other than http or https is refused, and so is one that another picture
+  has, even if that picture is closed.
 - Spaces and non-ASCII letters in a reference are saved as percent escapes, which count toward its
   2,000 bytes. A host has to be in ASCII (`xn--…`).
-- Pictures, critiques and accounts can't be edited or deleted.
+- Pictures, critiques and accounts can't be deleted, or edited except to correct a reference.
+- A member has had each reference that their card showed while they held it, whether or not they
+  looked. One that the picture was given after their card had gone doesn't count.
+- If two older pictures share a reference, each may still be corrected to any spelling of its own.
+- A flag doesn't record the reference that it was raised on, so a host sees only the latest.
 - A flag's refusals come in this order: 400 for its `reason`, 404, `already_flagged`,
   `found_useful`. A host with a part in a flag gets 404 even once it's decided.
 - A flag that every host has a part in stays open until another host is added.
