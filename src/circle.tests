@@ -40,6 +40,14 @@ pub fn post(member: TestClient, reference: Str) -> Text {
   try_post(member, reference).text_at("id")
 }
 
+pub fn try_correct(member: TestClient, picture: Str, reference: Str) -> Reply {
+  member.post("/pictures/{picture}/reference", json.object().put("reference", reference).finish())
+}
+
+pub fn correct(member: TestClient, picture: Str, reference: Str) {
+  expect try_correct(member, picture, reference).status() == 200
+}
+
 pub fn is_refused(reply: Reply, code: Str) -> Bool {
   reply.status() == 409 and reply.text_at("error") == code
 }

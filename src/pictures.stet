@@ -7,7 +7,7 @@ import ./access
 import ./allowance
 import ./credit
 import ./paging { Listing, Wanted }
-import ./references { address_of }
+import ./references { address_of, is_same_picture }
 import ./state { Caption, database, Picture, Reference, State }
 
 pub fn add_routes(edit router: http.Router<Text>) {
@@ -16,6 +16,7 @@ pub fn add_routes(edit router: http.Router<Text>) {
   router.read("GET /pictures/:id", show)
   router.write("POST /pictures/:id/close", close)
   router.write("POST /pictures/:id/reopen", reopen)
+  router.write("POST /pictures/:id/reference", correct)
 }
 
 // What a picture's photographer sees of it.
@@ -61,14 +62,22 @@ fn check_room_to_open(state: State, member: Str) {
 data Posting is Json { reference: Text, caption: Caption }
 pub data NewPicture { reference: Reference, caption: Caption }
 
-fn create(caller: SignedIn<Text>, request: Request, sent: Posting) -> Response {
-  reference = error.check_field(
+fn read_reference(sent: Str) -> Reference {
+  error.check_field(
     "reference",
-    references.read(sent.reference),
+    references.read(sent),
     "must be an http or https URL with an ASCII host, a path or an id, of up to 2,000 bytes",
   )
+}
 
-  new = NewPicture { reference, caption: sent.caption }
+fn check_unused(state: State, reference: Reference) {
+  if state.pictures.count_by(it => it.address, address_of(reference)) > 0 {
+    fail error.conflict("That picture has already been posted.", code: "already_posted")
+  }
+}
+
+fn create(caller: SignedIn<Text>, request: Request, sent: Posting) -> Response {
+  new = NewPicture { reference: read_reference(sent.reference), caption: sent.caption }
   database.write(request, caller, (state, tx) => {
     id = tx.new_id()
     Created(add_picture(edit state, tx.user_id, id, new, tx.now)).respond()
@@ -89,10 +98,7 @@ pub fn add_picture(
       and allowance.posts_after(old state, member, now - 7 * 24h).size() < 5
       and (old state).pictures.rows_with(it => it.open_by, member).size() < 20)
 
-  if state.pictures.count_by(it => it.address, address_of(new.reference)) > 0 {
-    fail error.conflict("That picture has already been posted.", code: "already_posted")
-  }
-
+  check_unused(state, new.reference)
   if state.pictures.count_by(it => it.photographer, member) >= max_pictures {
     fail error.conflict("A member can post {max_pictures} pictures.", code: "too_many_pictures")
   }
@@ -152,12 +158,34 @@ fn reopen(caller: SignedIn<Text>, request: Request, id: Str) -> Response {
 
 pub fn resume_dealing(edit state: State, member: Str, id: Str) -> PictureView {
   var picture = access.own_picture(state, member, id)
+  check_not_removed(picture)
+  if not picture.is_open { check_room_to_open(state, member) }
+  picture.is_open = true
+  state.pictures.put(id, picture)
+  view(id, picture)
+}
+
+fn check_not_removed(picture: Picture) {
   if picture.is_removed {
     fail error.conflict("A host has removed that picture.", code: "removed")
   }
+}
 
-  if not picture.is_open { check_room_to_open(state, member) }
-  picture.is_open = true
+data Correction is Json { reference: Text }
+
+fn correct(caller: SignedIn<Text>, request: Request, id: Str, sent: Correction) -> Response {
+  reference = read_reference(sent.reference)
+  database.write(request, caller, (state, tx) => {
+    http.json_of(200, set_reference(edit state, tx.user_id, id, reference))
+  })
+}
+
+pub fn set_reference(edit state: State, member: Str, id: Str, reference: Reference) -> PictureView {
+  var picture = access.own_picture(state, member, id)
+  check_not_removed(picture)
+  if not is_same_picture(reference, picture.reference) { check_unused(state, reference) }
+
+  picture.reference = reference
   state.pictures.put(id, picture)
   view(id, picture)
 }

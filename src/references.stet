@@ -13,6 +13,9 @@ pub fn address_of(reference: Str) -> Text {
   with_standard_parts(escaped) else escaped
 }
 
+// Most writes leave a picture's reference alone, and then there are no addresses to work out.
+pub fn is_same_picture(a: Str, b: Str) -> Bool { a == b or address_of(a) == address_of(b) }
+
 // Escapes are in capitals, and there's none for a letter, a digit or any of `- . _ ~`.
 fn with_standard_escapes(text: Str) -> Text {
   var standard = ""

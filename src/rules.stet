@@ -21,6 +21,11 @@ pub State is saved_state.Stored {
       edits_are_own(before, after, tx.user_id),
     )
     proved require own_edit
+    plain = tx.keeps_rule(
+      "a correction changes only the reference, and never a removed picture's",
+      corrections_are_plain(before, after),
+    )
+    proved require plain
     distinct = tx.keeps_rule("no two pictures share a reference", references_differ(before, after))
     proved require distinct
     in_quota = tx.keeps_rule(
@@ -166,8 +171,7 @@ inline fn pictures_stay(before: State, after: State, member: Str) -> Bool {
   after.pictures.all_changes(before.pictures, (_, from, to) => match (from, to) {
     (_, none) => false
     (none, some(new)) => new.photographer == member
-    (some(was), some(new)) =>
-      was.photographer == new.photographer and was.reference == new.reference
+    (some(was), some(new)) => was.photographer == new.photographer
   })
 }
 
@@ -175,16 +179,27 @@ inline fn pictures_stay(before: State, after: State, member: Str) -> Bool {
 inline fn edits_are_own(before: State, after: State, member: Str) -> Bool {
   after.pictures.all_changes(before.pictures, (_, from, to) => match (from, to) {
     (some(was), some(new)) => was.photographer == member
-      or (was.caption == new.caption and (was.is_open == new.is_open or new.is_removed))
+      or (was.reference == new.reference
+        and was.caption == new.caption
+        and (was.is_open == new.is_open or new.is_removed))
+    else => true
+  })
+}
+
+inline fn corrections_are_plain(before: State, after: State) -> Bool {
+  after.pictures.all_changes(before.pictures, (_, from, to) => match (from, to) {
+    (some(was), some(new)) => was.reference == new.reference
+      or (not was.is_removed and new == Picture { ..was, reference: new.reference })
     else => true
   })
 }
 
 // A second copy, in any spelling, would let a reviewer be dealt a picture twice, or their own.
 inline fn references_differ(before: State, after: State) -> Bool {
-  after.pictures.all_changes(before.pictures, (_, from, to) => match (from, to) {
-    (none, some(new)) => after.pictures.count_by(it => it.address, address_of(new.reference)) == 1
-    else => true
+  after.pictures.all_changes(before.pictures, (_, from, to) => {
+    new = to else return true
+    (from is some(was) and is_same_picture(was.reference, new.reference))
+      or after.pictures.count_by(it => it.address, address_of(new.reference)) == 1
   })
 }
 

@@ -7,7 +7,7 @@ import server/saved_state { Tx }
 import server/store
 import ./allowance
 import ./pairs
-import ./references { address_of }
+import ./references { address_of, is_same_picture }
 import ./strikes
 import ./turns
 

@@ -77,7 +77,6 @@ test "a picture stays with the member who posted it" {
   expect broken_rule("bo", s => s.pictures.put("gull", picture_by("bo", "gull.jpg"))) == ""
   expect broken_rule("bo", s => s.pictures.put("gull", picture_by("ann", "gull.jpg"))) == rule
   expect broken_rule("bo", s => s.pictures.put("heron", picture_by("bo", "heron.jpg"))) == rule
-  expect broken_rule("ann", s => s.pictures.put("heron", picture_by("ann", "gull.jpg"))) == rule
   expect broken_rule("ann", s => s.pictures.remove("heron")) == rule
 }
 
@@ -90,6 +89,22 @@ test "only its photographer edits a picture" {
   expect broken_rule("ann", s => edit_heron(edit s, it => { it.is_open = false })) == ""
   expect broken_rule("bo", s => edit_heron(edit s, it => { it.is_open = false })) == rule
   expect broken_rule("bo", s => edit_heron(edit s, it => { it.caption = "Mine" })) == rule
+  expect broken_rule("ann", s => correct_heron(edit s)) == ""
+  expect broken_rule(each("di", ""), s => correct_heron(edit s)) == rule
+  expect broken_by_host(sample(), s => correct_heron(edit s)) == rule
+}
+
+fn correct_heron(edit state: State, reference: Reference = "gull.jpg") {
+  edit_heron(edit state, it => { it.reference = reference })
+}
+
+test "a correction changes only the reference, and never a removed picture's" {
+  rule = "a correction changes only the reference, and never a removed picture's"
+  expect broken_rule("ann", s => s.pictures.put("heron", picture_by("ann", "gull.jpg"))) == rule
+
+  var removed = heron_flagged()
+  remove_heron(edit removed)
+  expect broken_from(removed, "ann", s => correct_heron(edit s)) == rule
 }
 
 test "no two pictures share a reference" {
@@ -97,6 +112,11 @@ test "no two pictures share a reference" {
   member = each("ann", "bo")
   again = picture_by(member, each("heron.jpg", "%68eron.jpg"))
   expect broken_rule(member, s => s.pictures.put("gull", again)) == rule
+
+  var two = sample()
+  two.pictures.insert("gull", picture_by(member, "gull.jpg"))
+  expect broken_from(two, "ann", s => correct_heron(edit s, "%67ull.jpg")) == rule
+  expect broken_from(two, "ann", s => correct_heron(edit s, "%68eron.jpg")) == ""
 }
 
 fn add_birds(
