@@ -1,5 +1,6 @@
 // Which picture a reviewer is dealt next.
 import ./pairs { History }
+import ./sightings { has_had }
 import ./state { Picture, State }
 
 // A picture's place in line. These are compared field by field, and the least goes first.
@@ -77,7 +78,8 @@ pub fn next_picture(state: State, reviewer: Str, history: History) -> Text? {
     }) else continue
 
     if best is some((_, best_place)) and best_place <= place { continue }
-    if not state.deals.has((reviewer, row.key())) { best = (row.key(), place) }
+    if state.deals.has((reviewer, row.key())) { continue }
+    if not has_had(state, reviewer, row.value().reference) { best = (row.key(), place) }
   }
 
   best?.0
@@ -89,6 +91,7 @@ spec fn is_eligible(state: State, reviewer: Str, history: History, id: Str) -> B
     and picture.photographer != reviewer
     and not history.is_resting_from(picture.photographer)
     and state.deals.row((reviewer, id)) is none
+    and not has_had(state, reviewer, picture.reference)
 }
 
 spec fn attention(picture: Picture) -> Int { picture.finished + picture.pending }

@@ -8,6 +8,7 @@ import ./allowance
 import ./credit
 import ./paging { Listing, Wanted }
 import ./references { address_of, is_same_picture }
+import ./sightings
 import ./state { Caption, database, Picture, Reference, State }
 
 pub fn add_routes(edit router: http.Router<Text>) {
@@ -183,7 +184,10 @@ fn correct(caller: SignedIn<Text>, request: Request, id: Str, sent: Correction) 
 pub fn set_reference(edit state: State, member: Str, id: Str, reference: Reference) -> PictureView {
   var picture = access.own_picture(state, member, id)
   check_not_removed(picture)
-  if not is_same_picture(reference, picture.reference) { check_unused(state, reference) }
+  if not is_same_picture(reference, picture.reference) {
+    check_unused(state, reference)
+    sightings.record(edit state, id, picture)
+  }
 
   picture.reference = reference
   state.pictures.put(id, picture)

@@ -9,7 +9,15 @@ pub State is saved_state.Stored {
 
   fn rules(before: State, after: State, edit tx: Tx) {
     // A new table won't compile until it's listed here. Give it rules too.
-    State { pictures: _, deals: _, critiques: _, wallets: _, flags: _ } = after
+    State {
+      pictures: _,
+      deals: _,
+      critiques: _,
+      wallets: _,
+      flags: _,
+      sightings: _,
+      kept_references: _,
+    } = after
 
     stays = tx.keeps_rule(
       "a picture stays with the member who posted it",
@@ -155,6 +163,17 @@ pub State is saved_state.Stored {
       removals_are_whole(before, after),
     )
     proved require cleared
+
+    sighted = tx.keeps_rule(
+      "a freed reference is remembered for good, for just those who had it",
+      sightings_are_true(before, after),
+    )
+    proved require sighted
+    unseen = tx.keeps_rule(
+      "nobody is dealt a reference that they had before it was freed",
+      deals_are_unseen(before, after),
+    )
+    proved require unseen
 
     // These two are only proved. To test them, each write would have to read rows that it doesn't
     // touch.
@@ -567,5 +586,37 @@ inline fn removals_are_whole(before: State, after: State) -> Bool {
       or not is_removed(after, id)
       or (after.deals.count_by(it => it.pending_on, id) == 0
         and after.flags.count_by(it => it.open_on, id) == 0)
+  })
+}
+
+// ## Freed references
+
+inline fn sightings_are_true(before: State, after: State) -> Bool {
+  caused = after.sightings.all_changes(before.sightings, ((member, address), from, to) => {
+    (none, some(id)) = (from, to) else return false
+    before.pictures.get(id) is some(was)
+      and address_of(was.reference) == address
+      and (was.photographer == member
+        or (before.deals.has((member, id)) and not before.kept_references.has((member, id))))
+  })
+
+  whole = after.pictures.all_changes(before.pictures, (id, from, to) => {
+    (some(was), some(new)) = (from, to) else return true
+    if is_same_picture(was.reference, new.reference) { return true }
+    address = address_of(was.reference)
+    after.sightings.has((was.photographer, address))
+      and before.deals.all_with_key(it => it.picture, id).keys().all(key => {
+        before.kept_references.has(key) or after.sightings.has((key.0, address))
+      })
+  })
+
+  caused and whole
+}
+
+inline fn deals_are_unseen(before: State, after: State) -> Bool {
+  after.deals.all_changes(before.deals, ((reviewer, id), from, _) => {
+    from is not none
+      or (after.pictures.get(id) is some(picture)
+        and not after.sightings.has((reviewer, address_of(picture.reference))))
   })
 }

@@ -126,10 +126,12 @@ pub data DealIndexes {
   ignored: store.Index<Text>,
   withdrawn: store.Index<Text>,
   pending_on: store.Index<Text>,
+  picture: store.Index<Text>,
 }
 
 pub DealIndexes is store.Indexes<DealKey, Deal> {
   fn add_keys(edit self, _key: DealKey, deal: Deal) {
+    @picture.add(deal.picture)
     if deal.outcome is :pending {
       @in_hand.add(deal.reviewer)
       @pending_on.add(deal.picture)
@@ -234,6 +236,12 @@ pub type State {
   pub critiques: store.Table<Text, Critique, store.InMemory, CritiqueIndexes> = store.Table(),
   pub wallets: store.Table<Text, Wallet> = store.Table(),  // by member
   pub flags: store.Table<Text, Flag, store.InMemory, FlagIndexes> = store.Table(),
+
+  // Only corrections write these two (sightings.stet). The first is by member and address, and has
+  // the picture by which they first had that reference. The second has what a card last showed, if
+  // it didn't follow a correction.
+  pub sightings: store.Table<(Text, Text), Text> = store.Table(),
+  pub kept_references: store.Table<DealKey, Reference> = store.Table(),
 }
 
 pub State is store.Tables

@@ -95,6 +95,11 @@ test "only its photographer edits a picture" {
 }
 
 fn correct_heron(edit state: State, reference: Reference = "gull.jpg") {
+  if not is_same_picture(reference, "heron.jpg") {
+    for member in ["ann", "di", "ed"] { state.sightings.put((member, "heron.jpg"), "heron") }
+    state.kept_references.put(("ed", "heron"), "heron.jpg")
+  }
+
   edit_heron(edit state, it => { it.reference = reference })
 }
 
@@ -595,4 +600,34 @@ test "a removed picture is in no hand, and has no open flag" {
     remove_heron(edit s)
     uphold(edit s, "own")
   }) == ""
+}
+
+// Ann has corrected her picture, and Cy has posted its old reference.
+fn reposted() -> State {
+  var state = sample()
+  correct_heron(edit state)
+  state.pictures.insert("again", picture_by("cy", "%68eron.jpg"))
+  state
+}
+
+test "a freed reference is remembered for good, for just those who had it" {
+  rule = "a freed reference is remembered for good, for just those who had it"
+  key = (each("ann", "di", "ed"), "heron.jpg")
+  expect broken_rule("ann", s => {
+    correct_heron(edit s)
+    s.sightings.remove(key)
+  }) == rule
+
+  expect broken_from(reposted(), "ann", s => s.sightings.remove(key)) == rule
+  expect broken_from(reposted(), "ann", s => s.sightings.put(key, "again")) == rule
+  for untrue in [("bo", "gull.jpg"), ("ed", "gull.jpg"), ("di", "tern.jpg")] {
+    expect broken_from(reposted(), "ann", s => s.sightings.put(untrue, "heron")) == rule
+  }
+}
+
+test "nobody is dealt a reference that they had before it was freed" {
+  rule = "nobody is dealt a reference that they had before it was freed"
+  for (member, broken) in [("ann", rule), ("di", rule), ("ed", rule), ("bo", "")] {
+    expect broken_from(reposted(), member, s => add_deal(edit s, member, "again")) == broken
+  }
 }

@@ -1,6 +1,7 @@
 // The dealing order, as a rule on every change to the store. None of this runs.
 import ./dealing { goes_before, standing }
 import ./pairs { reviews }
+import ./sightings { has_had }
 import ./state { DealKey, State }
 
 // Each picture that a change deals goes before every eligible picture that it leaves waiting.
@@ -28,6 +29,7 @@ pub spec fn is_in_turn(
   waiting = before.pictures.row(waiting_id) else return true
   if not waiting.is_open or waiting.photographer == reviewer { return true }
   if after.deals.row((reviewer, waiting_id)) is not none { return true }
+  if has_had(before, reviewer, waiting.reference) { return true }
 
   if waiting.photographer == dealt.photographer {
     return goes_before(standing(dealt_id, dealt, 0), standing(waiting_id, waiting, 0))
@@ -54,6 +56,7 @@ pub spec fn is_on_offer(state: State, reviewer: Str, id: Str, now: Moment) -> Bo
     and picture.is_open
     and picture.photographer != reviewer
     and state.deals.row((reviewer, id)) is none
+    and not has_had(state, reviewer, picture.reference)
     and not are_resting(state, reviewer, picture.photographer, now)
 }
 
@@ -72,6 +75,7 @@ pub proof fn nobody_is_passed_over(
       and before.pictures.row(id) is some(mine)
       and mine.is_open
       and mine.photographer != key.0
+      and not has_had(before, key.0, mine.reference)
       and not are_resting(after, key.0, mine.photographer, now) {
     (its, my) = (dealt.finished + dealt.pending, mine.finished + mine.pending)
     (dealt.credit != mine.credit or its <= my) and (my > 0 or its == 0) and its <= my + 3
@@ -94,6 +98,7 @@ pub proof fn a_first_hearing_is_not_for_sale(
       and mine.is_open
       and mine.finished + mine.pending == 0
       and mine.photographer != key.0
+      and not has_had(before, key.0, mine.reference)
       and not are_resting(after, key.0, mine.photographer, now) {
     key.1 < id
       or (dealt.photographer != mine.photographer
