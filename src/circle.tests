@@ -57,6 +57,11 @@ pub fn cards_in(hand: Reply) -> List<Text> {
   List.filled_by(hand.int_at("cards.size"), i => hand.text_at("cards.{i}.picture"))
 }
 
+pub fn references_held_by(reviewer: TestClient) -> List<Text> {
+  hand = reviewer.get("/hand")
+  List.filled_by(hand.int_at("cards.size"), i => hand.text_at("cards.{i}.reference"))
+}
+
 pub fn deal_to(reviewer: TestClient) -> List<Text> { cards_in(reviewer.post("/hand", "")) }
 
 pub fn try_critique(reviewer: TestClient, picture: Str, text: Str = "Crop it tighter.") -> Reply {

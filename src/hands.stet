@@ -11,7 +11,7 @@ import ./strikes
 import ./tally
 import ./turns
 import ./state {
-  database, Deal, DealKey, hand_size, Outcome, Picture, State, time_to_critique, Wallet,
+  database, Deal, DealKey, hand_size, Outcome, Picture, Reference, State, time_to_critique, Wallet,
 }
 
 pub fn add_routes(edit router: http.Router<Text>) {
@@ -41,11 +41,16 @@ fn hand_of(state: State, reviewer: Str) -> Hand {
         card_of(
           Deal { ..deal, photographer: "", is_paid: false },
           Picture { ..picture, photographer: "", credit: 0, credit_ends_at: none },
+          state.kept_references.row((reviewer, deal.picture)),
         )
       )
   }
 
-  Hand { cards: held_by(state, reviewer).map(deal => card_of(deal, state.picture(deal.picture))) }
+  cards = held_by(state, reviewer).map(deal => {
+    card_of(deal, state.picture(deal.picture), state.kept_references.get((reviewer, deal.picture)))
+  })
+
+  Hand { cards }
 }
 
 fn held_by(state: State, reviewer: Str) -> List<Deal> {
@@ -54,10 +59,10 @@ fn held_by(state: State, reviewer: Str) -> List<Deal> {
   state.deals.all_with_key(it => it.in_hand, reviewer).values()
 }
 
-fn card_of(deal: Deal, picture: Picture) -> Card {
+fn card_of(deal: Deal, picture: Picture, kept: Reference?) -> Card {
   Card {
     picture: deal.picture,
-    reference: picture.reference,
+    reference: kept else picture.reference,
     caption: picture.caption,
     due_at: deal.due_at,
   }

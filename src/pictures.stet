@@ -184,10 +184,8 @@ fn correct(caller: SignedIn<Text>, request: Request, id: Str, sent: Correction) 
 pub fn set_reference(edit state: State, member: Str, id: Str, reference: Reference) -> PictureView {
   var picture = access.own_picture(state, member, id)
   check_not_removed(picture)
-  if not is_same_picture(reference, picture.reference) {
-    check_unused(state, reference)
-    sightings.record(edit state, id, picture)
-  }
+  if not is_same_picture(reference, picture.reference) { check_unused(state, reference) }
+  if reference != picture.reference { sightings.record(edit state, id, picture, reference) }
 
   picture.reference = reference
   state.pictures.put(id, picture)

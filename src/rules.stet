@@ -174,6 +174,11 @@ pub State is saved_state.Stored {
       deals_are_unseen(before, after),
     )
     proved require unseen
+    followed = tx.keeps_rule(
+      "a card in a hand follows a correction, unless it would repeat another picture",
+      cards_follow_corrections(before, after),
+    )
+    proved require followed
 
     // These two are only proved. To test them, each write would have to read rows that it doesn't
     // touch.
@@ -602,7 +607,7 @@ inline fn sightings_are_true(before: State, after: State) -> Bool {
 
   whole = after.pictures.all_changes(before.pictures, (id, from, to) => {
     (some(was), some(new)) = (from, to) else return true
-    if is_same_picture(was.reference, new.reference) { return true }
+    if was.reference == new.reference { return true }
     address = address_of(was.reference)
     after.sightings.has((was.photographer, address))
       and before.deals.all_with_key(it => it.picture, id).keys().all(key => {
@@ -619,4 +624,26 @@ inline fn deals_are_unseen(before: State, after: State) -> Bool {
       or (after.pictures.get(id) is some(picture)
         and not after.sightings.has((reviewer, address_of(picture.reference))))
   })
+}
+
+// Any other card keeps the reference that it last showed.
+inline fn cards_follow_corrections(before: State, after: State) -> Bool {
+  done = after.pictures.all_changes(before.pictures, (id, from, to) => {
+    (some(was), some(new)) = (from, to) else return true
+    if was.reference == new.reference { return true }
+    address = address_of(new.reference)
+    after.deals.all_with_key(it => it.picture, id).keys().all(key => {
+      follows = after.deals.get(key)?.outcome is some(:pending)
+        and (after.sightings.get((key.0, address)) else id) == id
+      shown = before.kept_references.get(key) else was.reference
+      after.kept_references.get(key) == if follows { none } else { some(shown) }
+    })
+  })
+
+  caused = after.kept_references.all_changes(before.kept_references, (key, _, _) => {
+    before.deals.has(key)
+      and before.pictures.get(key.1)?.reference != after.pictures.get(key.1)?.reference
+  })
+
+  done and caused
 }

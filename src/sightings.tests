@@ -1,5 +1,9 @@
+import tasks
 import server/scenarios { kill, start }
-import ./circle { correct, critique, deal_to, pass_time, post, sign_up, with_server }
+import ./circle {
+  correct, critique, deal_to, pass_time, post, references_held_by, sign_up, try_critique,
+  with_server,
+}
 
 with scenarios
 
@@ -41,5 +45,47 @@ test "a reviewer has had each reference that their card showed, and no other" {
 
     ids = ["dealt", "held", "critiqued", "before", "after"].map(reference => post(di, reference))
     expect deal_to(bo) == ids[3..] and deal_to(ann) == []
+  })
+}
+
+test "a card doesn't follow a correction to a reference that its holder has had" {
+  with_server(() => {
+    (ann, bo, cy, di) = (sign_up("ann"), sign_up("bo"), sign_up("cy"), sign_up("di"))
+    first = post(ann, "heron")
+    _ = deal_to(bo)
+    _ = critique(bo, first)
+    correct(ann, first, "moved")
+    _ = ann.post("/pictures/{first}/close", "")
+
+    second = post(di, "gull")
+    holders = [ann, bo, cy]
+    hands = holders.map(holder => holder.post("/hand", "").body)
+    correct(di, second, "heron")
+    expect holders.flat_map(references_held_by) == ["gull", "gull", "heron"]
+    expect bo.get("/hand").body == hands[1] and di.get("/pictures/{second}").int_at("pending") == 3
+    correct(di, second, "%68eron")
+    expect holders.flat_map(references_held_by) == ["gull", "gull", "%68eron"]
+
+    // A card may go back to a reference that it showed itself.
+    for reference in ["tern", "gull"] {
+      correct(di, second, reference)
+      expect holders.flat_map(references_held_by) == List<Text>.filled(3, reference)
+    }
+
+    correct(di, second, "heron")
+    expect try_critique(bo, second).status() == 201
+  })
+}
+
+test "a draw that races a correction doesn't show one reference twice" {
+  with_server(() => {
+    (ann, bo, di) = (sign_up("ann"), sign_up("bo"), sign_up("di"))
+    first = post(ann, "heron")
+    _ = deal_to(bo)
+    _ = critique(bo, first)
+    second = post(di, "gull")
+    correct(ann, first, "moved")
+    _ = simulate(only: [], () => tasks.all(() => correct(di, second, "heron"), () => deal_to(bo)))
+    expect references_held_by(bo) is [] | ["gull"]
   })
 }

@@ -95,11 +95,8 @@ test "only its photographer edits a picture" {
 }
 
 fn correct_heron(edit state: State, reference: Reference = "gull.jpg") {
-  if not is_same_picture(reference, "heron.jpg") {
-    for member in ["ann", "di", "ed"] { state.sightings.put((member, "heron.jpg"), "heron") }
-    state.kept_references.put(("ed", "heron"), "heron.jpg")
-  }
-
+  for member in ["ann", "di", "ed"] { state.sightings.put((member, "heron.jpg"), "heron") }
+  state.kept_references.put(("ed", "heron"), "heron.jpg")
   edit_heron(edit state, it => { it.reference = reference })
 }
 
@@ -630,4 +627,25 @@ test "nobody is dealt a reference that they had before it was freed" {
   for (member, broken) in [("ann", rule), ("di", rule), ("ed", rule), ("bo", "")] {
     expect broken_from(reposted(), member, s => add_deal(edit s, member, "again")) == broken
   }
+}
+
+test "a card in a hand follows a correction, unless it would repeat another picture" {
+  rule = "a card in a hand follows a correction, unless it would repeat another picture"
+  held = ("di", "heron")
+  answered = ("ed", "heron")
+  expect broken_rule("ann", s => s.kept_references.put(held, "heron.jpg")) == rule
+  expect broken_from(reposted(), "ann", s => s.kept_references.remove(answered)) == rule
+  expect broken_rule("ann", s => {
+    correct_heron(edit s)
+    s.kept_references.remove(answered)
+  }) == rule
+
+  (is_repeat, kept) = (each(true, false), each(none, some("heron.jpg"), some("tern.jpg")))
+  var before = sample()
+  before.sightings.put(("di", "gull.jpg"), if is_repeat { "another" } else { "heron" })
+  is_right = kept == if is_repeat { some("heron.jpg") } else { none }
+  expect broken_from(before, "ann", s => {
+    correct_heron(edit s)
+    if kept is some(reference) { s.kept_references.put(held, reference) }
+  }) == if is_right { "" } else { rule }
 }
