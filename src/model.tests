@@ -4,7 +4,7 @@ import random
 import server/scenarios { TestClient, kill, start }
 import ./circle {
   cards_in, critique, deal_to, is_refused, log_in, mark_useful, pass_time, sign_up_with_credit,
-  spend, try_deciding, try_flag, try_post, with_server,
+  references_held_by, spend, try_correct, try_deciding, try_flag, try_post, with_server,
 }
 
 with scenarios
@@ -15,6 +15,7 @@ data Photo {
   id: Text,
   owner: Int,
   hour: Int,
+  references: List<Text>,  // Each that it has had. The last is the one that it has now.
   is_open: Bool = true,
   is_removed: Bool = false,
   credit: Int = 0,
@@ -22,7 +23,15 @@ data Photo {
 }
 
 type Status = pending | ignored | written(Text) | useful | struck(hour: Int) | withdrawn
-data Turn { reviewer: Int, photo: Int, hour: Int, cost: Int, status: Status = :pending }
+
+data Turn {
+  reviewer: Int,
+  photo: Int,
+  hour: Int,
+  cost: Int,
+  shown: List<Text>,  // each reference that the card has had
+  status: Status = :pending,
+}
 
 // A flag is on a turn's critique, or else on its picture.
 data Flag { id: Text, turn: Int, is_on_critique: Bool, is_open: Bool = true }
@@ -58,12 +67,31 @@ fn Model.hand(self, reviewer: Int) -> List<Text> {
   held.map(turn => copy @photos[turn.photo].id).sorted()
 }
 
+fn latest(references: [Text]) -> Text { references[references.size - 1] }
+
+fn Model.references_held_by(self, reviewer: Int) -> List<Text> {
+  held = @turns.filter(turn => turn.reviewer == reviewer and turn.status is :pending)
+  held.sorted_by(turn => turn.photo).map(turn => latest(turn.shown))
+}
+
+fn Model.has_had(self, member: Int, reference: Text) -> Bool {
+  @photos.any(photo => photo.owner == member and photo.references.has(reference))
+    or @turns.any(turn => turn.reviewer == member and turn.shown.has(reference))
+}
+
+fn Model.used_references(self) -> List<Text> { @photos.flat_map(photo => photo.references) }
+
+fn Model.freed_references(self) -> List<Text> {
+  @used_references().filter(it => not @photos.any(photo => latest(photo.references) == it))
+}
+
 fn Model.next(self, reviewer: Int) -> Int? {
   eligible = List.filled_by(@photos.size, at => at).filter(at => {
     Photo { owner, is_open, .. } = @photos[at]
     is_open
       and owner != reviewer
       and not @turns.any(turn => turn.reviewer == reviewer and turn.photo == at)
+      and not @has_had(reviewer, latest(@photos[at].references))
       and (@reviews(reviewer, owner) < 3 or @reviews(owner, reviewer) < 3)
   })
 
@@ -87,7 +115,8 @@ fn Model.draw(edit self, reviewer: Int) {
     photo = @next(reviewer) else return
     cost = if @attention(photo) == 0 { 0 } else { min(@photos[photo].credit, 1) }
     @photos[photo].credit -= cost
-    @turns.push(Turn { reviewer, photo, hour: @hour, cost })
+    shown: List<Text> = [latest(@photos[photo].references)]
+    @turns.push(Turn { reviewer, photo, hour: @hour, cost, shown })
   }
 }
 
@@ -161,17 +190,49 @@ fn decide_flag(edit model: Model, host: TestClient, at: Int, is_upheld: Bool) {
   if is_upheld { model.uphold(flag) }
 }
 
+// Corrects some picture to a reference that's new, freed, its own or another's.
+fn correct_photo(edit model: Model, clients: [TestClient], edit rng: random.Rng) {
+  if model.photos.is_empty() { return }
+  at = rng.below(model.photos.size)
+  Photo { id, owner, is_removed, .. } = model.photos[at]
+  used = model.used_references()
+  reference = if rng.below(3) == 0 { "moved-{used.size}" } else { used[rng.below(used.size)] }
+
+  reply = try_correct(clients[owner], id, reference)
+  if is_removed {
+    expect is_refused(reply, "removed")
+  } else if model.photos.any(other => other.id != id and latest(other.references) == reference) {
+    expect is_refused(reply, "already_posted")
+  } else {
+    expect reply.text_at("reference") == reference
+    model.correct(at, reference)
+  }
+}
+
+fn Model.correct(edit self, photo: Int, reference: Text) {
+  @photos[photo].references.push(reference)
+  for at in 0..@turns.size {
+    turn = @turns[at]
+    is_repeat = @has_had(turn.reviewer, reference) and not turn.shown.has(reference)
+    if turn.photo == photo and turn.status is :pending and not is_repeat {
+      @turns[at].shown.push(reference)
+    }
+  }
+}
+
 // Takes one random step on both.
 fn step(edit model: Model, edit clients: List<TestClient>, edit rng: random.Rng, has_flags: Bool) {
   member = rng.below(names.size)
   own = List.filled_by(model.photos.size, at => at).filter(at => model.photos[at].owner == member)
   match rng.below(if has_flags { 25 } else { 20 }) {
     0..=2 => if own.size < 20 {
-      reply = try_post(clients[member], "bird-{model.photos.size}")
+      reference: Text = model.freed_references().last() else "bird-{model.photos.size}"
+      reply = try_post(clients[member], reference)
       if own.count(at => model.hour - model.photos[at].hour < 7 * 24) >= 5 {
         expect is_refused(reply, "too_many_this_week")
       } else {
-        model.photos.push(Photo { id: reply.text_at("id"), owner: member, hour: model.hour })
+        id = reply.text_at("id")
+        model.photos.push(Photo { id, owner: member, hour: model.hour, references: [reference] })
       }
     }
     3..=7 if model.is_paused(member) => {
@@ -250,16 +311,21 @@ fn step(edit model: Model, edit clients: List<TestClient>, edit rng: random.Rng,
   }
 }
 
-fn play(seed: u64, has_flags: Bool) {
+fn play(seed: u64, has_flags: Bool, has_corrections: Bool = false) {
   // With flags, less is found useful, so members begin with credit to spend.
   start_credit = if has_flags { 3 } else { 0 }
   var model = Model { balances: List.filled(names.size, start_credit) }, rng = random.new(seed)
   var clients = names.map(name => sign_up_with_credit(name, start_credit))
   for _ in 0..20 {
-    for _ in 0..10 { step(edit model, edit clients, edit rng, has_flags) }
+    for _ in 0..10 {
+      step(edit model, edit clients, edit rng, has_flags)
+      if has_corrections { correct_photo(edit model, clients, edit rng) }
+    }
+
     for member, client in clients {
       expect client.get("/credit").int_at("balance") == model.balances[member]
       expect cards_in(client.get("/hand")) == model.hand(member)
+      expect references_held_by(client) == model.references_held_by(member)
     }
   }
 
@@ -301,4 +367,10 @@ test "the server agrees with a plain model when members raise flags" {
   set_time_limit(120s)
   seed = each(0..24)
   with_server(() => play(u64(seed), has_flags: true))
+}
+
+test "the server agrees with a plain model when members correct references" {
+  set_time_limit(120s)
+  seed = each(0..12)
+  with_server(() => play(u64(seed), has_flags: true, has_corrections: true))
 }
