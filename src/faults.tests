@@ -3,7 +3,8 @@ import tasks
 import server/scenarios { Reply, TestClient, wait }
 import ./circle {
   cards_in, credit_of, critique, deal_to, is_refused, log_in, mark_useful, pass_time, post_heard,
-  raise_flag, sign_up, sign_up_with_credit, spend, try_critique, try_deciding, with_server,
+  raise_flag, sign_up, sign_up_with_credit, spend, try_correct, try_critique, try_deciding,
+  try_post, references_held_by, with_server,
 }
 
 with scenarios
@@ -125,5 +126,21 @@ test "a critique and a draw that race a removal leave no card, and no credit ast
     expect if arrived == 1 { sent.status() == 201 } else { is_refused(sent, "removed") }
     expect upheld.status() == 200 and credit_of(ann) == [3 - arrived, 0, 0, arrived]
     expect cards_in(bo.get("/hand")) == [] and cards_in(cy.get("/hand")) == []
+  })
+}
+
+test "whatever fails, a correction is whole, and its old reference isn't dealt twice" {
+  set_time_limit(120s)
+  with_server(() => {
+    (ann, bo, di) = (sign_up("ann"), sign_up("bo"), sign_up("di"))
+    heron = post_heard(ann, "heron")
+    _ = deal_to(bo)
+    sent = simulate(() => try_correct(ann, heron, "moved"))
+
+    reference = ann.get("/pictures/{heron}").text_at("reference")
+    if sent.end is :status(200) { expect reference == "moved" }
+    expect try_post(di, "heron").status() == if reference == "moved" { 201 } else { 409 }
+    expect deal_to(bo) == [heron] and references_held_by(bo) == [reference]
+    expect deal_to(log_in("heron-reviewer")) == [] and deal_to(ann) == []
   })
 }

@@ -3,8 +3,9 @@
 import server/scenarios { Reply, TestClient, anonymous }
 import server/two_worlds
 import ./circle {
-  critique, deal_to, is_refused, log_in, mark_useful, pass_time, post, raise_flag, sign_up, spend,
-  try_critique, try_deciding, try_flag, try_post, two_hosts, with_server,
+  correct, try_correct, critique, deal_to, is_refused, log_in, mark_useful, pass_time, post,
+  raise_flag, sign_up, spend, try_critique, try_deciding, try_flag, try_post, two_hosts,
+  with_server,
 }
 
 with scenarios
@@ -16,6 +17,10 @@ fn try_spending(outsiders: [TestClient], picture: Str) {
 
 fn try_flagging(outsiders: [TestClient], kind: Str, id: Str) {
   for outsider in outsiders { _ = try_flag(outsider, kind, id) }
+}
+
+fn try_correcting(outsiders: [TestClient], picture: Str) {
+  for outsider in outsiders { _ = try_correct(outsider, picture, "heron") }
 }
 
 // The reviewer ignores one of the pictures, critiques one, and still holds the third at the end.
@@ -37,6 +42,7 @@ test "a reviewer and a host can't tell whose pictures they are" {
     expect is_refused(try_post(cy, "heron"), "already_posted")
     for member in [ann, bo] { _ = mark_useful(member, id) }
     try_spending([cy, host], hand[1])
+    try_correcting([cy, host], hand[1])
     try_flagging([cy, host], "critiques", id)
     try_flagging([cy, host], "pictures", hand[1])
   })
@@ -78,6 +84,28 @@ fn review(reviewer: TestClient, pictures: [Text]) -> Reply {
   _ = deal_to(reviewer)
   replies = pictures.map(picture => try_critique(reviewer, picture))
   replies[0]
+}
+
+// Only Bo has had the reference that she corrects it to, so his card doesn't follow, but Cy's does.
+test "a correction doesn't tell a photographer who holds their picture" {
+  set_time_limit(5m)
+  two_worlds.run(with_server, worlds => {
+    (ann, bo, cy, host) = (sign_up("ann"), sign_up("bo"), sign_up("cy"), log_in("host"))
+    slip = post(bo, "heron")
+    correct(bo, slip, "moved")
+    _ = bo.post("/pictures/{slip}/close", "")
+    gull = post(ann, "gull")
+    _ = worlds.secretly_either(
+      owner: bo,
+      outsiders: [ann, host, anonymous()],
+      () => bo.post("/hand", ""),
+      () => cy.post("/hand", ""),
+    )
+
+    try_correcting([ann, host], gull)
+    try_spending([ann, host], gull)
+    try_flagging([ann, host], "pictures", gull)
+  })
 }
 
 test "another reviewer of the picture and a host can't tell what a critique says" {
@@ -139,6 +167,7 @@ test "a host can't tell who posted, wrote or flagged something" {
     }
 
     try_spending([host], written.text_at("picture"))
+    try_correcting([host], written.text_at("picture"))
     expect mark_useful(host, written.text_at("id")).status() == 404
   })
 }
