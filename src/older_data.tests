@@ -3,8 +3,8 @@
 // the first is "ok".
 import server/scenarios { TestClient, as_user, start, write_file }
 import ./circle {
-  cards_in, credit_of, deal_to, is_refused, mark_useful, raise_flag, set_clock, sign_up,
-  try_deciding, try_post, two_hosts,
+  cards_in, correct, post, credit_of, deal_to, is_refused, mark_useful, raise_flag, set_clock,
+  sign_up, try_deciding, try_post, two_hosts,
 }
 import ./main
 
@@ -15,6 +15,9 @@ const saved = embed "older_data/"
 // This was saved at commit bbfe338. Di's critique of Ann's picture was free, and Bo's was paid for.
 // Cy holds the picture on a paid deal.
 const saved_before_flags = embed "data_before_flags/"
+
+// This was saved at commit a69a61e. Bo has critiqued Ann's `heron.jpg`, and Cy holds it.
+const saved_before_corrections = embed "data_before_corrections/"
 
 // A scene can't check a real password's hash, so these use the sessions that are in the data.
 fn in_session(name: Str, token: Str) -> TestClient {
@@ -72,5 +75,25 @@ test "a critique and a deal that were paid for before there were flags are refun
     }
 
     expect credit_of(ann) == [2, 0, 0, 0] and cards_in(cy.get("/hand")) == []
+  })
+}
+
+test "a picture that was dealt before there were corrections is corrected, and isn't dealt twice" {
+  scenarios.run(main.main, autostart: false, () => {
+    for (name, bytes) in saved_before_corrections { write_file("data/{name}", bytes) }
+    set_clock("2027-01-07T12:00:00Z")
+    start([])
+    ann = in_session("ann", "s_b419b4f6fefca5018471fd396543833b")
+    bo = in_session("bo", "s_60dc9a6590215f5de3f6e7f553db9ba9")
+    cy = in_session("cy", "s_b40b940d69e1054dd75eaebfba328dbf")
+    heron = cards_in(cy.get("/hand"))[0]
+    correct(ann, heron, "moved.jpg")
+    hand = cy.get("/hand")
+    expect hand.text_at("cards.0.reference") == "moved.jpg"
+    expect hand.text_at("cards.0.due_at") == "2027-01-09T08:41:52.531Z"
+
+    again = post(sign_up("di"), "heron.jpg")
+    expect deal_to(ann) == [] and deal_to(bo) == [] and deal_to(cy) == [heron]
+    expect deal_to(sign_up("ed")) == [heron, again]
   })
 }

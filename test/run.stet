@@ -10,11 +10,12 @@ import web
 data Login is Json { name: Text, password: Text }
 data Joined is Json { token: Text }
 data NewPicture is Json { reference: Text, caption: Text }
+data Correction is Json { reference: Text }
 data NewCritique is Json { text: Text }
 data NewFlag is Json { reason: Text }
 data Saved is Json { id: Text }
 data Listing is Json { items: List<Saved> }
-data Card is Json { picture: Text }
+data Card is Json { picture: Text, reference: Text }
 data Hand is Json { cards: List<Card> }
 data Picture is Json { finished: Int }
 data Pictures is Json { items: List<Picture> }
@@ -87,7 +88,19 @@ fn close_and_flag(member: web.Client) {
   }
 }
 
-// Every member flags the one picture that's left, and the host upholds every flag.
+// Every member holds this picture.
+fn correct(photographer: web.Client, picture: Str, circle: [web.Client]) {
+  for i in 0..20 {
+    reference = "{i}-".pad_end(2_000, 'b')
+    correction = json.encode(Correction { reference })
+    _ = photographer.post_json<Saved>("/pictures/{picture}/reference", correction)
+    if circle[i].get_json<Hand>("/hand").cards[0].reference != reference {
+      panic("a card didn't follow a correction")
+    }
+  }
+}
+
+// Every member flags the one picture that's left. It's corrected, and the host upholds every flag.
 fn moderate(circle: [web.Client]) {
   _ = tasks.map_index(members, number => close_and_flag(circle[number]))
   (host, newcomer) = (enter("login", "host"), enter("join", "newcomer"))
@@ -101,6 +114,7 @@ fn moderate(circle: [web.Client]) {
     flag(circle[number], "pictures", picture.id)
   })
 
+  correct(newcomer, picture.id, circle)
   _ = host.post_json<Saved>("/flags/{flags[0].id}/uphold", "\{}")
   loop {
     page = host.get_json<Listing>("/flags?limit=200").items
