@@ -1,6 +1,6 @@
 // Which picture a reviewer is dealt next.
 import ./pairs { History }
-import ./sightings { has_had }
+import ./sightings { has_had, is_new_to }
 import ./state { Picture, State }
 
 // A picture's place in line. These are compared field by field, and the least goes first.
@@ -79,7 +79,7 @@ pub fn next_picture(state: State, reviewer: Str, history: History) -> Text? {
 
     if best is some((_, best_place)) and best_place <= place { continue }
     if state.deals.has((reviewer, row.key())) { continue }
-    if not has_had(state, reviewer, row.value().reference) { best = (row.key(), place) }
+    if is_new_to(state, reviewer, row.value().reference) { best = (row.key(), place) }
   }
 
   best?.0

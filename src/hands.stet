@@ -7,6 +7,7 @@ import server/jobs
 import server/verbs { Verbs }
 import ./dealing
 import ./pairs
+import ./sightings
 import ./strikes
 import ./tally
 import ./turns
@@ -91,6 +92,7 @@ fn fill_hand(edit state: State, reviewer: Str, now: Moment) {
   while state.deals.count_by(it => it.in_hand, reviewer) < hand_size {
     invariant only_adds_deals(old state, state, reviewer)
     invariant new_deals_are_allowed(old state, state, reviewer, now)
+    invariant new_deals_are_unseen(old state, state, reviewer)
     invariant reviews_only_grow(old state, state, now)
     invariant turns.are_kept(old state, state, now)
 

@@ -7,7 +7,7 @@ import ./access
 import ./allowance
 import ./credit
 import ./paging { Listing, Wanted }
-import ./references { address_of, is_same_picture }
+import ./references { address_of, spec_address }
 import ./sightings
 import ./state { Caption, database, Picture, Reference, State }
 
@@ -71,7 +71,17 @@ fn read_reference(sent: Str) -> Reference {
   )
 }
 
+spec fn is_unused(state: State, reference: Str) -> Bool {
+  every id: Text {
+    if state.pictures.row(id) is some(picture) {
+      spec_address(picture.reference) != spec_address(reference)
+    }
+  }
+}
+
 fn check_unused(state: State, reference: Reference) {
+  claim if succeeds { is_unused(state, reference) }
+
   if state.pictures.count_by(it => it.address, address_of(reference)) > 0 {
     fail error.conflict("That picture has already been posted.", code: "already_posted")
   }
@@ -182,12 +192,48 @@ fn correct(caller: SignedIn<Text>, request: Request, id: Str, sent: Correction) 
 }
 
 pub fn set_reference(edit state: State, member: Str, id: Str, reference: Reference) -> PictureView {
-  var picture = access.own_picture(state, member, id)
-  check_not_removed(picture)
-  if not is_same_picture(reference, picture.reference) { check_unused(state, reference) }
-  if reference != picture.reference { sightings.record(edit state, id, picture, reference) }
+  // Its photographer can always correct it, to its own reference or to one that no picture has.
+  claim succeeds
+    == ((old state).pictures.row(id) is some(own)
+      and own.photographer == member
+      and not own.is_removed
+      and (address_of(reference) == address_of(own.reference)
+        or (old state).pictures.rows_with(it => it.address, address_of(reference)).is_empty()))
+  claim if fails { identical(state, old state) }
+  claim if succeeds and (old state).pictures.row(id) is some(was) {
+    state.pictures.row(id) == some(Picture { ..was, reference })
+      and result == view(id, Picture { ..was, reference })
+  }
 
-  picture.reference = reference
-  state.pictures.put(id, picture)
-  view(id, picture)
+  // The proofs of the store's rules need these two.
+  claim if succeeds and (old state).pictures.row(id) is some(was) {
+    spec_address(was.reference) == spec_address(reference)
+      or (is_unused(old state, reference)
+        and state.pictures.count_by(it => it.address, address_of(reference)) <= 1)
+  }
+
+  claim if succeeds and (old state).pictures.row(id) is some(was) {
+    if reference == was.reference {
+      identical(state.sightings, (old state).sightings)
+        and identical(state.kept_references, (old state).kept_references)
+    } else {
+      sightings.is_recorded(old state, state, id, was, reference)
+    }
+  }
+
+  // No count, credit or deadline changes, for anyone.
+  claim state.pictures.differs_only_at((old state).pictures, id)
+    and identical(state.deals, (old state).deals)
+    and identical(state.critiques, (old state).critiques)
+    and identical(state.wallets, (old state).wallets)
+    and identical(state.flags, (old state).flags)
+
+  picture = access.own_picture(state, member, id)
+  check_not_removed(picture)
+  if address_of(reference) != address_of(picture.reference) { check_unused(state, reference) }
+
+  corrected = Picture { ..picture, reference }
+  state.pictures.put(id, corrected)
+  if reference != picture.reference { sightings.record(edit state, id, picture, reference) }
+  view(id, corrected)
 }

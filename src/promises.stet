@@ -3,13 +3,60 @@
 part of state
 
 spec fn State.is_sound(self) -> Bool {
-  @has_distinct_references() and @has_true_deals() and @has_limited_waits()
+  @has_distinct_references() and @has_true_deals() and @has_limited_waits() and @has_true_cards()
 }
 
 spec fn State.has_distinct_references(self) -> Bool {
   every a: Text, b: Text {
     if @pictures.row(a) is some(one) and @pictures.row(b) is some(other) {
-      a == b or one.reference != other.reference
+      a == b or (one.reference != other.reference and differ(one.reference, other.reference))
+    }
+  }
+}
+
+// A proof can't show that `address_of` has the memory to return, so these have to say `returns`.
+spec fn differ(one: Reference, other: Reference) -> Bool {
+  if address_of(one) returns first {
+    if address_of(other) returns second { first != second }
+  }
+}
+
+spec fn State.is_sighted_on(self, card: DealKey, reference: Reference) -> Bool {
+  if address_of(reference) returns address { @sightings.row((card.0, address)) == some(card.1) }
+}
+
+spec fn State.is_unseen_elsewhere(self, card: DealKey, reference: Reference) -> Bool {
+  if address_of(reference) returns address {
+    (@sightings.row((card.0, address)) else card.1) == card.1
+  }
+}
+
+// No card shows a reference that its reviewer first had by another picture.
+spec fn State.has_true_cards(self) -> Bool {
+  every key: DealKey {
+    if @kept_references.row(key) is some(kept) {
+      @deals.row(key) is not none and @is_sighted_on(key, kept)
+    } else if @deals.row(key) is not none and @pictures.row(key.1) is some(picture) {
+      @is_unseen_elsewhere(key, picture.reference)
+    }
+  }
+}
+
+// What a card shows, or last showed.
+spec fn State.reference_on(self, card: DealKey) -> Reference? {
+  if @deals.row(card) is none { return none }
+  @kept_references.row(card) else @pictures.row(card.1)?.reference
+}
+
+// Whatever a card has shown, it still shows, or that's among the sightings.
+spec fn forgets_no_card(before: State, after: State) -> Bool {
+  kept = every key: (Text, Text) {
+    before.sightings.row(key) is none or after.sightings.row(key) == before.sightings.row(key)
+  }
+
+  kept and every card: DealKey {
+    if before.reference_on(card) is some(shown) {
+      after.reference_on(card) == some(shown) or after.is_sighted_on(card, shown)
     }
   }
 }
@@ -51,6 +98,19 @@ pub proof fn no_reference_is_dealt_to_who_posted_it(state: State, key: DealKey, 
       and state.pictures.row(id) is some(own)
       and own.photographer == deal.reviewer {
     state.pictures.row(deal.picture)?.reference != some(own.reference)
+  }
+}
+
+// With `forgets_no_card`, this covers every reference that a member's cards have ever shown.
+pub proof fn no_card_repeats_another(state: State, member: Text, one: Text, other: Text) {
+  require state.is_sound(), one != other
+  claim if state.reference_on((member, one)) is some(shown) {
+    state.sightings.row((member, address_of(shown))) != some(other)
+  }
+
+  claim if state.reference_on((member, one)) is some(first)
+      and state.reference_on((member, other)) is some(second) {
+    address_of(first) != address_of(second)
   }
 }
 

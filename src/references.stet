@@ -9,12 +9,22 @@ pub fn read(text: Str) -> Reference? { Reference.of(text) else Reference.of(try 
 // Gives every spelling of a URL the same text, by RFC 3986 section 6.2. The fragment counts, since
 // a gallery may tell its pictures apart by it.
 pub fn address_of(reference: Str) -> Text {
-  escaped = with_standard_escapes(url.repair(reference) else reference)
-  with_standard_parts(escaped) else escaped
+  claim result == spec_address(reference)
+
+  standardize(reference) else reference
 }
 
-// Most writes leave a picture's reference alone, and then there are no addresses to work out.
-pub fn is_same_picture(a: Str, b: Str) -> Bool { a == b or address_of(a) == address_of(b) }
+// The same for claims. It's opaque, to keep the reading of URLs out of their proofs.
+pub spec fn spec_address(reference: Str) -> Text {
+  opaque
+  standardize(reference) else reference
+}
+
+// This is never none. A proof takes an optional to be none if its call doesn't return.
+fn standardize(reference: Str) -> Text? {
+  escaped = with_standard_escapes(url.repair(reference) else reference)
+  some(with_standard_parts(escaped) else escaped)
+}
 
 // Escapes are in capitals, and there's none for a letter, a digit or any of `- . _ ~`.
 fn with_standard_escapes(text: Str) -> Text {

@@ -1,5 +1,5 @@
 // The rules that every change has to follow. Each is proved for every route and job, including any
-// that's added later, and all but the last two are also tested on every write. The helpers are
+// that's added later, and all but the last three are also tested on every write. The helpers are
 // `inline`, which lets a proof follow them through a loop. They spell out their numbers, so that a
 // slip in one of the routes' constants can't change a rule too.
 part of state
@@ -180,11 +180,12 @@ pub State is saved_state.Stored {
     )
     proved require followed
 
-    // These two are only proved. To test them, each write would have to read rows that it doesn't
+    // These three are only proved. To test them, each write would have to read rows that it doesn't
     // touch.
     if not tx.skips_proof {
       proved require turns.are_kept(before, after, tx.now)
       proved require if before.is_sound() { after.is_sound() }
+      proved require if before.is_sound() { forgets_no_card(before, after) }
     }
   }
 }
@@ -222,8 +223,10 @@ inline fn corrections_are_plain(before: State, after: State) -> Bool {
 inline fn references_differ(before: State, after: State) -> Bool {
   after.pictures.all_changes(before.pictures, (_, from, to) => {
     new = to else return true
-    (from is some(was) and is_same_picture(was.reference, new.reference))
-      or after.pictures.count_by(it => it.address, address_of(new.reference)) == 1
+    if from?.reference == some(new.reference) { return true }
+    address = address_of(new.reference)
+    (from is some(was) and address_of(was.reference) == address)
+      or after.pictures.count_by(it => it.address, address) <= 1
   })
 }
 
@@ -609,10 +612,9 @@ inline fn sightings_are_true(before: State, after: State) -> Bool {
     (some(was), some(new)) = (from, to) else return true
     if was.reference == new.reference { return true }
     address = address_of(was.reference)
-    after.sightings.has((was.photographer, address))
-      and before.deals.all_with_key(it => it.picture, id).keys().all(key => {
-        before.kept_references.has(key) or after.sightings.has((key.0, address))
-      })
+    after.sightings.has((was.photographer, address)) and before.deals_of(id).all(key => {
+      before.kept_references.has(key) or after.sightings.has((key.0, address))
+    })
   })
 
   caused and whole
@@ -632,7 +634,7 @@ inline fn cards_follow_corrections(before: State, after: State) -> Bool {
     (some(was), some(new)) = (from, to) else return true
     if was.reference == new.reference { return true }
     address = address_of(new.reference)
-    after.deals.all_with_key(it => it.picture, id).keys().all(key => {
+    after.deals_of(id).all(key => {
       follows = after.deals.get(key)?.outcome is some(:pending)
         and (after.sightings.get((key.0, address)) else id) == id
       shown = before.kept_references.get(key) else was.reference

@@ -8,7 +8,9 @@ import ./critiques { CritiqueView }
 import ./decisions { Verdict }
 import ./flags
 import ./pictures { NewPicture, PictureView }
-import ./state { Critique, Deal, FlagStatus, is_impartial, NewCritiqueText, Picture, Reason, State }
+import ./state {
+  Critique, Deal, FlagStatus, is_impartial, NewCritiqueText, Picture, Reason, Reference, State,
+}
 
 type Answer<T> = reply(T) | refusal(error.Error)
 
@@ -70,6 +72,21 @@ pub fn reopening_tells_nothing(
   spec alike = look_alike(a, b, member)
   first = answer(() => pictures.resume_dealing(edit a, member, id))
   second = answer(() => pictures.resume_dealing(edit b, member, id))
+  proof_only(not alike or identical(first, second))
+}
+
+pub fn correcting_tells_nothing(
+  edit a: State,
+  edit b: State,
+  member: Str,
+  id: Str,
+  reference: Reference,
+) -> ProofOnly<Bool> fails nothing {
+  claim result
+
+  spec alike = look_alike(a, b, member)
+  first = answer(() => pictures.set_reference(edit a, member, id, reference))
+  second = answer(() => pictures.set_reference(edit b, member, id, reference))
   proof_only(not alike or identical(first, second))
 }
 

@@ -7,7 +7,7 @@ import server/saved_state { Tx }
 import server/store
 import ./allowance
 import ./pairs
-import ./references { address_of, is_same_picture }
+import ./references { address_of }
 import ./strikes
 import ./turns
 
@@ -130,8 +130,8 @@ pub data DealIndexes {
 }
 
 pub DealIndexes is store.Indexes<DealKey, Deal> {
-  fn add_keys(edit self, _key: DealKey, deal: Deal) {
-    @picture.add(deal.picture)
+  fn add_keys(edit self, key: DealKey, deal: Deal) {
+    @picture.add(key.1)
     if deal.outcome is :pending {
       @in_hand.add(deal.reviewer)
       @pending_on.add(deal.picture)
@@ -261,6 +261,16 @@ pub fn State.deal(self, key: DealKey) -> Deal? {
   deal = try @deals.get(key)
   if (deal.reviewer, deal.picture) != key { panic("a deal is kept under its own key") }
   deal
+}
+
+pub fn State.deals_of(self, picture: Str) -> List<DealKey> {
+  claim result.all_distinct(key => key)
+  claim every key in result { key.1 == picture and @deals.row(key) is not none }
+  claim every key: DealKey {
+    if key.1 == picture and @deals.row(key) is not none { result.has(key) }
+  }
+
+  @deals.all_with_key(it => it.picture, picture).keys()
 }
 
 // A member has no row until they first earn credit.

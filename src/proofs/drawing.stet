@@ -10,11 +10,12 @@ spec fn only_adds_deals(before: State, after: State, reviewer: Str) -> Bool {
 
   pictures = every id: Text {
     after.pictures.row(id)?.is_open == before.pictures.row(id)?.is_open
+      and after.pictures.row(id)?.reference == before.pictures.row(id)?.reference
       and (after.deals.row((reviewer, id)) is not none
         or after.pictures.row(id) == before.pictures.row(id))
   }
 
-  deals and pictures
+  deals and pictures and identical(after.sightings, before.sightings)
 }
 
 spec fn new_deals_are_allowed(before: State, after: State, reviewer: Str, now: Moment) -> Bool {
@@ -29,6 +30,15 @@ spec fn new_deals_are_allowed(before: State, after: State, reviewer: Str, now: M
         and picture.credit == was.credit - Int(deal.is_paid)
         and (pairs.reviews(after, reviewer, deal.photographer, now) <= 3
           or pairs.reviews(after, deal.photographer, reviewer, now) < 3)
+    }
+  }
+}
+
+spec fn new_deals_are_unseen(before: State, after: State, reviewer: Str) -> Bool {
+  every id: Text {
+    if before.deals.row((reviewer, id)) is none and after.deals.row((reviewer, id)) is not none {
+      before.pictures.row(id) is some(was)
+        and not sightings.has_had(before, reviewer, was.reference)
     }
   }
 }
