@@ -13,6 +13,9 @@
 
   The alternative is to let "the same picture" mean the same id. A member could then correct a
   picture, post its old reference again, and have the same reviewers critique it twice.
+- **Should corrections be limited?** The ticket says "as often as they like", so they aren't. But
+  rule 1 needs each freed reference kept for good, so a member who makes endless corrections to new
+  references can fill the store.
 
 ## Rules that must always hold
 1. I'm never dealt my own picture, or the same picture twice, however references are corrected.
