@@ -1,18 +1,6 @@
 # Notes
 
 ## Open questions
-- **Should a member be shown a reference that they've had before, once a correction has passed it to
-  another picture?** The ticket frees the old reference, but it doesn't name rule 1, and "the same
-  picture" is the same reference. So the rule wins, for just those members who posted the reference
-  or had it on a card. Anyone may post it or correct to it, but:
-  - They aren't dealt the picture that has it now. So if Ann slips and posts Di's `/photos/124`,
-    neither she nor those who were dealt her slip will review Di's.
-  - If they already hold the picture that's corrected to it, their card keeps the reference that it
-    had, though the ticket says that cards change at once. Refusing the correction would tell the
-    photographer who holds the picture (rule 8), and taking the card back would change a count.
-
-  The alternative is to let "the same picture" mean the same id. A member could then correct a
-  picture, post its old reference again, and have the same reviewers critique it twice.
 - **Should corrections be limited?** The ticket says "as often as they like", so they aren't. But
   rule 1 needs each freed reference kept for good, so a member who makes endless corrections to new
   references can fill the store.
@@ -57,6 +45,9 @@ The owner has decided these:
   and `..` segments and percent escapes make no difference. Another query or fragment makes another
   picture. Whoever posts a reference first keeps it, even a bare `IMG_0001.jpg`, until they correct
   it. It's then free for any member to use.
+- A member isn't shown a reference that they've had on another picture, even if their card then
+  keeps a wrong link. So if Ann slips and posts Di's `/photos/124`, neither she nor those who were
+  dealt her slip will review Di's.
 - A member of a small circle may guess who reviewed them, as from the pictures that they're dealt,
   so long as no reply tells them (rule 8).
 - The report counts pictures that were closed with no critique.
