@@ -145,3 +145,36 @@ test "of two corrections to one reference at once, one is kept" {
     expect members[loser].get("/pictures/{ids[loser]}").body == posted[loser].body
   })
 }
+
+test "a picture is corrected 5 times in all, however requests race" {
+  with_server(() => {
+    (ann, bo, di) = (sign_up("ann"), sign_up("bo"), sign_up("di"))
+    (own, other) = (post(ann, "a.jpg"), post(di, "d.jpg"))
+    expect deal_to(bo) == [own, other]
+    for reference in ["1.jpg", "2.jpg", "3.jpg", "./3.jpg", "./3.jpg"] {
+      correct(ann, own, reference)
+    }
+
+    expect is_refused(try_correct(ann, own, "d.jpg"), "already_posted")
+    rivals = ["x.jpg", "y.jpg"]
+    replies = simulate(only: [], () => tasks.map_index(2, i => try_correct(ann, own, rivals[i])))
+    expect replies.count(reply => is_refused(reply, "too_many_corrections")) == 1
+    winner = replies.find_where(reply => reply.status() == 200) else panic("none won")
+
+    kill()
+    start([])
+    expect is_refused(try_correct(ann, own, "z.jpg"), "too_many_corrections")
+    expect is_refused(try_correct(ann, own, "./{rivals[winner]}"), "too_many_corrections")
+    expect is_refused(try_correct(ann, own, "d.jpg"), "already_posted")
+    expect try_correct(ann, own, "").status() == 400
+    expect try_correct(di, own, "z.jpg").status() == 404
+    expect try_correct(ann, own, rivals[winner]).body == replies[winner].body
+
+    refused = post(di, "z.jpg")
+    expect deal_to(bo) == [own, other, refused]
+    correct(ann, post(ann, "b.jpg"), "c.jpg")
+
+    expect try_deciding(log_in("host"), raise_flag(bo, "pictures", own), "uphold").status() == 200
+    expect is_refused(try_correct(ann, own, "w.jpg"), "removed")
+  })
+}
