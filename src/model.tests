@@ -194,7 +194,7 @@ fn decide_flag(edit model: Model, host: TestClient, at: Int, is_upheld: Bool) {
 fn correct_photo(edit model: Model, clients: [TestClient], edit rng: random.Rng) {
   if model.photos.is_empty() { return }
   at = rng.below(model.photos.size)
-  Photo { id, owner, is_removed, .. } = model.photos[at]
+  Photo { id, owner, is_removed, references, .. } = model.photos[at]
   used = model.used_references()
   reference = if rng.below(3) == 0 { "moved-{used.size}" } else { used[rng.below(used.size)] }
 
@@ -203,6 +203,10 @@ fn correct_photo(edit model: Model, clients: [TestClient], edit rng: random.Rng)
     expect is_refused(reply, "removed")
   } else if model.photos.any(other => other.id != id and latest(other.references) == reference) {
     expect is_refused(reply, "already_posted")
+  } else if reference == latest(references) {
+    expect reply.text_at("reference") == reference
+  } else if references.size == 1 + 5 {
+    expect is_refused(reply, "too_many_corrections")
   } else {
     expect reply.text_at("reference") == reference
     model.correct(at, reference)

@@ -15,6 +15,7 @@ pub State is saved_state.Stored {
       critiques: _,
       wallets: _,
       flags: _,
+      replaced: _,
       sightings: _,
       kept_references: _,
     } = after
@@ -34,6 +35,11 @@ pub State is saved_state.Stored {
       corrections_are_plain(before, after),
     )
     proved require plain
+    few = tx.keeps_rule(
+      "a picture's reference changes at most 5 times, and each is recorded",
+      corrections_are_few(before, after),
+    )
+    proved require few
     distinct = tx.keeps_rule("no two pictures share a reference", references_differ(before, after))
     proved require distinct
     in_quota = tx.keeps_rule(
@@ -217,6 +223,22 @@ inline fn corrections_are_plain(before: State, after: State) -> Bool {
       or (not was.is_removed and new == Picture { ..was, reference: new.reference })
     else => true
   })
+}
+
+inline fn corrections_are_few(before: State, after: State) -> Bool {
+  recorded = after.pictures.all_changes(before.pictures, (id, from, to) => {
+    (some(was), some(new)) = (from, to) else return true
+    was.reference == new.reference
+      or (before.replaced_in(id).size < 5
+        and after.replaced_in(id) == before.replaced_in(id) + [was.reference])
+  })
+
+  caused = after.replaced.all_changes(before.replaced, (id, _, _) => {
+    before.pictures.get(id) is some(was)
+      and after.pictures.get(id)?.reference != some(was.reference)
+  })
+
+  recorded and caused
 }
 
 // A second copy, in any spelling, would let a reviewer be dealt a picture twice, or their own.

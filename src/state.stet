@@ -79,6 +79,11 @@ pub fn Picture.head_start(self) -> Credit {
   if @finished + @pending > 0 { @credit } else { 0 }
 }
 
+pub const max_corrections = 5
+
+// What each of a picture's corrections replaced, oldest first.
+pub type Replaced = List<Reference> where it.size <= max_corrections
+
 pub data PictureIndexes {
   photographer: store.Index<Text>,
   is_open: store.Index<Bool>,
@@ -237,6 +242,9 @@ pub type State {
   pub wallets: store.Table<Text, Wallet> = store.Table(),  // by member
   pub flags: store.Table<Text, Flag, store.InMemory, FlagIndexes> = store.Table(),
 
+  // By picture. Corrections that were made before they were limited aren't in it.
+  pub replaced: store.Table<Text, Replaced> = store.Table(),
+
   // Only corrections write these two (sightings.stet). The first is by member and address, and has
   // the picture by which they first had that reference. The second has what a card last showed, if
   // it didn't follow a correction.
@@ -252,6 +260,8 @@ pub const database = saved_state.Database<State>.new()
 pub fn State.picture(self, id: Str) -> Picture {
   @pictures.get(id) else panic("a picture is never removed")
 }
+
+pub fn State.replaced_in(self, picture: Str) -> Replaced { @replaced.get(picture) else [] }
 
 pub fn State.critique(self, id: Str) -> Critique {
   @critiques.get(id) else panic("a critique is never removed")

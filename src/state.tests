@@ -97,6 +97,7 @@ test "only its photographer edits a picture" {
 fn correct_heron(edit state: State, reference: Reference = "gull.jpg") {
   for member in ["ann", "di", "ed"] { state.sightings.put((member, "heron.jpg"), "heron") }
   state.kept_references.put(("ed", "heron"), "heron.jpg")
+  state.replaced.put("heron", ["heron.jpg"])
   edit_heron(edit state, it => { it.reference = reference })
 }
 
@@ -107,6 +108,23 @@ test "a correction changes only the reference, and never a removed picture's" {
   var removed = heron_flagged()
   remove_heron(edit removed)
   expect broken_from(removed, "ann", s => correct_heron(edit s)) == rule
+}
+
+test "a picture's reference changes at most 5 times, and each is recorded" {
+  rule = "a picture's reference changes at most 5 times, and each is recorded"
+  (count, is_recorded) = (each(1, 4, 5), each(true, false))
+  var before = sample()
+  earlier = List<Reference>.filled(count, "tern.jpg")
+  before.replaced.put("heron", earlier)
+  expect broken_from(before, "ann", s => {
+    correct_heron(edit s)
+    if is_recorded {
+      s.replaced.put("heron", earlier.last_items(4) + ["heron.jpg"])
+    }
+  }) == if is_recorded and count < 5 { "" } else { rule }
+
+  expect broken_from(before, "ann", s => s.replaced.remove("heron")) == rule
+  expect broken_rule("ann", s => s.replaced.put("heron", ["heron.jpg"])) == rule
 }
 
 test "no two pictures share a reference" {
