@@ -1,9 +1,7 @@
 # Notes
 
 ## Open questions
-- **Should corrections be limited?** The ticket says "as often as they like", so they aren't. But
-  rule 1 needs each freed reference kept for good, so a member who makes endless corrections to new
-  references can fill the store.
+None.
 
 ## Rules that must always hold
 1. I'm never dealt my own picture, or the same picture twice, however references are corrected.
@@ -31,6 +29,8 @@
 14. A removed picture is in no hand, and is never opened again or corrected.
 15. Nobody but me changes my picture's reference.
 16. A correction changes no count, credit or deadline, for me or anyone else.
+17. No picture's reference changes more than 5 times, however requests race. Corrections from
+    before this rule don't count.
 
 ## Other rules that a member would notice
 The owner has decided these:

@@ -9,7 +9,7 @@ import ./credit
 import ./paging { Listing, Wanted }
 import ./references { address_of, spec_address }
 import ./sightings
-import ./state { Caption, database, Picture, Reference, State }
+import ./state { Caption, database, max_corrections, Picture, Reference, Replaced, State }
 
 pub fn add_routes(edit router: http.Router<Text>) {
   router.write("POST /pictures", create)
@@ -192,14 +192,19 @@ fn correct(caller: SignedIn<Text>, request: Request, id: Str, sent: Correction) 
 }
 
 pub fn set_reference(edit state: State, member: Str, id: Str, reference: Reference) -> PictureView {
-  // Its photographer can always correct it, to its own reference or to one that no picture has.
+  // Its photographer can correct it 5 times, to its own reference or to one that no picture has.
+  // Sending what's already saved isn't one of those.
   claim succeeds
     == ((old state).pictures.row(id) is some(own)
       and own.photographer == member
       and not own.is_removed
       and (address_of(reference) == address_of(own.reference)
-        or (old state).pictures.rows_with(it => it.address, address_of(reference)).is_empty()))
-  claim if fails { identical(state, old state) }
+        or (old state).pictures.rows_with(it => it.address, address_of(reference)).is_empty())
+      and (reference == own.reference or (old state).replaced_in(id).size < 5))
+  claim if fails or (old state).pictures.row(id)?.reference == some(reference) {
+    identical(state, old state)
+  }
+
   claim if succeeds and (old state).pictures.row(id) is some(was) {
     state.pictures.row(id) == some(Picture { ..was, reference })
       and result == view(id, Picture { ..was, reference })
@@ -212,13 +217,10 @@ pub fn set_reference(edit state: State, member: Str, id: Str, reference: Referen
         and state.pictures.count_by(it => it.address, address_of(reference)) <= 1)
   }
 
-  claim if succeeds and (old state).pictures.row(id) is some(was) {
-    if reference == was.reference {
-      identical(state.sightings, (old state).sightings)
-        and identical(state.kept_references, (old state).kept_references)
-    } else {
-      sightings.is_recorded(old state, state, id, was, reference)
-    }
+  claim if succeeds and (old state).pictures.row(id) is some(was) and reference != was.reference {
+    sightings.is_recorded(old state, state, id, was, reference)
+      and state.replaced.differs_only_at((old state).replaced, id)
+      and state.replaced_in(id) == (old state).replaced_in(id) + [was.reference]
   }
 
   // No count, credit or deadline changes, for anyone.
@@ -230,10 +232,16 @@ pub fn set_reference(edit state: State, member: Str, id: Str, reference: Referen
 
   picture = access.own_picture(state, member, id)
   check_not_removed(picture)
+  if reference == picture.reference { return view(id, picture) }
   if address_of(reference) != address_of(picture.reference) { check_unused(state, reference) }
+  replaced = Replaced.of(state.replaced_in(id) + [picture.reference]) else fail error.conflict(
+    "A picture can be corrected {max_corrections} times.",
+    code: "too_many_corrections",
+  )
 
   corrected = Picture { ..picture, reference }
   state.pictures.put(id, corrected)
-  if reference != picture.reference { sightings.record(edit state, id, picture, reference) }
+  state.replaced.put(id, replaced)
+  sightings.record(edit state, id, picture, reference)
   view(id, corrected)
 }

@@ -201,6 +201,7 @@ spec fn status_for_host(state: State, host: Str, id: Str) -> FlagStatus? {
 spec fn look_alike(one: State, other: State, member: Str) -> Bool {
   rows = every id: Text {
     own_picture(one, member, id) == own_picture(other, member, id)
+      and own_corrections(one, member, id) == own_corrections(other, member, id)
       and unsigned_deal(one, member, id) == unsigned_deal(other, member, id)
       and unsigned_critique(one, member, id) == unsigned_critique(other, member, id)
   }
@@ -228,6 +229,10 @@ spec fn look_alike(one: State, other: State, member: Str) -> Bool {
 spec fn own_picture(state: State, member: Str, id: Str) -> Picture? {
   picture = try state.pictures.row(id)
   if picture.photographer == member { picture } else { none }
+}
+
+spec fn own_corrections(state: State, member: Str, id: Str) -> Int {
+  if own_picture(state, member, id) is none { 0 } else { state.replaced.row(id)?.size else 0 }
 }
 
 // Nor does a reviewer learn whether the photographer paid.

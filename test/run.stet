@@ -90,7 +90,7 @@ fn close_and_flag(member: web.Client) {
 
 // Every member holds this picture.
 fn correct(photographer: web.Client, picture: Str, circle: [web.Client]) {
-  for i in 0..20 {
+  for i in 0..5 {
     reference = "{i}-".pad_end(2_000, 'b')
     correction = json.encode(Correction { reference })
     _ = photographer.post_json<Saved>("/pictures/{picture}/reference", correction)
