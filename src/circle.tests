@@ -127,6 +127,17 @@ pub fn raise_flag(member: TestClient, kind: Str, id: Str) -> Text {
   try_flag(member, kind, id).text_at("id")
 }
 
+// The `reference` and `corrected_to` of each flag in a host's list, oldest first.
+pub fn references_flagged(host: TestClient) -> List<(Text, Text?)> {
+  listed = host.get("/flags?limit=200")
+  List
+    .filled_by(listed.int_at("items.size"), i => {
+      corrected_to = json.decode<Text?>(listed.json_at("items.{i}.corrected_to"))
+      (listed.text_at("items.{i}.reference"), corrected_to)
+    })
+    .reversed()
+}
+
 // `action` is "uphold" or "dismiss".
 pub fn try_deciding(host: TestClient, id: Str, action: Str) -> Reply {
   host.post("/flags/{id}/{action}", "")

@@ -1,8 +1,9 @@
 import tasks
 import server/scenarios { Reply, anonymous, kill, start }
 import ./circle {
-  credit_of, critique, deal_to, is_refused, mark_useful, post, raise_flag, sign_up,
-  sign_up_with_credit, spend, try_critique, try_deciding, try_flag, two_hosts, with_server,
+  correct, credit_of, critique, deal_to, is_refused, log_in, mark_useful, post, raise_flag,
+  references_flagged, sign_up, sign_up_with_credit, spend, try_critique, try_deciding, try_flag,
+  two_hosts, with_server,
 }
 
 with scenarios
@@ -171,5 +172,49 @@ test "a host neither sees nor decides a flag that they have a part in" {
       expect try_deciding(hal, id, action).status() == 404
       expect try_deciding(ida, id, action).status() == 200
     }
+  })
+}
+
+test "a host sees the reference that a picture was flagged with, and what it has become" {
+  with_server(() => {
+    (ann, bo, cy, host) = (sign_up("ann"), sign_up("bo"), sign_up("cy"), log_in("host"))
+    picture = post(ann, "bad.jpg")
+    _ = deal_to(bo)
+    _ = raise_flag(bo, "pictures", picture)
+    expect references_flagged(host) == [("bad.jpg", none)]
+    correct(ann, picture, "nice.jpg")
+    _ = deal_to(cy)
+    _ = raise_flag(cy, "pictures", picture)
+
+    kill()
+    start([])
+    expect references_flagged(host) == [("bad.jpg", some("nice.jpg")), ("nice.jpg", none)]
+    correct(ann, picture, "bad.jpg")
+    expect references_flagged(host) == [("bad.jpg", none), ("nice.jpg", some("bad.jpg"))]
+
+    // It's the text that's compared.
+    correct(ann, picture, "%62ad.jpg")
+    expect references_flagged(host)[0] == ("bad.jpg", some("%62ad.jpg"))
+  })
+}
+
+test "a host sees the reference that a critique was written about" {
+  with_server(() => {
+    (ann, bo, cy, host) = (sign_up("ann"), sign_up("bo"), sign_up("cy"), log_in("host"))
+    picture = post(ann, "heron.jpg")
+    expect deal_to(bo) == [picture] and deal_to(cy) == [picture]
+    first = try_critique(bo, picture, "The heron is too dark.").text_at("id")
+    correct(ann, picture, "car.jpg")
+    second = try_critique(cy, picture, "The car is too bright.").text_at("id")
+    correct(ann, picture, "van.jpg")
+    for id in [first, second] { _ = raise_flag(ann, "critiques", id) }
+
+    listed = host.get("/flags")
+    expect listed.text_at("items.1.reference") == "heron.jpg"
+    expect listed.text_at("items.1.text") == "The heron is too dark."
+    expect listed.text_at("items.0.text") == "The car is too bright."
+    expect references_flagged(host)
+      == [("heron.jpg", some("van.jpg")), ("car.jpg", some("van.jpg"))]
+    expect ["ann", "bo", "cy"].all(name => not listed.body.contains("\"{name}\""))
   })
 }

@@ -3,8 +3,8 @@
 // the first is "ok".
 import server/scenarios { TestClient, as_user, start, write_file }
 import ./circle {
-  cards_in, correct, post, credit_of, deal_to, is_refused, mark_useful, raise_flag, set_clock,
-  sign_up, try_deciding, try_post, two_hosts,
+  cards_in, correct, post, credit_of, deal_to, is_refused, mark_useful, raise_flag,
+  references_flagged, set_clock, sign_up, try_deciding, try_post, two_hosts,
 }
 import ./main
 
@@ -18,6 +18,15 @@ const saved_before_flags = embed "data_before_flags/"
 
 // This was saved at commit a69a61e. Bo has critiqued Ann's `heron.jpg`, and Cy holds it.
 const saved_before_corrections = embed "data_before_corrections/"
+
+// This was saved at commit b661fb6, with every picture closed but Cy's two.
+// - Ann's `/photos/124` was removed on Ed's flag.
+// - Ann has `heron(1).jpg`, and Di `heron%281%29.jpg`.
+// - Bo critiqued Cy's `egret(1).jpg` and `./stork%282%29.jpg`, and Cy then corrected each 6 times.
+// - Gus holds Flo's `bad.jpg` and `owl-2.jpg`, and has flagged both. The second was `owl.jpg` then,
+//   and has also been `owl(3).jpg` and `owl%283%29.jpg`.
+// - Gus critiqued Flo's `wren.jpg`. She corrected it to `car.jpg`, and flagged his critique.
+const saved_before_spellings = embed "data_before_spellings/"
 
 // A scene can't check a real password's hash, so these use the sessions that are in the data.
 fn in_session(name: Str, token: Str) -> TestClient {
@@ -95,5 +104,28 @@ test "a picture that was dealt before there were corrections is corrected, and i
     again = post(sign_up("di"), "heron.jpg")
     expect deal_to(ann) == [] and deal_to(bo) == [] and deal_to(cy) == [heron]
     expect deal_to(sign_up("ed")) == [heron, again]
+  })
+}
+
+// Opens `saved_before_spellings`, and gives the scene its host.
+fn with_data_before_spellings(scene: fn(TestClient)) {
+  scenarios.run(main.main, autostart: false, () => {
+    for (name, bytes) in saved_before_spellings { write_file("data/{name}", bytes) }
+    set_clock("2027-01-07T18:00:00Z")
+    (hal, _) = two_hosts()
+    scene(hal)
+  })
+}
+
+test "an older flag shows what the data says it's about, and later corrections don't move that" {
+  with_data_before_spellings(hal => {
+    flo = in_session("flo", "s_3e10c8be7c85cfa1ccf75de3353294ea")
+    gus = in_session("gus", "s_896eba9dd159b0e31c8961be0b33a334")
+    on_wren: (Text, Text?) = ("wren.jpg", "car.jpg")
+    expect references_flagged(hal) == [("bad.jpg", none), ("owl-2.jpg", none), on_wren]
+
+    bad = cards_in(gus.get("/hand"))[0]
+    for reference in ["better.jpg", "nice.jpg"] { correct(flo, bad, reference) }
+    expect references_flagged(hal) == [("bad.jpg", some("nice.jpg")), ("owl-2.jpg", none), on_wren]
   })
 }

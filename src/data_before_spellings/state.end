@@ -1,0 +1,2 @@
+
+1591609270 23578 55 2 4668
