@@ -4,7 +4,8 @@ import random
 import server/scenarios { TestClient, kill, start }
 import ./circle {
   cards_in, critique, deal_to, is_refused, log_in, mark_useful, pass_time, sign_up_with_credit,
-  references_held_by, spend, try_correct, try_deciding, try_flag, try_post, with_server,
+  references_flagged, references_held_by, spend, try_correct, try_deciding, try_flag, try_post,
+  with_server,
 }
 
 with scenarios
@@ -33,8 +34,8 @@ data Turn {
   status: Status = :pending,
 }
 
-// A flag is on a turn's critique, or else on its picture.
-data Flag { id: Text, turn: Int, is_on_critique: Bool, is_open: Bool = true }
+// A flag is on a turn's critique, or else on its picture. It's about what the card showed then.
+data Flag { id: Text, turn: Int, is_on_critique: Bool, reference: Text, is_open: Bool = true }
 
 type Model {
   hour: Int = 0,
@@ -72,6 +73,13 @@ fn latest(references: [Text]) -> Text { references[references.size - 1] }
 fn Model.references_held_by(self, reviewer: Int) -> List<Text> {
   held = @turns.filter(turn => turn.reviewer == reviewer and turn.status is :pending)
   held.sorted_by(turn => turn.photo).map(turn => latest(turn.shown))
+}
+
+fn Model.references_flagged(self) -> List<(Text, Text?)> {
+  @flags.filter(flag => flag.is_open).map(flag => {
+    present = latest(@photos[@turns[flag.turn].photo].references)
+    (copy flag.reference, if present == flag.reference { none } else { some(present) })
+  })
 }
 
 fn Model.has_had(self, member: Int, reference: Text) -> Bool {
@@ -173,7 +181,8 @@ fn flag_turn(edit model: Model, clients: [TestClient], at: Int) {
   } else if model.flags.any(flag => flag.turn == at and flag.is_on_critique == is_on_critique) {
     expect is_refused(reply, "already_flagged")
   } else {
-    model.flags.push(Flag { id: reply.text_at("id"), turn: at, is_on_critique })
+    reference = latest(turn.shown)
+    model.flags.push(Flag { id: reply.text_at("id"), turn: at, is_on_critique, reference })
   }
 }
 
@@ -331,6 +340,8 @@ fn play(seed: u64, has_flags: Bool, has_corrections: Bool = false) {
       expect cards_in(client.get("/hand")) == model.hand(member)
       expect references_held_by(client) == model.references_held_by(member)
     }
+
+    expect references_flagged(log_in("host")) == model.references_flagged()
   }
 
   host = log_in("host")

@@ -151,6 +151,11 @@ pub State is saved_state.Stored {
       flags_are_own(before, after, tx.user_id, tx.now),
     )
     proved require entitled
+    faithful = tx.keeps_rule(
+      "a flag on a picture records what its card shows",
+      flags_record_cards(before, after),
+    )
+    proved require faithful
     impartial = tx.keeps_rule(
       "only a host with no part in a flag decides it",
       hosts_decide(before, after, tx.user_id, tx.role),
@@ -526,6 +531,16 @@ inline fn flags_are_own(before: State, after: State, member: Str, now: Moment) -
         and after.flags.count_by(it => it.card, (member, id)) == 1
     }
     else => true
+  })
+}
+
+// A critique's flag needn't, since a card that has left its hand never changes.
+inline fn flags_record_cards(before: State, after: State) -> Bool {
+  after.flags.all_changes(before.flags, (_, from, to) => {
+    (none, some(new)) = (from, to) else return true
+    :picture(id) = new.subject else return true
+    before.pictures.get(id) is some(picture)
+      and new.shown == some(before.kept_references.get((new.raised_by, id)) else picture.reference)
   })
 }
 

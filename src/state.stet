@@ -206,6 +206,7 @@ pub data Flag {
   subject: Subject,
   reason: Reason,
   flagged_at: Moment,
+  shown: Reference? = none,  // on the card, if it's a picture's flag. Older ones don't have this.
   status: FlagStatus = :open,
 }
 

@@ -451,7 +451,8 @@ test "a first hearing is free, and any other deal takes a credit if there is one
 }
 
 fn flag_by(member: Str, subject: Subject) -> Flag {
-  Flag { raised_by: member, subject, reason: "Pasted", flagged_at: noon }
+  shown: Reference? = if subject is :picture(_) { "heron.jpg" } else { none }
+  Flag { raised_by: member, subject, reason: "Pasted", flagged_at: noon, shown }
 }
 
 // Flags Ed's critique.
@@ -515,6 +516,21 @@ test "a member flags only what was sent to them, and only once" {
   late = Flag { ..flag_by("di", :picture("heron")), flagged_at: noon + 48h }
   expect broken_rule("di", s => s.flags.put("flag", late), later: 48h) == rule
   expect broken_from(heron_flagged(), "di", s => flag_heron(edit s, "di", "again")) == rule
+}
+
+test "a flag on a picture records what its card shows" {
+  rule = "a flag on a picture records what its card shows"
+  (is_kept, shown) = (each(true, false), each(none, some("heron.jpg"), some("tern.jpg")))
+  var before = sample()
+  if is_kept { before.kept_references.put(("di", "heron"), "tern.jpg") }
+  is_right = shown == some(if is_kept { "tern.jpg" } else { "heron.jpg" })
+  expect broken_from(before, "di", s => {
+    flag_heron(edit s, "di")
+    edit_flag(edit s, it => {
+      it.shown = none
+      if shown is some(reference) { it.shown = reference }
+    })
+  }) == if is_right { "" } else { rule }
 }
 
 fn broken_by_host(before: State, make_edit: fn(edit State), host: Str = "hal") -> Text {
