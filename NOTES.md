@@ -31,6 +31,7 @@ None.
 16. A correction changes no count, credit or deadline, for me or anyone else.
 17. No picture's reference changes more than 5 times, however requests race. Corrections from
     before this rule don't count.
+18. A host sees the reference that a flag is about, whatever is corrected afterwards.
 
 ## Other rules that a member would notice
 The owner has decided these:
@@ -87,7 +88,8 @@ And these fill gaps in the brief:
 - A member has had each reference that their card showed while they held it, whether or not they
   looked. One that the picture was given after their card had gone doesn't count.
 - If two older pictures share a reference, each may still be corrected to any spelling of its own.
-- A flag doesn't record the reference that it was raised on, so a host sees only the latest.
+- An older flag on a picture didn't record its reference. It's taken to be about the one that the
+  picture had when this version first started, so later corrections don't move it either.
 - A flag's refusals come in this order: 400 for its `reason`, 404, `already_flagged`,
   `found_useful`. A host with a part in a flag gets 404 even once it's decided.
 - A flag that every host has a part in stays open until another host is added.

@@ -116,7 +116,8 @@ test "a flag outlasts a correction, and a removed picture can't be corrected" {
     correct(ann, heron, "mended.jpg")
     listed = host.get("/flags")
     expect listed.text_at("items.0.id") == flag
-    expect listed.text_at("items.0.reference") == "mended.jpg"
+    expect listed.text_at("items.0.reference") == "heron.jpg"
+    expect listed.text_at("items.0.corrected_to") == "mended.jpg"
     expect try_deciding(host, flag, "uphold").status() == 200
 
     _ = post(bo, "taken.jpg")

@@ -6,7 +6,7 @@ import server/verbs { Verbs }
 import ./access
 import ./paging { Listing, Wanted }
 import ./removals
-import ./state { database, Flag, FlagStatus, is_impartial, is_removed, State }
+import ./state { database, Flag, FlagStatus, is_impartial, is_removed, Reference, State }
 
 pub fn add_routes(edit router: http.Router<Text>) {
   router.read("GET /flags", list)
@@ -23,6 +23,7 @@ data FlagView {
   reason: Text,
   flagged_at: Moment,
   reference: Text,
+  corrected_to: Text?,
   caption: Text,
   text: Text?,
 }
@@ -44,12 +45,14 @@ fn view(state: State, host: Str, id: Str, flag: Flag) -> FlagView? {
   }
 
   picture = state.picture(picture_id)
+  reference = state.flagged_reference(flag)
   FlagView {
     id,
     kind,
     reason: flag.reason,
     flagged_at: flag.flagged_at,
-    reference: picture.reference,
+    reference,
+    corrected_to: if picture.reference == reference { none } else { picture.reference },
     caption: picture.caption,
     text,
   }
@@ -71,14 +74,31 @@ fn open_flags(state: State, host: Str, wanted: Wanted) -> Listing<FlagView> {
 spec fn is_fit_to_show(state: State, host: Str, item: FlagView) -> Bool {
   flag = state.flags.row(item.id) else return false
   is_about = match flag.subject {
-    :picture(id) => item.kind is :picture and item.text is none and shows_picture(state, id, item)
+    :picture(id) => item.kind is :picture
+      and item.text is none
+      and shows_picture(state, id, flag.shown else state.replaced.row(id)?.first(), item)
     :critique(id) => item.kind is :critique
       and state.critiques.row(id) is some(critique)
       and item.text == some(critique.text)
-      and shows_picture(state, critique.picture, item)
+      and shows_picture(
+        state,
+        critique.picture,
+        state.kept_references.row((critique.reviewer, critique.picture)),
+        item,
+      )
   }
 
-  FlagView { id: _, kind: _, reason, flagged_at, reference: _, caption: _, text: _ } = item
+  FlagView {
+    id: _,
+    kind: _,
+    reason,
+    flagged_at,
+    reference: _,
+    corrected_to: _,
+    caption: _,
+    text: _,
+  } = item
+
   flag.status is :open
     and is_impartial(state, host, flag)
     and reason == flag.reason
@@ -86,9 +106,11 @@ spec fn is_fit_to_show(state: State, host: Str, item: FlagView) -> Bool {
     and is_about
 }
 
-spec fn shows_picture(state: State, id: Str, item: FlagView) -> Bool {
+spec fn shows_picture(state: State, id: Str, recorded: Reference?, item: FlagView) -> Bool {
   state.pictures.row(id) is some(picture)
-    and item.reference == picture.reference
+    and item.reference == (recorded else picture.reference)
+    and (item.corrected_to else item.reference) == picture.reference
+    and item.corrected_to != some(item.reference)
     and item.caption == picture.caption
 }
 

@@ -38,7 +38,8 @@ test "a host reads a flagged critique, and dismisses the flag" {
         + id
         + `","kind":"critique","reason":"Pasted","flagged_at":`
         + listed.json_at("items.0.flagged_at")
-        + `,"reference":"heron","caption":"At dawn","text":"nice shot, love it"}],"next":null}`
+        + `,"reference":"heron","corrected_to":null,"caption":"At dawn",`
+        + `"text":"nice shot, love it"}],"next":null}`
 
     expect try_deciding(hal, pasted, "dismiss").status() == 404
     dismissed = try_deciding(hal, id, "dismiss")

@@ -76,7 +76,8 @@ pub fn raise_on_picture(
   access.check_holds_card(state, member, picture_id, now)
   if state.flags.count_by(it => it.card, (member, picture_id)) > 0 { fail already_flagged() }
 
-  flag = Flag { raised_by: member, subject: :picture(picture_id), reason, flagged_at: now }
+  shown = state.shown_on((member, picture_id))
+  flag = Flag { raised_by: member, subject: :picture(picture_id), reason, flagged_at: now, shown }
   state.flags.insert(id, flag)
   Receipt { id }
 }

@@ -4,7 +4,7 @@ import ./circle {
   critique, deal_to, is_refused, log_in, mark_useful, post, sign_up, try_critique, try_deciding,
   try_flag, with_server,
 }
-import ./state { Deal }
+import ./state { Deal, Picture }
 
 with scenarios
 
@@ -96,6 +96,13 @@ test "a card can't be flagged from its deadline on, even before it's taken back"
   }
 
   state.deals.insert(("bo", "heron"), deal)
+  state.pictures.insert("heron", Picture {
+    photographer: "ann",
+    reference: "heron",
+    caption: "At dawn",
+    posted_at: deal.dealt_at,
+  })
+
   expect raise_on_picture(
     edit state,
     "bo",

@@ -274,6 +274,23 @@ pub fn State.deal(self, key: DealKey) -> Deal? {
   deal
 }
 
+// What a card shows. Once it has left the hand, that never changes.
+pub fn State.shown_on(self, card: DealKey) -> Reference {
+  @kept_references.get(card) else @picture(card.1).reference
+}
+
+// The reference that a flag is about. If an older one doesn't say, it's the one that the picture
+// had when `replaced` began.
+pub fn State.flagged_reference(self, flag: Flag) -> Reference {
+  match flag.subject {
+    :picture(id) => flag.shown else @replaced_in(id).first() else @picture(id).reference
+    :critique(id) => {
+      critique = @critique(id)
+      @shown_on((critique.reviewer, critique.picture))
+    }
+  }
+}
+
 pub fn State.deals_of(self, picture: Str) -> List<DealKey> {
   claim result.all_distinct(key => key)
   claim every key in result { key.1 == picture and @deals.row(key) is not none }
