@@ -4,7 +4,8 @@
 import server/scenarios { TestClient, as_user, start, write_file }
 import ./circle {
   cards_in, correct, post, credit_of, deal_to, is_refused, mark_useful, raise_flag,
-  references_flagged, set_clock, sign_up, try_deciding, try_post, two_hosts,
+  references_flagged, set_clock, sign_up, references_held_by, try_correct, try_deciding, try_post,
+  two_hosts,
 }
 import ./main
 
@@ -127,5 +128,36 @@ test "an older flag shows what the data says it's about, and later corrections d
     bad = cards_in(gus.get("/hand"))[0]
     for reference in ["better.jpg", "nice.jpg"] { correct(flo, bad, reference) }
     expect references_flagged(hal) == [("bad.jpg", some("nice.jpg")), ("owl-2.jpg", none), on_wren]
+  })
+}
+
+test "older data opens with two spellings of a picture, and recalls the spellings that were freed" {
+  with_data_before_spellings(_ => {
+    ann = in_session("ann", "s_bc67b5cd161c9d4f156d0a9a8b2043ac")
+    bo = in_session("bo", "s_129691f70f684118dd853075176ffe47")
+    cy = in_session("cy", "s_b523e03e2e15ddfdf0831811218a312f")
+    di = in_session("di", "s_fe4fe8a987b68a76f8b58a962e443c58")
+    expect ann.get("/pictures").text_at("items.0.reference") == "heron(1).jpg"
+    expect di.get("/pictures").text_at("items.0.reference") == "heron%281%29.jpg"
+
+    again = ["egret%281%29.jpg", "stork(2).jpg"].map(reference => post(di, reference))
+    expect deal_to(bo) == [] and deal_to(cy) == [] and deal_to(ann).has(again[0])
+
+    egret = cy.get("/pictures").text_at("items.1.id")
+    for i in 0..5 { correct(cy, egret, "again-{i}.jpg") }
+    expect is_refused(try_correct(cy, egret, "again-5.jpg"), "too_many_corrections")
+  })
+}
+
+test "a card follows a correction to an older spelling only if it's the card that showed that" {
+  with_data_before_spellings(_ => {
+    flo = in_session("flo", "s_3e10c8be7c85cfa1ccf75de3353294ea")
+    gus = in_session("gus", "s_896eba9dd159b0e31c8961be0b33a334")
+    [bad, owl] = cards_in(gus.get("/hand")) else panic("he holds two")
+    correct(flo, bad, "./owl(3%29.jpg")
+    expect references_held_by(gus) == ["bad.jpg", "owl-2.jpg"]
+    correct(flo, bad, "nice.jpg")
+    correct(flo, owl, "./owl(3%29.jpg")
+    expect references_held_by(gus) == ["nice.jpg", "./owl(3%29.jpg"]
   })
 }

@@ -1,6 +1,8 @@
 // Builds URLs from their parts, and spells each in a way that RFC 3986 says makes no difference.
 import error
 import random
+import server/scenarios
+import ./circle { is_refused, post, sign_up, try_correct, try_post, with_server }
 import ./pictures { NewPicture, add_picture }
 import ./state { Reference, State }
 
@@ -89,3 +91,40 @@ test "paths and ids that may differ are kept apart" {
 }
 
 test "any text has an address" (text: Text) { _ = address_of(text) }
+
+test "another spelling of a picture is refused, in a post or a correction" with scenarios {
+  (first, second) = each(
+    ("https://example.com/heron_(1).jpg", "https://example.com/heron_%281%29.jpg"),
+    ("heron@2x.jpg", "heron%402x.jpg"),
+    ("heron%5b1%5d.jpg", "heron[1].jpg"),
+    ("h?n=ann's", "h?n=ann%27s"),
+    ("https://example.com/h.jpg?w=100%", "https://example.com/h.jpg?w=100%25"),
+    ("photos/heron.jpg", "./photos/heron.jpg"),
+    ("photos/heron.jpg", "photos/x/../heron.jpg"),
+    ("../h.jpg", "x/../../h.jpg"),
+  )
+
+  with_server(() => {
+    (ann, di) = (sign_up("ann"), sign_up("di"))
+    expect try_post(ann, first).text_at("reference") == first
+    expect is_refused(try_post(di, second), "already_posted")
+    expect is_refused(try_correct(di, post(di, "other.jpg"), second), "already_posted")
+  })
+}
+
+test "references that only look alike are two pictures" with scenarios {
+  (first, second) = each(
+    ("a/b.jpg", "a%2Fb.jpg"),
+    ("h?1", "h%3F1"),
+    ("h?a=1&b=2", "h?a=1%26b=2"),
+    ("h?a=x+y", "h?a=x%2By"),
+    ("h%281.jpg", "h%25281.jpg"),
+    ("h.jpg", "../h.jpg"),
+    ("h.jpg", "/h.jpg"),
+  )
+
+  with_server(() => {
+    expect try_post(sign_up("ann"), first).status() == 201
+    expect try_post(sign_up("di"), second).status() == 201
+  })
+}
