@@ -1,10 +1,14 @@
 # Notes
 
 ## Open questions
-None.
+- **Should one member be dealt both of two older pictures that now share a reference?** The ticket
+  says that they "stay as two pictures", so each is dealt as it was before, even to the other's
+  photographer. That's an exception to rule 1, for older data only. The alternative is to deal a
+  member at most one of them, and neither photographer the other's.
 
 ## Rules that must always hold
-1. I'm never dealt my own picture, or the same picture twice, however references are corrected.
+1. I'm never dealt my own picture, or the same picture twice, however references are spelled or
+   corrected.
 2. Among the pictures that a reviewer could be dealt, mine goes before any with equal credit and
    more critiques, counting both the finished and the pending ones. A struck one is neither.
 3. Nobody can buy my hearing away. If my picture has no critique, finished or pending, it goes
@@ -42,10 +46,9 @@ The owner has decided these:
   waited 7 days for a reviewer. The credit goes back to the balance, and not onto the picture.
 - Two members who have each reviewed the other 3 times in 14 days rest, even if that leaves a hand
   empty.
-- "The same picture" is the same reference. The case of a URL's scheme and host, a default port, `.`
-  and `..` segments and percent escapes make no difference. Another query or fragment makes another
-  picture. Whoever posts a reference first keeps it, even a bare `IMG_0001.jpg`, until they correct
-  it. It's then free for any member to use.
+- "The same picture" is the same reference, by the rule in README.md. Whoever posts a reference
+  first keeps it, even a bare `IMG_0001.jpg`, until they correct it. It's then free for any member
+  to use.
 - A member isn't shown a reference that they've had on another picture, even if their card then
   keeps a wrong link. So if Ann slips and posts Di's `/photos/124`, neither she nor those who were
   dealt her slip will review Di's.

@@ -22,12 +22,12 @@ spec fn differ(one: Reference, other: Reference) -> Bool {
 }
 
 spec fn State.is_sighted_on(self, card: DealKey, reference: Reference) -> Bool {
-  if address_of(reference) returns address { @sightings.row((card.0, address)) == some(card.1) }
+  if address_of(reference) returns address { @sighted.row((card.0, address)) == some(card.1) }
 }
 
 spec fn State.is_unseen_elsewhere(self, card: DealKey, reference: Reference) -> Bool {
   if address_of(reference) returns address {
-    (@sightings.row((card.0, address)) else card.1) == card.1
+    (@sighted.row((card.0, address)) else card.1) == card.1
   }
 }
 
@@ -51,7 +51,7 @@ spec fn State.reference_on(self, card: DealKey) -> Reference? {
 // Whatever a card has shown, it still shows, or that's among the sightings.
 spec fn forgets_no_card(before: State, after: State) -> Bool {
   kept = every key: (Text, Text) {
-    before.sightings.row(key) is none or after.sightings.row(key) == before.sightings.row(key)
+    before.sighted.row(key) is none or after.sighted.row(key) == before.sighted.row(key)
   }
 
   kept and every card: DealKey {
@@ -105,7 +105,7 @@ pub proof fn no_reference_is_dealt_to_who_posted_it(state: State, key: DealKey, 
 pub proof fn no_card_repeats_another(state: State, member: Text, one: Text, other: Text) {
   require state.is_sound(), one != other
   claim if state.reference_on((member, one)) is some(shown) {
-    state.sightings.row((member, address_of(shown))) != some(other)
+    state.sighted.row((member, address_of(shown))) != some(other)
   }
 
   claim if state.reference_on((member, one)) is some(first)

@@ -1,4 +1,6 @@
 // How a reference is read, and when two of them name the same picture.
+import codec
+import sha256
 import url
 import ./state { Reference }
 
@@ -6,8 +8,9 @@ import ./state { Reference }
 // would.
 pub fn read(text: Str) -> Reference? { Reference.of(text) else Reference.of(try url.repair(text)) }
 
-// Gives every spelling of a URL the same text, by RFC 3986 section 6.2. The fragment counts, since
-// a gallery may tell its pictures apart by it.
+// Gives every spelling of a reference the same address, by the rule in README.md. It's a digest,
+// since a correction saves it for each member who has had the picture. Those can't be worked out
+// again, so a change to the rule has to keep a way to match them.
 pub fn address_of(reference: Str) -> Text {
   claim result == spec_address(reference)
 
@@ -22,36 +25,83 @@ pub spec fn spec_address(reference: Str) -> Text {
 
 // This is never none. A proof takes an optional to be none if its call doesn't return.
 fn standardize(reference: Str) -> Text? {
-  escaped = with_standard_escapes(url.repair(reference) else reference)
-  some(with_standard_parts(escaped) else escaped)
+  some(codec.hex(sha256.sha256(standard_text(reference) else reference)))
 }
 
-// Escapes are in capitals, and there's none for a letter, a digit or any of `- . _ ~`.
-fn with_standard_escapes(text: Str) -> Text {
-  var standard = ""
-  for at, piece in text.split('%').list() {
-    if at == 0 {
-      standard.add(piece)
-    } else if "%{piece.first_bytes(2)}".bytes.percent_decode() is some(byte) {
-      standard.add(byte.percent_encode() + piece[2..])
-    } else {
-      standard.add("%{piece}")
-    }
-  }
+// No part can have a space, so one keeps a path such as `/.//a` from being read as a host.
+fn standard_text(reference: Str) -> Text? {
+  parts = try url.parse(reference)
+  var text = "{try standard_site(parts)} {standard_path(parts)}"
+  if parts.query is some(query) { text.add("?{with_standard_escapes(query)}") }
 
-  standard
+  // The fragment counts, since a gallery may tell its pictures apart by it.
+  if parts.fragment is some(fragment) { text.add("#{with_standard_escapes(fragment)}") }
+  text
 }
 
-// Returns none if that would change what it means, as it would for `/.//a`.
-fn with_standard_parts(text: Str) -> Text? {
-  parts = try url.parse(text)
+// `text` puts the scheme and the host in lowercase.
+fn standard_site(parts: url.Parts) -> Text? {
   port = match (parts.normalized_scheme() else "", parts.port) {
     ("http", some(80)) | ("https", some(443)) => none
     else => parts.port
   }
 
-  var path = copy parts.path
-  if path.is_empty() and parts.raw_host is not none { path = "/" }
-  if path.starts_with("/") { path = url.remove_dot_segments(path) }
-  url.Parts { ..parts, port, path }.text()  // This puts the scheme and the host in lowercase.
+  userinfo = parts.userinfo.map(it => with_standard_escapes(it, apart: delimiters_in_userinfo))
+  url.Parts { ..parts, userinfo, port, path: "", query: none, fragment: none }.text()
+}
+
+fn standard_path(parts: url.Parts) -> Text {
+  path = with_standard_escapes(parts.path)
+  if path.is_empty() {
+    return if parts.raw_host is none { "" } else { "/" }
+  }
+
+  if path.starts_with("/") { url.remove_dot_segments(path) } else { resolve_relative(path) }
+}
+
+// `url.remove_dot_segments` would drop a `..` that climbs above the start.
+fn resolve_relative(path: Str) -> Text {
+  segments = path.split('/').list()
+  var kept = List<Str>()
+  for segment in segments {
+    if segment == ".." and kept.last() is some(last) and last != ".." {
+      _ = kept.pop()
+    } else if segment != "." {
+      kept.push(segment)
+    }
+  }
+
+  if segments.last() is some("." | "..") { kept.push("") }  // It names a folder.
+  "./{kept.join("/")}"
+}
+
+// These differ from their escapes. A `#` isn't listed, since `url.parse` has taken the first, and
+// `read` may escape any other.
+const delimiters = ascii_set("/?&=+")
+const delimiters_in_userinfo = ascii_set("!$&'()*+,;=:")
+
+const unreserved = ascii_set_where(c => c.is_letter() or c.is_digit() or "-._~".has(c))
+const hex_digits = "0123456789ABCDEF"
+
+// Reads each escape once, and then escapes everything but `unreserved` and the bare delimiters.
+fn with_standard_escapes(part: Str, apart: AsciiSet = delimiters) -> Text {
+  var standard = "", at = 0
+  while at < part.size {
+    escaped = escape_at(part, at)
+    byte = escaped else part[at]
+    if unreserved.has(byte) or (escaped is none and apart.has(byte)) {
+      standard.push(byte)
+    } else {
+      for c in ['%', hex_digits[byte >> 4], hex_digits[byte & 15]] { standard.push(c) }
+    }
+
+    at += if escaped is none { 1 } else { 3 }
+  }
+
+  standard
+}
+
+fn escape_at(text: Str, at: Int) -> u8? {
+  if text[at] != '%' { return none }
+  u8.of(try (try text.bytes.slice(at + 1, at + 3)).parse_digits(16))
 }

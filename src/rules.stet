@@ -16,8 +16,9 @@ pub State is saved_state.Stored {
       wallets: _,
       flags: _,
       replaced: _,
-      sightings: _,
+      sighted: _,
       kept_references: _,
+      older_sightings: _,
     } = after
 
     stays = tx.keeps_rule(
@@ -637,7 +638,7 @@ inline fn removals_are_whole(before: State, after: State) -> Bool {
 // ## Freed references
 
 inline fn sightings_are_true(before: State, after: State) -> Bool {
-  caused = after.sightings.all_changes(before.sightings, ((member, address), from, to) => {
+  caused = after.sighted.all_changes(before.sighted, ((member, address), from, to) => {
     (none, some(id)) = (from, to) else return false
     before.pictures.get(id) is some(was)
       and address_of(was.reference) == address
@@ -649,19 +650,19 @@ inline fn sightings_are_true(before: State, after: State) -> Bool {
     (some(was), some(new)) = (from, to) else return true
     if was.reference == new.reference { return true }
     address = address_of(was.reference)
-    after.sightings.has((was.photographer, address)) and before.deals_of(id).all(key => {
-      before.kept_references.has(key) or after.sightings.has((key.0, address))
+    after.sighted.has((was.photographer, address)) and before.deals_of(id).all(key => {
+      before.kept_references.has(key) or after.sighted.has((key.0, address))
     })
   })
 
-  caused and whole
+  caused and whole and after.older_sightings.all_changes(before.older_sightings, (_, _, _) => false)
 }
 
 inline fn deals_are_unseen(before: State, after: State) -> Bool {
   after.deals.all_changes(before.deals, ((reviewer, id), from, _) => {
     from is not none
       or (after.pictures.get(id) is some(picture)
-        and not after.sightings.has((reviewer, address_of(picture.reference))))
+        and sightings.is_new_to(after, reviewer, picture.reference))
   })
 }
 
@@ -673,7 +674,7 @@ inline fn cards_follow_corrections(before: State, after: State) -> Bool {
     address = address_of(new.reference)
     after.deals_of(id).all(key => {
       follows = after.deals.get(key)?.outcome is some(:pending)
-        and (after.sightings.get((key.0, address)) else id) == id
+        and not sightings.would_repeat(before, key, address)
       shown = before.kept_references.get(key) else was.reference
       after.kept_references.get(key) == if follows { none } else { some(shown) }
     })

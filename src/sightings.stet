@@ -8,13 +8,25 @@ import ./state { DealKey, Picture, State }
 // Whether the member posted this reference or had it on a card, before a correction freed it.
 // promises.stet says why this has `returns`.
 pub spec fn has_had(state: State, member: Str, reference: Str) -> Bool {
-  if address_of(reference) returns address { state.sightings.row((member, address)) is not none }
+  if address_of(reference) returns address { is_remembered(state, member, address) }
 }
 
 pub fn is_new_to(state: State, member: Str, reference: Str) -> Bool {
   claim result == not has_had(state, member, reference)
 
-  not state.sightings.has((member, address_of(reference)))
+  not remembers(state, member, address_of(reference))
+}
+
+spec fn is_remembered(state: State, member: Str, address: Str) -> Bool {
+  state.sighted.row((member, address)) is not none
+    or not state.older_sightings.rows_with(it => it.address, (member, address)).is_empty()
+}
+
+fn remembers(state: State, member: Str, address: Str) -> Bool {
+  claim result == is_remembered(state, member, address)
+
+  state.sighted.has((member, address))
+    or state.older_sightings.count_by(it => it.address, (member, address)) > 0
 }
 
 // Call this when a picture's reference changes to `next`. `picture` is the row as it was.
@@ -38,7 +50,7 @@ pub fn record(edit state: State, id: Str, picture: Picture, next: Str) {
       if other.0 == picture.photographer or keys[..done].has((other.0, id)) {
         is_sighted(old state, state, other, id, picture)
       } else {
-        state.sightings.row(other) == (old state).sightings.row(other)
+        state.sighted.row(other) == (old state).sighted.row(other)
       }
     }
 
@@ -55,10 +67,14 @@ pub fn record(edit state: State, id: Str, picture: Picture, next: Str) {
   }
 }
 
-fn would_repeat(state: State, card: DealKey, address: Str) -> Bool {
-  state.sightings.get((card.0, address)) is some(picture) and picture != card.1
+// A card may go back to a reference that it showed itself.
+pub fn would_repeat(state: State, card: DealKey, address: Str) -> Bool {
+  key = (card.0, copy address)
+  remembers(state, card.0, address)
+    and state.sighted.get(key) != some(card.1)
+    and not state.older_sightings.all_with_key(it => it.address, key).values().has(card.1)
 }
 
 fn remember(edit state: State, member: Str, address: Str, picture: Str) {
-  if not state.sightings.has((member, address)) { state.sightings.put((member, address), picture) }
+  if not state.sighted.has((member, address)) { state.sighted.put((member, address), picture) }
 }

@@ -8,6 +8,7 @@ import server/store
 import ./allowance
 import ./pairs
 import ./references { address_of }
+import ./sightings
 import ./strikes
 import ./turns
 
@@ -236,6 +237,16 @@ pub fn Wallet.balance(self) -> Int {
   @earned - @waiting - @held - @spent
 }
 
+// An older sighting's key has a spelling of its reference in place of an address. Several may now
+// have one address, so the keys can't be upgraded.
+pub data OlderSightingIndexes { address: store.Index<(Text, Text)> }
+
+pub OlderSightingIndexes is store.Indexes<(Text, Text), Text> {
+  fn add_keys(edit self, key: (Text, Text), _picture: Text) {
+    @address.add((key.0, address_of(key.1)))
+  }
+}
+
 pub type State {
   pub pictures: store.Table<Text, Picture, store.InMemory, PictureIndexes> = store.Table(),
   pub deals: store.Table<DealKey, Deal, store.InMemory, DealIndexes> = store.Table(),
@@ -249,11 +260,15 @@ pub type State {
   // Only corrections write these two (sightings.stet). The first is by member and address, and has
   // the picture by which they first had that reference. The second has what a card last showed, if
   // it didn't follow a correction.
-  pub sightings: store.Table<(Text, Text), Text> = store.Table(),
+  pub sighted: store.Table<(Text, Text), Text> = store.Table(),
   pub kept_references: store.Table<DealKey, Reference> = store.Table(),
+
+  // The sightings that earlier versions saved. Nothing writes these.
+  pub older_sightings: store.Table<(Text, Text), Text, store.InMemory, OlderSightingIndexes> =
+    store.Table(),
 }
 
-pub State is store.Tables
+pub State is store.Tables { older_sightings as "sightings" }
 
 pub const database = saved_state.Database<State>.new()
 

@@ -95,7 +95,10 @@ test "only its photographer edits a picture" {
 }
 
 fn correct_heron(edit state: State, reference: Reference = "gull.jpg") {
-  for member in ["ann", "di", "ed"] { state.sightings.put((member, "heron.jpg"), "heron") }
+  for member in ["ann", "di", "ed"] {
+    state.sighted.put((member, address_of("heron.jpg")), "heron")
+  }
+
   state.kept_references.put(("ed", "heron"), "heron.jpg")
   state.replaced.put("heron", ["heron.jpg"])
   edit_heron(edit state, it => { it.reference = reference })
@@ -641,19 +644,31 @@ fn reposted() -> State {
   state
 }
 
+// An earlier version recorded that Bo has had the heron's reference.
+fn seen_by_bo() -> State {
+  var state = sample()
+  state.older_sightings.put(("bo", "./heron.jpg"), "gull")
+  state
+}
+
 test "a freed reference is remembered for good, for just those who had it" {
   rule = "a freed reference is remembered for good, for just those who had it"
-  key = (each("ann", "di", "ed"), "heron.jpg")
+  key = (each("ann", "di", "ed"), address_of("heron.jpg"))
   expect broken_rule("ann", s => {
     correct_heron(edit s)
-    s.sightings.remove(key)
+    s.sighted.remove(key)
   }) == rule
 
-  expect broken_from(reposted(), "ann", s => s.sightings.remove(key)) == rule
-  expect broken_from(reposted(), "ann", s => s.sightings.put(key, "again")) == rule
-  for untrue in [("bo", "gull.jpg"), ("ed", "gull.jpg"), ("di", "tern.jpg")] {
-    expect broken_from(reposted(), "ann", s => s.sightings.put(untrue, "heron")) == rule
+  expect broken_from(reposted(), "ann", s => s.sighted.remove(key)) == rule
+  expect broken_from(reposted(), "ann", s => s.sighted.put(key, "again")) == rule
+  for (member, reference) in [("bo", "gull.jpg"), ("ed", "gull.jpg"), ("di", "tern.jpg")] {
+    untrue = (member, address_of(reference))
+    expect broken_from(reposted(), "ann", s => s.sighted.put(untrue, "heron")) == rule
   }
+
+  older = ("bo", "./heron.jpg")
+  expect broken_rule("ann", s => s.older_sightings.put(older, "gull")) == rule
+  expect broken_from(seen_by_bo(), "ann", s => s.older_sightings.remove(older)) == rule
 }
 
 test "nobody is dealt a reference that they had before it was freed" {
@@ -661,6 +676,8 @@ test "nobody is dealt a reference that they had before it was freed" {
   for (member, broken) in [("ann", rule), ("di", rule), ("ed", rule), ("bo", "")] {
     expect broken_from(reposted(), member, s => add_deal(edit s, member, "again")) == broken
   }
+
+  expect broken_from(seen_by_bo(), "bo", s => add_deal(edit s, "bo")) == rule
 }
 
 test "a card in a hand follows a correction, unless it would repeat another picture" {
@@ -676,7 +693,7 @@ test "a card in a hand follows a correction, unless it would repeat another pict
 
   (is_repeat, kept) = (each(true, false), each(none, some("heron.jpg"), some("tern.jpg")))
   var before = sample()
-  before.sightings.put(("di", "gull.jpg"), if is_repeat { "another" } else { "heron" })
+  before.sighted.put(("di", address_of("gull.jpg")), if is_repeat { "another" } else { "heron" })
   is_right = kept == if is_repeat { some("heron.jpg") } else { none }
   expect broken_from(before, "ann", s => {
     correct_heron(edit s)

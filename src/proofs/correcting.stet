@@ -24,7 +24,7 @@ spec fn is_card_updated(
   (was, new) = (before.kept_references.row(key), after.kept_references.row(key))
   deal = before.deals.row(key) else return new == was
   if key.1 != id { return new == was }
-  is_unseen = (before.sightings.row((key.0, spec_address(next))) else id) == id
+  is_unseen = (before.sighted.row((key.0, spec_address(next))) else id) == id
   new
     == if deal.outcome is :pending and is_unseen { none } else { some(was else picture.reference) }
 }
@@ -41,7 +41,6 @@ spec fn is_sighted(
   had_it = member == picture.photographer
     or (before.deals.row((member, id)) is not none
       and before.kept_references.row((member, id)) is none)
-  is_due =
-    had_it and address == spec_address(picture.reference) and before.sightings.row(key) is none
-  after.sightings.row(key) == if is_due { some(id) } else { before.sightings.row(key) }
+  is_due = had_it and address == spec_address(picture.reference) and before.sighted.row(key) is none
+  after.sighted.row(key) == if is_due { some(id) } else { before.sighted.row(key) }
 }

@@ -15,7 +15,7 @@ spec fn only_adds_deals(before: State, after: State, reviewer: Str) -> Bool {
         or after.pictures.row(id) == before.pictures.row(id))
   }
 
-  deals and pictures and identical(after.sightings, before.sightings)
+  deals and pictures and identical(after.sighted, before.sighted)
 }
 
 spec fn new_deals_are_allowed(before: State, after: State, reviewer: Str, now: Moment) -> Bool {
