@@ -141,11 +141,27 @@ test "older data opens with two spellings of a picture, and recalls the spelling
     expect di.get("/pictures").text_at("items.0.reference") == "heron%281%29.jpg"
 
     again = ["egret%281%29.jpg", "stork(2).jpg"].map(reference => post(di, reference))
-    expect deal_to(bo) == [] and deal_to(cy) == [] and deal_to(ann).has(again[0])
+    freed = post(di, "/photos/124")
+    expect deal_to(bo) == [freed] and deal_to(cy) == [freed] and deal_to(ann).has(again[0])
 
     egret = cy.get("/pictures").text_at("items.1.id")
     for i in 0..5 { correct(cy, egret, "again-{i}.jpg") }
     expect is_refused(try_correct(cy, egret, "again-5.jpg"), "too_many_corrections")
+  })
+}
+
+test "an older removal frees its reference, and an older flag bars its own" {
+  with_data_before_spellings(hal => {
+    ann = in_session("ann", "s_bc67b5cd161c9d4f156d0a9a8b2043ac")
+    ed = in_session("ed", "s_c281bb8037d88314852fcaddf56e64f1")
+    flo = in_session("flo", "s_3e10c8be7c85cfa1ccf75de3353294ea")
+    expect is_refused(try_post(ann, "/photos/124"), "already_posted")
+    freed = post(sign_up("jo"), "/photos/124")
+    expect not deal_to(ann).has(freed) and not deal_to(ed).has(freed) and deal_to(flo).has(freed)
+
+    correct(flo, flo.get("/pictures").text_at("items.2.id"), "nice.jpg")
+    expect try_deciding(hal, hal.get("/flags").text_at("items.2.id"), "uphold").status() == 200
+    expect is_refused(try_post(flo, "bad.jpg"), "already_posted")
   })
 }
 

@@ -1,8 +1,8 @@
 import server/scenarios
 import ./circle {
-  cards_in, credit_of, critique, deal_to, is_refused, log_in, mark_useful, pass_time, post,
-  raise_flag, sign_up, sign_up_with_credit, spend, try_critique, try_deciding, try_flag, try_post,
-  two_hosts, with_server,
+  cards_in, correct, references_held_by, try_correct, credit_of, critique, deal_to, is_refused,
+  log_in, mark_useful, pass_time, post, raise_flag, sign_up, sign_up_with_credit, spend,
+  try_critique, try_deciding, try_flag, try_post, two_hosts, with_server,
 }
 import ./state { Deal, Outcome, Picture, Wallet }
 
@@ -29,7 +29,7 @@ test "a removed picture leaves every hand, and its credit comes back once" {
     expect is_refused(try_deciding(hal, flags[1], "dismiss"), "already_decided")
     expect is_refused(ann.post("/pictures/{heron}/reopen", ""), "removed")
     expect is_refused(try_post(ann, "heron"), "already_posted")
-    expect is_refused(spend(ann, heron, 1), "closed")
+    expect is_refused(spend(ann, heron, 1), "removed")
     expect try_flag(cy, "pictures", heron).status() == 404 and deal_to(di) == []
     shown = ann.post("/pictures/{heron}/close", "")
     expect shown.json_at("is_removed") == "true" and shown.json_at("is_open") == "false"
@@ -92,6 +92,80 @@ test "a removal leaves other flags alone, and the picture still counts toward th
 
     for name in ["tern", "wren", "owl"] { _ = post(ann, name) }
     expect is_refused(try_post(ann, "crow"), "too_many_this_week")
+  })
+}
+
+test "a removed picture's reference is free for other members, and new to whoever hasn't had it" {
+  with_server(() => {
+    (ann, bo, cy, di) = (sign_up("ann"), sign_up("bo"), sign_up("cy"), sign_up("di"))
+    slip = post(ann, "/photos/124")
+    _ = deal_to(bo)
+    expect try_deciding(log_in("host"), raise_flag(bo, "pictures", slip), "uphold").status() == 200
+    expect ann.get("/pictures/{slip}").text_at("reference") == "/photos/124"
+    expect is_refused(try_post(ann, "/photos/124"), "already_posted")
+
+    posted = try_post(di, "/photos/124")
+    expect posted.status() == 201 and is_refused(try_post(cy, "/photos/124"), "already_posted")
+    expect deal_to(ann) == [] and deal_to(bo) == [] and deal_to(cy) == [posted.text_at("id")]
+    expect is_refused(spend(ann, slip, 1), "removed")
+  })
+}
+
+test "a correction before a removal doesn't let a photographer use the flagged reference again" {
+  with_server(() => {
+    (mal, bo, cy, di) = (sign_up("mal"), sign_up("bo"), sign_up("cy"), sign_up("di"))
+    (bad, other) = (post(mal, "bad.jpg"), post(mal, "other.jpg"))
+    expect deal_to(bo) == [bad, other]
+    flag = raise_flag(bo, "pictures", bad)
+    correct(mal, bad, "/photos/7")
+    expect try_deciding(log_in("host"), flag, "uphold").status() == 200
+    for reference in ["bad.jpg", "./bad.jpg", "/photos/7"] {
+      expect is_refused(try_post(mal, reference), "already_posted")
+      expect is_refused(try_correct(mal, other, reference), "already_posted")
+    }
+
+    own = post(di, "/photos/7")
+    expect deal_to(bo) == [other] and deal_to(cy) == [other, own]
+    expect try_post(di, "bad.jpg").status() == 201
+  })
+}
+
+test "a removal bars the reference of each flag that it upheld, and of no other" {
+  with_server(() => {
+    (mal, host) = (sign_up("mal"), log_in("host"))
+    picture = post(mal, "first")
+    flags = ["dismissed", "upheld", "swept"].map(reference => {
+      reviewer = sign_up(reference)
+      correct(mal, picture, reference)
+      _ = deal_to(reviewer)
+      raise_flag(reviewer, "pictures", picture)
+    })
+
+    correct(mal, picture, "last")
+    early = post(mal, "swept")
+    expect try_deciding(host, flags[0], "dismiss").status() == 200
+    expect try_deciding(host, flags[1], "uphold").status() == 200
+    for reference in ["first", "dismissed"] { expect try_post(mal, reference).status() == 201 }
+    expect is_refused(try_post(mal, "upheld"), "already_posted")
+
+    // A picture that already had one keeps it, until it's corrected.
+    correct(mal, early, "swept")
+    expect is_refused(try_correct(mal, early, "./swept"), "already_posted")
+    correct(mal, early, "moved")
+    expect is_refused(try_correct(mal, early, "swept"), "already_posted")
+  })
+}
+
+test "a card doesn't follow a correction to a removed picture that its holder has had" {
+  with_server(() => {
+    (ann, bo, cy, di) = (sign_up("ann"), sign_up("bo"), sign_up("cy"), sign_up("di"))
+    slip = post(ann, "heron")
+    _ = deal_to(bo)
+    _ = try_deciding(log_in("host"), raise_flag(bo, "pictures", slip), "uphold")
+    gull = post(di, "gull")
+    for holder in [ann, bo, cy] { expect deal_to(holder) == [gull] }
+    correct(di, gull, "./heron")
+    expect [ann, bo, cy].flat_map(references_held_by) == ["gull", "gull", "./heron"]
   })
 }
 
