@@ -21,6 +21,7 @@ data Photo {
   is_removed: Bool = false,
   credit: Int = 0,
   funded_hour: Int = 0,
+  barred: List<Text> = [],  // what its removal keeps its owner from using
 }
 
 type Status = pending | ignored | written(Text) | useful | struck(hour: Int) | withdrawn
@@ -89,8 +90,17 @@ fn Model.has_had(self, member: Int, reference: Text) -> Bool {
 
 fn Model.used_references(self) -> List<Text> { @photos.flat_map(photo => photo.references) }
 
+fn Model.is_in_use(self, reference: Text) -> Bool {
+  @photos.any(photo => not photo.is_removed and latest(photo.references) == reference)
+}
+
 fn Model.freed_references(self) -> List<Text> {
-  @used_references().filter(it => not @photos.any(photo => latest(photo.references) == it))
+  @used_references().filter(it => not @is_in_use(it))
+}
+
+fn Model.may_use(self, member: Int, reference: Text) -> Bool {
+  not @is_in_use(reference)
+    and not @photos.any(photo => photo.owner == member and photo.barred.has(reference))
 }
 
 fn Model.next(self, reviewer: Int) -> Int? {
@@ -155,6 +165,7 @@ fn Model.uphold(edit self, flag: Flag) {
 
   @balances[owner] += @photos[photo].credit
   @photos[photo] = Photo { ..@photos[photo], is_open: false, is_removed: true, credit: 0 }
+  @photos[photo].barred = [latest(@photos[photo].references), flag.reference]
   for edit turn in @turns {
     if turn.photo == photo and turn.status is :pending {
       turn.status = :withdrawn
@@ -163,7 +174,10 @@ fn Model.uphold(edit self, flag: Flag) {
   }
 
   for edit other in @flags {
-    if not other.is_on_critique and @turns[other.turn].photo == photo { other.is_open = false }
+    if other.is_open and not other.is_on_critique and @turns[other.turn].photo == photo {
+      other.is_open = false
+      @photos[photo].barred.push(other.reference)
+    }
   }
 }
 
@@ -210,10 +224,10 @@ fn correct_photo(edit model: Model, clients: [TestClient], edit rng: random.Rng)
   reply = try_correct(clients[owner], id, reference)
   if is_removed {
     expect is_refused(reply, "removed")
-  } else if model.photos.any(other => other.id != id and latest(other.references) == reference) {
-    expect is_refused(reply, "already_posted")
   } else if reference == latest(references) {
     expect reply.text_at("reference") == reference
+  } else if not model.may_use(owner, reference) {
+    expect is_refused(reply, "already_posted")
   } else if references.size == 1 + 5 {
     expect is_refused(reply, "too_many_corrections")
   } else {
@@ -239,9 +253,15 @@ fn step(edit model: Model, edit clients: List<TestClient>, edit rng: random.Rng,
   own = List.filled_by(model.photos.size, at => at).filter(at => model.photos[at].owner == member)
   match rng.below(if has_flags { 25 } else { 20 }) {
     0..=2 => if own.size < 20 {
-      reference: Text = model.freed_references().last() else "bird-{model.photos.size}"
+      // Half of the time, this tries one that a removal has barred somebody from.
+      freed = model.freed_references()
+      barred = freed.filter(it => model.photos.any(photo => photo.barred.has(it)))
+      choices = if not barred.is_empty() and rng.chance(0.5) { barred } else { freed }
+      reference: Text = rng.choice(choices) else "bird-{model.photos.size}"
       reply = try_post(clients[member], reference)
-      if own.count(at => model.hour - model.photos[at].hour < 7 * 24) >= 5 {
+      if not model.may_use(member, reference) {
+        expect is_refused(reply, "already_posted")
+      } else if own.count(at => model.hour - model.photos[at].hour < 7 * 24) >= 5 {
         expect is_refused(reply, "too_many_this_week")
       } else {
         id = reply.text_at("id")
@@ -276,7 +296,9 @@ fn step(edit model: Model, edit clients: List<TestClient>, edit rng: random.Rng,
       edit photo = model.photos[rng.choice(own) else return]
       amount = 1 + rng.below(3)
       is_allowed = photo.is_open and photo.credit + amount <= 3 and amount <= model.balances[member]
-      expect spend(clients[member], photo.id, amount).status() == if is_allowed { 200 } else { 409 }
+      reply = spend(clients[member], photo.id, amount)
+      expect reply.status() == if is_allowed { 200 } else { 409 }
+      expect is_refused(reply, "removed") == photo.is_removed
       if not is_allowed { return }
       photo.credit += amount
       photo.funded_hour = model.hour
