@@ -7,8 +7,8 @@
   member at most one of them, and neither photographer the other's.
 
 ## Rules that must always hold
-1. I'm never dealt my own picture, or the same picture twice, however references are spelled or
-   corrected.
+1. I'm never dealt my own picture, or the same picture twice, however references are spelled,
+   corrected or freed by a removal.
 2. Among the pictures that a reviewer could be dealt, mine goes before any with equal credit and
    more critiques, counting both the finished and the pending ones. A struck one is neither.
 3. Nobody can buy my hearing away. If my picture has no critique, finished or pending, it goes
@@ -36,6 +36,8 @@
 17. No picture's reference changes more than 5 times, however requests race. Corrections from
     before this rule don't count.
 18. A host sees the reference that a flag is about, whatever is corrected afterwards.
+19. A removal keeps only its photographer from using the picture's reference again, or that of any
+    flag that it upheld.
 
 ## Other rules that a member would notice
 The owner has decided these:
@@ -47,8 +49,8 @@ The owner has decided these:
 - Two members who have each reviewed the other 3 times in 14 days rest, even if that leaves a hand
   empty.
 - "The same picture" is the same reference, by the rule in README.md. Whoever posts a reference
-  first keeps it, even a bare `IMG_0001.jpg`, until they correct it. It's then free for any member
-  to use.
+  first keeps it, even a bare `IMG_0001.jpg`, until they correct it or it's removed. It's then free
+  for other members to use.
 - A member isn't shown a reference that they've had on another picture, even if their card then
   keeps a wrong link. So if Ann slips and posts Di's `/photos/124`, neither she nor those who were
   dealt her slip will review Di's.
@@ -84,7 +86,7 @@ And these fill gaps in the brief:
   a member has more than 5 in the week. One that's dated in the future, because the clock was set
   back, counts until 7 days after its date.
 - A reference with a scheme other than http or https is refused, and so is one that another picture
-  has, even if that picture is closed.
+  has, even if that picture is closed but not removed.
 - Spaces and non-ASCII letters in a reference are saved as percent escapes, which count toward its
   2,000 bytes. A host has to be in ASCII (`xn--…`).
 - Pictures, critiques and accounts can't be deleted, or edited except to correct a reference.
@@ -98,7 +100,11 @@ And these fill gaps in the brief:
 - A flag that every host has a part in stays open until another host is added.
 - A card that's already past its deadline when its picture is removed counts as ignored, and not as
   withdrawn. A critique for it gets `too_late`.
-- Putting credit on a removed picture gets `closed`, and closing it changes nothing.
+- Closing a removed picture changes nothing.
+- If a photographer's other picture already has a reference that a removal then bars them from, it
+  keeps that and is still dealt. They can't respell it, or go back to it once it's corrected.
+- A removal in older data bars only the removed picture's own reference, since its flags don't say
+  which they were about.
 - A paused member gets `paused` even if their hand is full. A strike that's dated in the future,
   because the clock was set back, counts until 30 days after its date.
 - A member may have 16 requests open at once, and gets 429 for more.

@@ -13,6 +13,12 @@ pub fn own_picture(state: State, member: Str, id: Str) -> Picture {
   picture
 }
 
+pub fn check_not_removed(picture: Picture) {
+  if picture.is_removed {
+    fail error.conflict("A host has removed that picture.", code: "removed")
+  }
+}
+
 pub fn may_read(member: Str, critique: Critique) -> Bool {
   member == critique.reviewer or member == critique.photographer
 }

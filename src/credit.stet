@@ -65,6 +65,7 @@ pub fn put_on_picture(
   }
 
   var picture = access.own_picture(state, member, id), wallet = state.wallet(member)
+  access.check_not_removed(picture)
   if not picture.is_open {
     fail error.conflict("Reopen the picture first.", code: "closed")
   }

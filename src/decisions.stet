@@ -162,12 +162,13 @@ pub fn decide(edit state: State, host: Str, role: Int, id: Str, verdict: Verdict
     fail error.conflict("That flag has been decided.", code: "already_decided")
   }
 
-  state.flags.put(id, Flag { ..flag, status: verdict })
   match flag.subject {
     :critique(critique_id) => decide_critique(edit state, critique_id, verdict)
     :picture(picture) => if verdict is :upheld(now) { removals.remove(edit state, picture, now) }
   }
 
+  // This comes last, since a removal acts on the flags that are open.
+  state.flags.put(id, Flag { ..flag, status: verdict })
   Decision { id, status: verdict.word() }
 }
 

@@ -73,7 +73,7 @@ fn read_reference(sent: Str) -> Reference {
 
 spec fn is_unused(state: State, reference: Str) -> Bool {
   every id: Text {
-    if state.pictures.row(id) is some(picture) {
+    if state.pictures.row(id) is some(picture) and not picture.is_removed {
       spec_address(picture.reference) != spec_address(reference)
     }
   }
@@ -82,9 +82,11 @@ spec fn is_unused(state: State, reference: Str) -> Bool {
 fn check_unused(state: State, reference: Reference) {
   claim if succeeds { is_unused(state, reference) }
 
-  if state.pictures.count_by(it => it.address, address_of(reference)) > 0 {
-    fail error.conflict("That picture has already been posted.", code: "already_posted")
-  }
+  if state.pictures.count_by(it => it.address, address_of(reference)) > 0 { fail already_posted() }
+}
+
+fn already_posted() -> error.Error {
+  error.conflict("That picture has already been posted.", code: "already_posted")
 }
 
 fn create(caller: SignedIn<Text>, request: Request, sent: Posting) -> Response {
@@ -105,10 +107,12 @@ pub fn add_picture(
   // A picture is refused only for one of these reasons.
   claim succeeds
     == ((old state).pictures.rows_with(it => it.address, address_of(new.reference)).is_empty()
+      and not (old state).is_barred(member, new.reference)
       and (old state).pictures.rows_with(it => it.photographer, member).size() < 10_000
       and allowance.posts_after(old state, member, now - 7 * 24h).size() < 5
       and (old state).pictures.rows_with(it => it.open_by, member).size() < 20)
 
+  if state.is_barred(member, new.reference) { fail already_posted() }
   check_unused(state, new.reference)
   if state.pictures.count_by(it => it.photographer, member) >= max_pictures {
     fail error.conflict("A member can post {max_pictures} pictures.", code: "too_many_pictures")
@@ -169,17 +173,11 @@ fn reopen(caller: SignedIn<Text>, request: Request, id: Str) -> Response {
 
 pub fn resume_dealing(edit state: State, member: Str, id: Str) -> PictureView {
   var picture = access.own_picture(state, member, id)
-  check_not_removed(picture)
+  access.check_not_removed(picture)
   if not picture.is_open { check_room_to_open(state, member) }
   picture.is_open = true
   state.pictures.put(id, picture)
   view(id, picture)
-}
-
-fn check_not_removed(picture: Picture) {
-  if picture.is_removed {
-    fail error.conflict("A host has removed that picture.", code: "removed")
-  }
 }
 
 data Correction is Json { reference: Text }
@@ -192,15 +190,16 @@ fn correct(caller: SignedIn<Text>, request: Request, id: Str, sent: Correction) 
 }
 
 pub fn set_reference(edit state: State, member: Str, id: Str, reference: Reference) -> PictureView {
-  // Its photographer can correct it 5 times, to its own reference or to one that no picture has.
-  // Sending what's already saved isn't one of those.
+  // Its photographer can correct it 5 times, to its own reference or to a free one, unless they're
+  // barred from that. Sending what's already saved isn't a correction.
   claim succeeds
     == ((old state).pictures.row(id) is some(own)
       and own.photographer == member
       and not own.is_removed
       and (address_of(reference) == address_of(own.reference)
         or (old state).pictures.rows_with(it => it.address, address_of(reference)).is_empty())
-      and (reference == own.reference or (old state).replaced_in(id).size < 5))
+      and (reference == own.reference
+        or ((old state).replaced_in(id).size < 5 and not (old state).is_barred(member, reference))))
   claim if fails or (old state).pictures.row(id)?.reference == some(reference) {
     identical(state, old state)
   }
@@ -231,8 +230,9 @@ pub fn set_reference(edit state: State, member: Str, id: Str, reference: Referen
     and identical(state.flags, (old state).flags)
 
   picture = access.own_picture(state, member, id)
-  check_not_removed(picture)
+  access.check_not_removed(picture)
   if reference == picture.reference { return view(id, picture) }
+  if state.is_barred(member, reference) { fail already_posted() }
   if address_of(reference) != address_of(picture.reference) { check_unused(state, reference) }
   replaced = Replaced.of(state.replaced_in(id) + [picture.reference]) else fail error.conflict(
     "A picture can be corrected {max_corrections} times.",

@@ -13,7 +13,17 @@ pub fn remove(edit state: State, id: Str, now: Moment) {
   state.pictures.put(id, picture)
 
   hands.withdraw(edit state, id, now)
+  bar_flagged(edit state, id, picture.photographer)
   uphold_flags_on(edit state, id, now)
+}
+
+// The picture may have been corrected since it was flagged, so its own reference isn't enough.
+fn bar_flagged(edit state: State, picture: Str, photographer: Str) {
+  for id in state.flags.all_with_key(it => it.open_on, picture).keys() {
+    flag = state.flags.get(id) else panic("an index finds only rows that exist")
+    key: (Text, Text) = (photographer, state.flagged_reference(flag))
+    if not state.bars.has(key) { state.bars.put(key, id) }
+  }
 }
 
 fn uphold_flags_on(edit state: State, picture: Str, now: Moment) {

@@ -18,6 +18,7 @@ pub State is saved_state.Stored {
       replaced: _,
       sighted: _,
       kept_references: _,
+      bars: _,
       older_sightings: _,
     } = after
 
@@ -41,7 +42,10 @@ pub State is saved_state.Stored {
       corrections_are_few(before, after),
     )
     proved require few
-    distinct = tx.keeps_rule("no two pictures share a reference", references_differ(before, after))
+    distinct = tx.keeps_rule(
+      "no two pictures share a reference, unless one is removed",
+      references_differ(before, after),
+    )
     proved require distinct
     in_quota = tx.keeps_rule(
       "a member has at most 20 open pictures, and 10,000 in all",
@@ -175,6 +179,14 @@ pub State is saved_state.Stored {
       removals_are_whole(before, after),
     )
     proved require cleared
+    barred = tx.keeps_rule(
+      "a removal bars its photographer, for good, from just the references of its flags",
+      bars_follow_flags(before, after),
+    )
+    proved require barred
+    heeded =
+      tx.keeps_rule("nobody takes a reference that they're barred from", bars_hold(before, after))
+    proved require heeded
 
     sighted = tx.keeps_rule(
       "a freed reference is remembered for good, for just those who had it",
@@ -632,6 +644,33 @@ inline fn removals_are_whole(before: State, after: State) -> Bool {
       or not is_removed(after, id)
       or (after.deals.count_by(it => it.pending_on, id) == 0
         and after.flags.count_by(it => it.open_on, id) == 0)
+  })
+}
+
+inline fn bars_follow_flags(before: State, after: State) -> Bool {
+  done = after.flags.all_changes(before.flags, (_, _, to) => {
+    flag = to else return true
+    Flag { subject: :picture(id), status: :upheld(_), .. } = flag else return true
+    before.pictures.get(id) is some(picture)
+      and after.bars.has((picture.photographer, before.flagged_reference(flag)))
+  })
+
+  caused = after.bars.all_changes(before.bars, ((member, reference), from, to) => {
+    (none, some(id)) = (from, to) else return false
+    after.flags.get(id) is some(flag)
+      and flag.status is :upheld(_)
+      and flag.subject is :picture(picture)
+      and before.pictures.get(picture)?.photographer == some(member)
+      and before.flagged_reference(flag) == reference
+  })
+
+  done and caused
+}
+
+inline fn bars_hold(before: State, after: State) -> Bool {
+  after.pictures.all_changes(before.pictures, (_, from, to) => {
+    new = to else return true
+    from?.reference == some(new.reference) or not before.is_barred(new.photographer, new.reference)
   })
 }
 

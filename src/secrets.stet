@@ -212,6 +212,14 @@ spec fn look_alike(one: State, other: State, member: Str) -> Bool {
       == other.pictures.rows_with(it => it.address, address).is_empty()
   }
 
+  // A photographer learns which of their references a host has upheld a flag on, in the same way.
+  bars = every address: Text {
+    one.pictures.rows_with(it => it.removed_of, (member, address)).is_empty()
+        == other.pictures.rows_with(it => it.removed_of, (member, address)).is_empty()
+      and one.bars.rows_with(it => it.address, (member, address)).is_empty()
+        == other.bars.rows_with(it => it.address, (member, address)).is_empty()
+  }
+
   quotas = one.pictures.rows_with(it => it.photographer, member).size()
       == other.pictures.rows_with(it => it.photographer, member).size()
     and one.pictures.rows_with(it => it.open_by, member).size()
@@ -223,7 +231,12 @@ spec fn look_alike(one: State, other: State, member: Str) -> Bool {
       == allowance.posts_after(other, member, since).size()
   }
 
-  rows and references and quotas and dates and one.wallets.row(member) == other.wallets.row(member)
+  rows
+    and references
+    and bars
+    and quotas
+    and dates
+    and one.wallets.row(member) == other.wallets.row(member)
 }
 
 spec fn own_picture(state: State, member: Str, id: Str) -> Picture? {

@@ -1,11 +1,13 @@
-// A correction frees a reference, so another picture may come to have it. This remembers who has
-// had it already, so that they aren't dealt their own picture, or the same picture twice.
+// A correction or a removal frees a reference, so another picture may come to have it. This
+// remembers who has had it already, so that they aren't dealt their own picture, or the same
+// picture twice. A removal has nothing to record, since its picture and cards keep the reference
+// for good.
 part proofs/correcting
 
 import ./references { address_of, spec_address }
 import ./state { DealKey, Picture, State }
 
-// Whether the member posted this reference or had it on a card, before a correction freed it.
+// Whether the member posted this reference or had it on a card, before it was freed.
 // promises.stet says why this has `returns`.
 pub spec fn has_had(state: State, member: Str, reference: Str) -> Bool {
   if address_of(reference) returns address { is_remembered(state, member, address) }
@@ -20,6 +22,14 @@ pub fn is_new_to(state: State, member: Str, reference: Str) -> Bool {
 spec fn is_remembered(state: State, member: Str, address: Str) -> Bool {
   state.sighted.row((member, address)) is not none
     or not state.older_sightings.rows_with(it => it.address, (member, address)).is_empty()
+    or any id: Text {
+      state.pictures.row(id) is some(picture)
+        and picture.is_removed
+        and spec_address(picture.reference) == address
+        and (picture.photographer == member
+          or (state.deals.row((member, id)) is not none
+            and state.kept_references.row((member, id)) is none))
+    }
 }
 
 fn remembers(state: State, member: Str, address: Str) -> Bool {
@@ -27,6 +37,10 @@ fn remembers(state: State, member: Str, address: Str) -> Bool {
 
   state.sighted.has((member, address))
     or state.older_sightings.count_by(it => it.address, (member, address)) > 0
+    or state.pictures.count_by(it => it.removed_of, (member, address)) > 0
+    or state.pictures.all_with_key(it => it.removed, address).keys().any(id => {
+      state.deals.has((member, id)) and not state.kept_references.has((member, id))
+    })
 }
 
 // Call this when a picture's reference changes to `next`. `picture` is the row as it was.

@@ -91,6 +91,8 @@ pub data PictureIndexes {
   open_by: store.Index<Text>,
   posted: store.Index<(Text, Moment)>,
   address: store.Index<Text>,
+  removed: store.Index<Text>,
+  removed_of: store.Index<(Text, Text)>,
   credit_ends: store.Due,
 }
 
@@ -102,9 +104,15 @@ pub PictureIndexes is store.Indexes<Text, Picture> {
     if picture.is_open { @open_by.add(picture.photographer) }
     @posted.add((picture.photographer, picture.posted_at))
 
-    // A rule keeps a new picture's address to itself. The index isn't unique, since older rows may
-    // share one, and the server then wouldn't start.
-    @address.add(address_of(picture.reference))
+    address = address_of(picture.reference)
+    if picture.is_removed {
+      @removed.add(address)
+      @removed_of.add((picture.photographer, address))
+    } else {
+      // A rule keeps a new picture's address to itself. The index isn't unique, since older rows
+      // may share one, and the server then wouldn't start.
+      @address.add(address)
+    }
   }
 }
 
@@ -237,14 +245,12 @@ pub fn Wallet.balance(self) -> Int {
   @earned - @waiting - @held - @spent
 }
 
-// An older sighting's key has a spelling of its reference in place of an address. Several may now
-// have one address, so the keys can't be upgraded.
-pub data OlderSightingIndexes { address: store.Index<(Text, Text)> }
+// For a table whose key is a member and some spelling of a reference. Several of a member's rows
+// may have one address.
+pub data SpellingIndexes { address: store.Index<(Text, Text)> }
 
-pub OlderSightingIndexes is store.Indexes<(Text, Text), Text> {
-  fn add_keys(edit self, key: (Text, Text), _picture: Text) {
-    @address.add((key.0, address_of(key.1)))
-  }
+pub SpellingIndexes is store.Indexes<(Text, Text), Text> {
+  fn add_keys(edit self, key: (Text, Text), _id: Text) { @address.add((key.0, address_of(key.1))) }
 }
 
 pub type State {
@@ -263,8 +269,12 @@ pub type State {
   pub sighted: store.Table<(Text, Text), Text> = store.Table(),
   pub kept_references: store.Table<DealKey, Reference> = store.Table(),
 
-  // The sightings that earlier versions saved. Nothing writes these.
-  pub older_sightings: store.Table<(Text, Text), Text, store.InMemory, OlderSightingIndexes> =
+  // By photographer and reference, an upheld flag that was about it. Only removals write these.
+  pub bars: store.Table<(Text, Text), Text, store.InMemory, SpellingIndexes> = store.Table(),
+
+  // The sightings that earlier versions saved, by a spelling in place of an address. Nothing writes
+  // these.
+  pub older_sightings: store.Table<(Text, Text), Text, store.InMemory, SpellingIndexes> =
     store.Table(),
 }
 
@@ -304,6 +314,13 @@ pub fn State.flagged_reference(self, flag: Flag) -> Reference {
       @shown_on((critique.reviewer, critique.picture))
     }
   }
+}
+
+// Whether the reference is that of one of the member's removed pictures, or of a flag that was
+// upheld on one.
+pub fn State.is_barred(self, member: Str, reference: Str) -> Bool {
+  key = (copy member, address_of(reference))
+  @pictures.count_by(it => it.removed_of, key) > 0 or @bars.count_by(it => it.address, key) > 0
 }
 
 pub fn State.deals_of(self, picture: Str) -> List<DealKey> {

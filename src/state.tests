@@ -130,8 +130,8 @@ test "a picture's reference changes at most 5 times, and each is recorded" {
   expect broken_rule("ann", s => s.replaced.put("heron", ["heron.jpg"])) == rule
 }
 
-test "no two pictures share a reference" {
-  rule = "no two pictures share a reference"
+test "no two pictures share a reference, unless one is removed" {
+  rule = "no two pictures share a reference, unless one is removed"
   member = each("ann", "bo")
   again = picture_by(member, each("heron.jpg", "%68eron.jpg"))
   expect broken_rule(member, s => s.pictures.put("gull", again)) == rule
@@ -602,6 +602,7 @@ fn remove_heron(edit state: State) {
   uphold(edit state)
   mark_removed(edit state)
   withdraw(edit state)
+  state.bars.put(("ann", "heron.jpg"), "flag")
 }
 
 test "a picture is removed for good, just when a host with no part in its flag upholds that" {
@@ -634,6 +635,44 @@ test "a removed picture is in no hand, and has no open flag" {
     remove_heron(edit s)
     uphold(edit s, "own")
   }) == ""
+}
+
+// Di flagged the heron, Ann corrected it to `gull.jpg`, and a host removed it.
+fn corrected_and_removed() -> State {
+  var state = heron_flagged()
+  correct_heron(edit state)
+  remove_heron(edit state)
+  state
+}
+
+test "a removal bars its photographer, for good, from just the references of its flags" {
+  rule = "a removal bars its photographer, for good, from just the references of its flags"
+  key = ("ann", "heron.jpg")
+  expect broken_by_host(heron_flagged(), s => {
+    remove_heron(edit s)
+    s.bars.remove(key)
+  }) == rule
+
+  expect broken_by_host(heron_flagged(), s => s.bars.put(key, "flag")) == rule
+  expect broken_by_host(corrected_and_removed(), s => s.bars.remove(key)) == rule
+  for untrue in [("di", "heron.jpg"), ("ann", "tern.jpg")] {
+    expect broken_by_host(corrected_and_removed(), s => s.bars.put(untrue, "flag")) == rule
+  }
+}
+
+test "nobody takes a reference that they're barred from" {
+  rule = "nobody takes a reference that they're barred from"
+  (member, broken) = each(("ann", rule), ("di", ""))
+  again = picture_by(member, each("./heron.jpg", "./gull.jpg"))
+  var before = corrected_and_removed()
+  expect broken_from(before, member, s => s.pictures.put("tern", again)) == broken
+
+  before.pictures.insert("tern", picture_by(member, "tern.jpg"))
+  expect broken_from(before, member, s => {
+    s.pictures.put("tern", again)
+    s.replaced.put("tern", ["tern.jpg"])
+    s.sighted.put((member, address_of("tern.jpg")), "tern")
+  }) == broken
 }
 
 // Ann has corrected her picture, and Cy has posted its old reference.
@@ -678,6 +717,13 @@ test "nobody is dealt a reference that they had before it was freed" {
   }
 
   expect broken_from(seen_by_bo(), "bo", s => add_deal(edit s, "bo")) == rule
+
+  // Ed's card had gone before the picture was given this reference.
+  var freed = corrected_and_removed()
+  freed.pictures.insert("again", picture_by("cy", "./gull.jpg"))
+  for (member, broken) in [("ann", rule), ("di", rule), ("ed", ""), ("bo", "")] {
+    expect broken_from(freed, member, s => add_deal(edit s, member, "again")) == broken
+  }
 }
 
 test "a card in a hand follows a correction, unless it would repeat another picture" {
