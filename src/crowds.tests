@@ -1,0 +1,75 @@
+// A change that touches each of a picture's 10,000 holders has about a second, with its rules. So
+// it mustn't work out the picture's address once for each. A test counts steps in place of time.
+import tasks
+import server/saved_state
+import ./decisions
+import ./pictures
+import ./state { Deal, Flag, Picture, Reference, State }
+
+const now = Moment.epoch()
+
+// Each of 10,000 members holds Mal's picture, and has flagged it.
+fn crowded(reference: Reference) -> State {
+  var state = State {}
+  picture = Picture { photographer: "mal", reference, caption: "At dawn", posted_at: now }
+  state.pictures.insert("picture", Picture { ..picture, pending: 10_000 })
+  for i in 0..10_000 {
+    reviewer = "holder-{i}"
+    state.deals.insert((reviewer, "picture"), Deal {
+      reviewer,
+      picture: "picture",
+      photographer: "mal",
+      dealt_at: now,
+      due_at: now + 48h,
+    })
+
+    state.flags.insert("flag-{i}", Flag {
+      raised_by: reviewer,
+      subject: :picture("picture"),
+      reason: "Bad",
+      flagged_at: now,
+      shown: reference,
+    })
+  }
+
+  state
+}
+
+// Whether the change is made, and passes the rules, within the store's limit.
+fn is_quick<E: Copy>(
+  before: State,
+  member: Str,
+  role: Int,
+  change: fn(edit State) fails E,
+) -> Bool {
+  tasks.isolated(limits: tasks.Limits { cpu: :total(1s) }, () => {
+    var after = copy before, tx = saved_state.fake_tx(member, now, role)
+    change(edit after)
+    saved_state.run_rules(before, after, edit tx)
+    tx.broken_rule is none
+  }) catch tasks.StopReport(_) {
+    false
+  }
+}
+
+fn longest(start: Str, filler: Str) -> Reference {
+  text = "{start}{filler.repeat((2_000 - start.size) / filler.size)}"
+  Reference.of(text) else panic("that isn't valid")
+}
+
+const fillers: List<Text> = ["b", "|", "%D0%96", "/x/..", "?%"]
+
+test "a widely held picture is removed in time, whatever its reference" {
+  set_time_limit(120s)
+  expect is_quick(crowded(longest("a", each(fillers))), "hal", 1, state => {
+    _ = decisions.decide(edit state, "hal", 1, "flag-0", :upheld(now))
+  })
+}
+
+test "a widely held picture is corrected in time, whatever its references" {
+  set_time_limit(120s)
+  filler = each(fillers)
+  expect is_quick(crowded(longest("a", filler)), "mal", 0, state => {
+    _ = pictures.set_reference(edit state, "mal", "picture", longest("b", filler))
+  })
+}
