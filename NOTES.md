@@ -38,6 +38,7 @@
 18. A host sees the reference that a flag is about, whatever is corrected afterwards.
 19. A removal keeps only its photographer from using the picture's reference again, or that of any
     flag that it upheld.
+20. A picture with any valid reference can be removed while 10,000 members hold it.
 
 ## Other rules that a member would notice
 The owner has decided these:

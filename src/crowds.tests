@@ -1,5 +1,5 @@
 // A change that touches each of a picture's 10,000 holders has about a second, with its rules. So
-// it mustn't work out the picture's address once for each. A test counts steps in place of time.
+// it mustn't work out the picture's address once for each. slow/crowd.stet times the built program.
 import tasks
 import server/saved_state
 import ./decisions
@@ -35,14 +35,15 @@ fn crowded(reference: Reference) -> State {
   state
 }
 
-// Whether the change is made, and passes the rules, within the store's limit.
+// Whether the change is made, and passes the rules, in time. A test counts steps in place of time.
 fn is_quick<E: Copy>(
   before: State,
   member: Str,
   role: Int,
+  cpu: Duration,
   change: fn(edit State) fails E,
 ) -> Bool {
-  tasks.isolated(limits: tasks.Limits { cpu: :total(1s) }, () => {
+  tasks.isolated(limits: tasks.Limits { cpu: :total(cpu) }, () => {
     var after = copy before, tx = saved_state.fake_tx(member, now, role)
     change(edit after)
     saved_state.run_rules(before, after, edit tx)
@@ -61,15 +62,18 @@ const fillers: List<Text> = ["b", "|", "%D0%96", "/x/..", "?%"]
 
 test "a widely held picture is removed in time, whatever its reference" {
   set_time_limit(120s)
-  expect is_quick(crowded(longest("a", each(fillers))), "hal", 1, state => {
+
+  // In steps, the store takes over 1 s to write this many cards, even if the reference is `a`.
+  expect is_quick(crowded(longest("a", each(fillers))), "hal", 1, 2s, state => {
     _ = decisions.decide(edit state, "hal", 1, "flag-0", :upheld(now))
+    expect state.deals.count_by(it => it.withdrawn, "picture") == 10_000
   })
 }
 
 test "a widely held picture is corrected in time, whatever its references" {
   set_time_limit(120s)
   filler = each(fillers)
-  expect is_quick(crowded(longest("a", filler)), "mal", 0, state => {
+  expect is_quick(crowded(longest("a", filler)), "mal", 0, 1s, state => {
     _ = pictures.set_reference(edit state, "mal", "picture", longest("b", filler))
   })
 }

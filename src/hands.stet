@@ -148,6 +148,7 @@ fn take_back(edit state: State, key: DealKey, now: Moment) {
   deal = state.deal(key) else panic("a deal is never removed")
   if deal.outcome is not :pending or now < deal.due_at { return }
   end_unanswered(edit state, key, deal, :ignored)
+  lower_pending(edit state, deal.picture, 1)
 }
 
 // Takes a removed picture out of every hand. A card that's past its deadline was ignored, even if
@@ -175,15 +176,20 @@ pub fn withdraw(edit state: State, picture: Str, now: Moment) {
     if deal.outcome is not :pending { panic("the index has only pending deals") }
     end_unanswered(edit state, key, deal, if now < deal.due_at { :withdrawn } else { :ignored })
   }
+
+  // Saving a picture works out its address again, which is too slow to do for each hand.
+  lower_pending(edit state, picture, keys.size)
 }
 
 fn end_unanswered(edit state: State, key: DealKey, deal: Deal, outcome: Outcome) {
   state.deals.put(key, Deal { ..deal, outcome })
-
-  var picture = state.picture(deal.picture)
-  picture.pending -= 1
-  state.pictures.put(deal.picture, picture)
   if deal.is_paid {
     state.edit_wallet(deal.photographer, wallet => { wallet.held -= 1 })
   }
+}
+
+fn lower_pending(edit state: State, id: Str, count: Size) {
+  var picture = state.picture(id)
+  picture.pending -= count
+  state.pictures.put(id, picture)
 }

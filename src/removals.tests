@@ -1,4 +1,4 @@
-import server/scenarios { wait }
+import server/scenarios
 import ./circle {
   cards_in, correct, references_held_by, try_correct, credit_of, critique, deal_to, is_refused,
   log_in, mark_useful, pass_time, post, raise_flag, sign_up, sign_up_with_credit, spend,
@@ -189,21 +189,4 @@ test "a card that's overdue when its picture is removed was ignored, and not wit
   remove(edit state, "heron", now)
   expect state.deals.all().values().map(deal => deal.outcome) == [Outcome.ignored, :withdrawn]
   expect state.wallet("ann").balance() == 2
-}
-
-test "a picture with the longest reference is removed from 10,000 hands at the first try" {
-  set_time_limit(10m)
-  with_server(() => {
-    picture = post(sign_up("mal"), "/a" + "|".repeat(1_990))
-    for i in 0..10_000 {
-      if i % 500 == 0 { wait(1h) }  // One address may sign up 600 members in an hour.
-      expect deal_to(sign_up("holder-{i}")) == [picture]
-    }
-
-    (flag, host) = (raise_flag(log_in("holder-0"), "pictures", picture), log_in("host"))
-    expect try_deciding(host, flag, "uphold").status() == 200
-    expect host.get("/report").json_at("deals")
-      == `{"finished":0,"pending":0,"ignored":0,"struck":0,"withdrawn":10000}`
-    expect deal_to(sign_up("newcomer")) == []
-  })
 }

@@ -679,8 +679,10 @@ inline fn bars_hold(before: State, after: State) -> Bool {
 inline fn sightings_are_true(before: State, after: State) -> Bool {
   caused = after.sighted.all_changes(before.sighted, ((member, address), from, to) => {
     (none, some(id)) = (from, to) else return false
+
+    // The index has the address, which is too slow to work out for each member.
     before.pictures.get(id) is some(was)
-      and address_of(was.reference) == address
+      and before.pictures.all_with_key(it => it.address, address).keys().has(id)
       and (was.photographer == member
         or (before.deals.has((member, id)) and not before.kept_references.has((member, id))))
   })
