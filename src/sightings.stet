@@ -48,8 +48,6 @@ pub fn record(edit state: State, id: Str, picture: Picture, next: Str) {
   claim is_recorded(old state, state, id, picture, next)
 
   (address, next_address) = (address_of(picture.reference), address_of(next))
-  remember(edit state, picture.photographer, address, id)
-
   keys = state.deals_of(id)
   for done, key in keys {
     invariant every other: DealKey {
@@ -61,7 +59,7 @@ pub fn record(edit state: State, id: Str, picture: Picture, next: Str) {
     }
 
     invariant every other: (Text, Text) {
-      if other.0 == picture.photographer or keys[..done].has((other.0, id)) {
+      if keys[..done].has((other.0, id)) {
         is_sighted(old state, state, other, id, picture)
       } else {
         state.sighted.row(other) == (old state).sighted.row(other)
@@ -70,15 +68,18 @@ pub fn record(edit state: State, id: Str, picture: Picture, next: Str) {
 
     deal = state.deal(key) else panic("a deal is never removed")
     is_kept = state.kept_references.has(key)
-    if not is_kept { remember(edit state, deal.reviewer, address, id) }
 
     // A card in a hand follows the correction, unless it would then repeat another picture.
-    if deal.outcome is :pending and not would_repeat(state, key, next_address) {
+    follows = deal.outcome is :pending and not would_repeat(state, key, next_address)
+    if not is_kept { remember(edit state, deal.reviewer, address, id) }
+    if follows {
       state.kept_references.remove(key)
     } else if not is_kept {
       state.kept_references.put(key, picture.reference)
     }
   }
+
+  remember(edit state, picture.photographer, address, id)
 }
 
 // A card may go back to a reference that it showed itself.

@@ -1,5 +1,8 @@
 import tasks
+import server/saved_state
 import server/scenarios { kill, start }
+import ./pictures
+import ./state { Deal }
 import ./circle {
   correct, critique, deal_to, pass_time, post, references_held_by, sign_up, try_critique,
   with_server,
@@ -88,4 +91,26 @@ test "a draw that races a correction doesn't show one reference twice" {
     _ = simulate(only: [], () => tasks.all(() => correct(di, second, "heron"), () => deal_to(bo)))
     expect references_held_by(bo) is [] | ["gull"]
   })
+}
+
+test "an older picture is respelled while it's held by someone who has had its twin" {
+  now = Moment.epoch()
+  card: DealKey = ("bo", "heron")
+  var before = State {}
+  picture = Picture { photographer: "ann", reference: "h(1)", caption: "At dawn", posted_at: now }
+  before.pictures.insert("heron", Picture { ..picture, pending: 1 })
+  before.deals.insert(card, Deal {
+    reviewer: "bo",
+    picture: "heron",
+    photographer: "ann",
+    dealt_at: now,
+    due_at: now + 48h,
+  })
+
+  before.older_sightings.put(("bo", "h%281%29"), "twin")
+
+  var after = copy before, tx = saved_state.fake_tx("ann", now)
+  _ = pictures.set_reference(edit after, "ann", "heron", "./h(1)")
+  saved_state.run_rules(before, after, edit tx)
+  expect tx.broken_rule is none and after.shown_on(card) == "h(1)"
 }
