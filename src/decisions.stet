@@ -6,7 +6,7 @@ import server/verbs { Verbs }
 import ./access
 import ./paging { Listing, Wanted }
 import ./removals
-import ./state { database, Flag, FlagStatus, is_impartial, is_removed, Reference, State }
+import ./state { database, Flag, FlagStatus, is_impartial, is_removed, State }
 
 pub fn add_routes(edit router: http.Router<Text>) {
   router.read("GET /flags", list)
@@ -30,11 +30,10 @@ data FlagView {
 
 FlagView is Json { writes_null = true }
 
-fn view(state: State, host: Str, id: Str, flag: Flag) -> FlagView? {
-  claim if result is some(item) and state.flags.row(id) == some(flag) {
-    is_fit_to_show(state, host, item)
-  }
+fn view(state: State, host: Str, id: Str) -> FlagView? {
+  claim if result is some(item) { is_fit_to_show(state, host, item) }
 
+  flag = state.flags.get(id) else panic("an index finds only rows that exist")
   if flag.status is not :open or access.has_part_in(state, host, flag) { return none }
   (kind, picture_id, text): (Kind, Text, Text?) = match flag.subject {
     :picture(picture_id) => (:picture, picture_id, none)
@@ -66,49 +65,34 @@ fn open_flags(state: State, host: Str, wanted: Wanted) -> Listing<FlagView> {
   claim every item in result.items { is_fit_to_show(state, host, item) }
 
   newest_first = state.flags.all_with_key(it => it.is_open, true).reversed()
-  page = newest_first.page(wanted.from, wanted.limit, (id, flag) => view(state, host, id, flag))
+  page = newest_first.page(wanted.from, wanted.limit, (id, _) => view(state, host, id))
   Listing { items: page.items, next: page.next }
 }
 
 // This gives every field, so an item has nothing from a row's names.
 spec fn is_fit_to_show(state: State, host: Str, item: FlagView) -> Bool {
+  opaque
   flag = state.flags.row(item.id) else return false
   is_about = match flag.subject {
-    :picture(id) => item.kind is :picture
-      and item.text is none
-      and shows_picture(state, id, flag.shown else state.replaced.row(id)?.first(), item)
+    :picture(id) => item.kind is :picture and item.text is none and shows_picture(state, id, item)
     :critique(id) => item.kind is :critique
       and state.critiques.row(id) is some(critique)
       and item.text == some(critique.text)
-      and shows_picture(
-        state,
-        critique.picture,
-        state.kept_references.row((critique.reviewer, critique.picture)),
-        item,
-      )
+      and shows_picture(state, critique.picture, item)
   }
 
-  FlagView {
-    id: _,
-    kind: _,
-    reason,
-    flagged_at,
-    reference: _,
-    corrected_to: _,
-    caption: _,
-    text: _,
-  } = item
-
+  FlagView { id: _, kind: _, reason, flagged_at, reference, corrected_to: _, caption: _, text: _ } =
+    item
   flag.status is :open
     and is_impartial(state, host, flag)
     and reason == flag.reason
     and flagged_at == flag.flagged_at
+    and state.reference_for(flag) == some(reference)
     and is_about
 }
 
-spec fn shows_picture(state: State, id: Str, recorded: Reference?, item: FlagView) -> Bool {
+spec fn shows_picture(state: State, id: Str, item: FlagView) -> Bool {
   state.pictures.row(id) is some(picture)
-    and item.reference == (recorded else picture.reference)
     and (item.corrected_to else item.reference) == picture.reference
     and item.corrected_to != some(item.reference)
     and item.caption == picture.caption

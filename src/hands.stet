@@ -91,6 +91,7 @@ fn fill_hand(edit state: State, reviewer: Str, now: Moment) {
 
   while state.deals.count_by(it => it.in_hand, reviewer) < hand_size {
     invariant only_adds_deals(old state, state, reviewer)
+    invariant remembers_the_same(old state, state, reviewer)
     invariant new_deals_are_allowed(old state, state, reviewer, now)
     invariant new_deals_are_unseen(old state, state, reviewer)
     invariant reviews_only_grow(old state, state, now)
@@ -108,6 +109,10 @@ fn deal_picture(edit state: State, reviewer: Str, id: Str, now: Moment) {
     0 <= added <= Int(a == reviewer and (old state).pictures.row(id)?.photographer == some(b))
   } by {
     pairs.a_deal_is_one_review(old state, state, (reviewer, id), a, b, now)
+  }
+
+  claim if (old state).pictures.row(id)?.is_open == true {
+    remembers_the_same(old state, state, reviewer)
   }
 
   var picture = state.picture(id)

@@ -82,7 +82,9 @@ spec fn is_unused(state: State, reference: Str) -> Bool {
 fn check_unused(state: State, reference: Reference) {
   claim if succeeds { is_unused(state, reference) }
 
-  if state.pictures.count_by(it => it.address, address_of(reference)) > 0 { fail already_posted() }
+  if state.pictures.count_by(it => it.address, (address_of(reference), false)) > 0 {
+    fail already_posted()
+  }
 }
 
 fn already_posted() -> error.Error {
@@ -106,7 +108,9 @@ pub fn add_picture(
 ) -> PictureView {
   // A picture is refused only for one of these reasons.
   claim succeeds
-    == ((old state).pictures.rows_with(it => it.address, address_of(new.reference)).is_empty()
+    == ((old state).pictures
+        .rows_with(it => it.address, (address_of(new.reference), false))
+        .is_empty()
       and not (old state).is_barred(member, new.reference)
       and (old state).pictures.rows_with(it => it.photographer, member).size() < 10_000
       and allowance.posts_after(old state, member, now - 7 * 24h).size() < 5
@@ -197,7 +201,9 @@ pub fn set_reference(edit state: State, member: Str, id: Str, reference: Referen
       and own.photographer == member
       and not own.is_removed
       and (address_of(reference) == address_of(own.reference)
-        or (old state).pictures.rows_with(it => it.address, address_of(reference)).is_empty())
+        or (old state).pictures
+          .rows_with(it => it.address, (address_of(reference), false))
+          .is_empty())
       and (reference == own.reference
         or ((old state).replaced_in(id).size < 5 and not (old state).is_barred(member, reference))))
   claim if fails or (old state).pictures.row(id)?.reference == some(reference) {
@@ -213,7 +219,7 @@ pub fn set_reference(edit state: State, member: Str, id: Str, reference: Referen
   claim if succeeds and (old state).pictures.row(id) is some(was) {
     spec_address(was.reference) == spec_address(reference)
       or (is_unused(old state, reference)
-        and state.pictures.count_by(it => it.address, address_of(reference)) <= 1)
+        and state.pictures.count_by(it => it.address, (address_of(reference), false)) <= 1)
   }
 
   claim if succeeds and (old state).pictures.row(id) is some(was) and reference != was.reference {

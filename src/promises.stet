@@ -3,13 +3,21 @@
 part of state
 
 spec fn State.is_sound(self) -> Bool {
-  @has_distinct_references() and @has_true_deals() and @has_limited_waits() and @has_true_cards()
+  @has_distinct_references()
+    and @has_true_deals()
+    and @has_limited_waits()
+    and @has_true_cards()
+    and @has_distinct_cards()
+    and @has_no_older_sightings()
 }
 
 spec fn State.has_distinct_references(self) -> Bool {
   every a: Text, b: Text {
     if @pictures.row(a) is some(one) and @pictures.row(b) is some(other) {
-      a == b or (one.reference != other.reference and differ(one.reference, other.reference))
+      a == b
+        or one.is_removed
+        or other.is_removed
+        or (one.reference != other.reference and differ(one.reference, other.reference))
     }
   }
 }
@@ -31,6 +39,13 @@ spec fn State.is_unseen_elsewhere(self, card: DealKey, reference: Reference) -> 
   }
 }
 
+// A member may post the reference of a removed picture that they were dealt, and then correct it.
+spec fn State.is_sighted_on_own(self, member: Str, reference: Reference) -> Bool {
+  if address_of(reference) returns address {
+    @sighted.row((member, address)) is some(id) and @pictures.row(id)?.photographer == some(member)
+  }
+}
+
 // No card shows a reference that its reviewer first had by another picture.
 spec fn State.has_true_cards(self) -> Bool {
   every key: DealKey {
@@ -38,14 +53,62 @@ spec fn State.has_true_cards(self) -> Bool {
       @deals.row(key) is not none and @is_sighted_on(key, kept)
     } else if @deals.row(key) is not none and @pictures.row(key.1) is some(picture) {
       @is_unseen_elsewhere(key, picture.reference)
+        or (picture.is_removed and @is_sighted_on_own(key.0, picture.reference))
     }
   }
+}
+
+// A removed picture may share its reference with another, but not on one member's cards.
+spec fn State.has_distinct_cards(self) -> Bool {
+  every member: Text, a: Text, b: Text {
+    if @followed_by((member, a)) is some(one) and @followed_by((member, b)) is some(other) {
+      a == b or differ(one.reference, other.reference)
+    }
+  }
+}
+
+// A card's picture, if the card has its present reference.
+spec fn State.followed_by(self, card: DealKey) -> Picture? {
+  if @deals.row(card) is none or @kept_references.row(card) is not none { return none }
+  @pictures.row(card.1)
+}
+
+spec fn State.has_no_older_sightings(self) -> Bool {
+  every key: (Text, Text) { @older_sightings.row(key) is none }
 }
 
 // What a card shows, or last showed.
 spec fn State.reference_on(self, card: DealKey) -> Reference? {
   if @deals.row(card) is none { return none }
   @kept_references.row(card) else @pictures.row(card.1)?.reference
+}
+
+// What a flag is about.
+pub spec fn State.reference_for(self, flag: Flag) -> Text? {
+  match flag.subject {
+    :picture(id) => flag.shown else @replaced.row(id)?.first() else @pictures.row(id)?.reference
+    :critique(id) => {
+      critique = try @critiques.row(id)
+      @kept_references.row((critique.reviewer, critique.picture))
+        else @pictures.row(critique.picture)?.reference
+    }
+  }
+}
+
+// No change alters what a flag is about, nor what a card showed when its critique was sent.
+spec fn moves_no_flag(before: State, after: State) -> Bool {
+  pictures = every flag: Flag {
+    if flag.subject is :picture(_) and before.reference_for(flag) is some(reference) {
+      after.reference_for(flag) == some(reference)
+    }
+  }
+
+  pictures and every card: DealKey {
+    if after.deals.row(card)?.outcome is some(:critiqued(_))
+        and before.reference_on(card) is some(shown) {
+      after.reference_on(card) == some(shown)
+    }
+  }
 }
 
 // Whatever a card has shown, it still shows, or that's among the sightings.
@@ -81,13 +144,16 @@ spec fn State.has_limited_waits(self) -> Bool {
 
 pub proof fn a_new_store_is_sound() { claim State {}.is_sound() }
 
-// These two are about references, which are what a reviewer sees, and not about ids.
+// These two are about references, which are what a reviewer sees, and not about ids. The two after
+// them cover removed pictures too.
 pub proof fn no_reference_is_dealt_twice(state: State, one: DealKey, other: DealKey) {
   require state.is_sound()
   claim if state.deals.row(one) is some(first)
       and state.deals.row(other) is some(second)
       and one != other
-      and first.reviewer == second.reviewer {
+      and first.reviewer == second.reviewer
+      and not is_removed(state, first.picture)
+      and not is_removed(state, second.picture) {
     state.pictures.row(first.picture)?.reference != state.pictures.row(second.picture)?.reference
   }
 }
@@ -96,7 +162,9 @@ pub proof fn no_reference_is_dealt_to_who_posted_it(state: State, key: DealKey, 
   require state.is_sound()
   claim if state.deals.row(key) is some(deal)
       and state.pictures.row(id) is some(own)
-      and own.photographer == deal.reviewer {
+      and own.photographer == deal.reviewer
+      and not own.is_removed
+      and not is_removed(state, deal.picture) {
     state.pictures.row(deal.picture)?.reference != some(own.reference)
   }
 }
@@ -106,11 +174,19 @@ pub proof fn no_card_repeats_another(state: State, member: Text, one: Text, othe
   require state.is_sound(), one != other
   claim if state.reference_on((member, one)) is some(shown) {
     state.sighted.row((member, address_of(shown))) != some(other)
+      or (is_removed(state, one) and state.pictures.row(other)?.photographer == some(member))
   }
 
   claim if state.reference_on((member, one)) is some(first)
       and state.reference_on((member, other)) is some(second) {
     address_of(first) != address_of(second)
+  }
+}
+
+// `deals_are_unseen` then keeps it from being dealt to them, whoever posts it.
+pub proof fn a_photographer_has_had_what_was_removed(state: State, id: Text) {
+  claim if state.pictures.row(id) is some(own) and own.is_removed {
+    sightings.has_had(state, own.photographer, own.reference)
   }
 }
 

@@ -23,14 +23,21 @@ pub spec fn spec_address(reference: Str) -> Text {
   standardize(reference) else reference
 }
 
-// This is never none. A proof takes an optional to be none if its call doesn't return.
+// For the store's rules, whose proofs can't show that `address_of` has the memory to return.
+pub spec fn has_address(reference: Str, address: Str) -> Bool {
+  if address_of(reference) returns own { own == address }
+}
+
+// A proof takes an optional to be none if its call doesn't return. It also can't look inside a
+// function that calls itself, which keeps the proofs about the store's indexes short.
 fn standardize(reference: Str) -> Text? {
-  some(codec.hex(sha256.sha256(standard_text(reference) else reference)))
+  // allow(may-not-terminate): what `url.repair` returns always parses.
+  parts = url.parse(reference) else return standardize(try url.repair(reference))
+  codec.hex(sha256.sha256(try standard_text(parts)))
 }
 
 // No part can have a space, so one keeps a path such as `/.//a` from being read as a host.
-fn standard_text(reference: Str) -> Text? {
-  parts = try url.parse(reference)
+fn standard_text(parts: url.Parts) -> Text? {
   var text = "{try standard_site(parts)} {standard_path(parts)}"
   if parts.query is some(query) { text.add("?{with_standard_escapes(query)}") }
 

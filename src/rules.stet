@@ -1,5 +1,5 @@
 // The rules that every change has to follow. Each is proved for every route and job, including any
-// that's added later, and all but the last three are also tested on every write. The helpers are
+// that's added later, and all but the last four are also tested on every write. The helpers are
 // `inline`, which lets a proof follow them through a loop. They spell out their numbers, so that a
 // slip in one of the routes' constants can't change a rule too.
 part of state
@@ -204,10 +204,11 @@ pub State is saved_state.Stored {
     )
     proved require followed
 
-    // These three are only proved. To test them, each write would have to read rows that it doesn't
+    // These four are only proved. To test them, each write would have to read rows that it doesn't
     // touch.
     if not tx.skips_proof {
       proved require turns.are_kept(before, after, tx.now)
+      proved require moves_no_flag(before, after)
       proved require if before.is_sound() { after.is_sound() }
       proved require if before.is_sound() { forgets_no_card(before, after) }
     }
@@ -266,7 +267,7 @@ inline fn references_differ(before: State, after: State) -> Bool {
     if from?.reference == some(new.reference) { return true }
     address = address_of(new.reference)
     (from is some(was) and address_of(was.reference) == address)
-      or after.pictures.count_by(it => it.address, address) <= 1
+      or after.pictures.count_by(it => it.address, (address, false)) <= 1
   })
 }
 
@@ -552,8 +553,8 @@ inline fn flags_record_cards(before: State, after: State) -> Bool {
   after.flags.all_changes(before.flags, (_, from, to) => {
     (none, some(new)) = (from, to) else return true
     :picture(id) = new.subject else return true
-    before.pictures.get(id) is some(picture)
-      and new.shown == some(before.kept_references.get((new.raised_by, id)) else picture.reference)
+    present = before.pictures.get(id)?.reference
+    new.shown == (before.kept_references.get((new.raised_by, id)) else present)
   })
 }
 
@@ -682,7 +683,7 @@ inline fn sightings_are_true(before: State, after: State) -> Bool {
 
     // The index has the address, which is too slow to work out for each member.
     before.pictures.get(id) is some(was)
-      and before.pictures.all_with_key(it => it.address, address).keys().has(id)
+      and before.pictures.all_with_key(it => it.address, (address, false)).keys().has(id)
       and (was.photographer == member
         or (before.deals.has((member, id)) and not before.kept_references.has((member, id))))
   })

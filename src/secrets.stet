@@ -208,16 +208,13 @@ spec fn look_alike(one: State, other: State, member: Str) -> Bool {
 
   // Anyone can learn that a reference has been posted, by trying to post it.
   references = every address: Text {
-    one.pictures.rows_with(it => it.address, address).is_empty()
-      == other.pictures.rows_with(it => it.address, address).is_empty()
+    one.pictures.rows_with(it => it.address, (address, false)).is_empty()
+      == other.pictures.rows_with(it => it.address, (address, false)).is_empty()
   }
 
   // A photographer learns which of their references a host has upheld a flag on, in the same way.
   bars = every address: Text {
-    one.pictures.rows_with(it => it.removed_of, (member, address)).is_empty()
-        == other.pictures.rows_with(it => it.removed_of, (member, address)).is_empty()
-      and one.bars.rows_with(it => it.address, (member, address)).is_empty()
-        == other.bars.rows_with(it => it.address, (member, address)).is_empty()
+    one.spec_is_barred(member, address) == other.spec_is_barred(member, address)
   }
 
   quotas = one.pictures.rows_with(it => it.photographer, member).size()

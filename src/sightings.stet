@@ -4,7 +4,7 @@
 // for good.
 part proofs/correcting
 
-import ./references { address_of, spec_address }
+import ./references { address_of, has_address, spec_address }
 import ./state { DealKey, Picture, State }
 
 // Whether the member posted this reference or had it on a card, before it was freed.
@@ -19,17 +19,32 @@ pub fn is_new_to(state: State, member: Str, reference: Str) -> Bool {
   not remembers(state, member, address_of(reference))
 }
 
-spec fn is_remembered(state: State, member: Str, address: Str) -> Bool {
+pub spec fn is_remembered(state: State, member: Str, address: Str) -> Bool {
+  opaque
+
+  claim if state.sighted.row((member, address)) is not none { result }
+  claim every id: Text {
+    if had_removed(state, id, member, address) { result }
+  }
+
   state.sighted.row((member, address)) is not none
-    or not state.older_sightings.rows_with(it => it.address, (member, address)).is_empty()
-    or any id: Text {
-      state.pictures.row(id) is some(picture)
-        and picture.is_removed
-        and spec_address(picture.reference) == address
-        and (picture.photographer == member
-          or (state.deals.row((member, id)) is not none
-            and state.kept_references.row((member, id)) is none))
-    }
+    or (any key: (Text, Text) { older_picture(state, key, member, address) is not none })
+    or any id: Text { had_removed(state, id, member, address) }
+}
+
+spec fn had_removed(state: State, id: Text, member: Str, address: Str) -> Bool {
+  state.pictures.row(id) is some(picture)
+    and picture.is_removed
+    and has_address(picture.reference, address)
+    and (picture.photographer == member or has_followed(state, (member, id)))
+}
+
+spec fn older_picture(state: State, key: (Text, Text), member: Str, address: Str) -> Text? {
+  if key.0 == member and has_address(key.1, address) {
+    state.older_sightings.row(key)
+  } else {
+    none
+  }
 }
 
 fn remembers(state: State, member: Str, address: Str) -> Bool {
@@ -37,9 +52,9 @@ fn remembers(state: State, member: Str, address: Str) -> Bool {
 
   state.sighted.has((member, address))
     or state.older_sightings.count_by(it => it.address, (member, address)) > 0
-    or state.pictures.count_by(it => it.removed_of, (member, address)) > 0
-    or state.pictures.all_with_key(it => it.removed, address).keys().any(id => {
-      state.deals.has((member, id)) and not state.kept_references.has((member, id))
+    or state.removed_with(address).any(id => {
+      state.pictures.get(id)?.photographer == some(member)
+        or (state.deals.has((member, id)) and not state.kept_references.has((member, id)))
     })
 }
 
@@ -59,15 +74,14 @@ pub fn record(edit state: State, id: Str, picture: Picture, next: Str) {
     }
 
     invariant every other: (Text, Text) {
-      if keys[..done].has((other.0, id)) {
-        is_sighted(old state, state, other, id, picture)
-      } else {
-        state.sighted.row(other) == (old state).sighted.row(other)
-      }
+      had_it = keys[..done].has((other.0, id)) and has_followed(old state, (other.0, id))
+      is_sighted(old state, state, other, id, picture, had_it)
     }
 
     deal = state.deal(key) else panic("a deal is never removed")
     is_kept = state.kept_references.has(key)
+
+    prove is_remembered(state, key.0, next_address) == is_remembered(old state, key.0, next_address)
 
     // A card in a hand follows the correction, unless it would then repeat another picture.
     follows = deal.outcome is :pending and not would_repeat(state, key, next_address)
@@ -83,7 +97,15 @@ pub fn record(edit state: State, id: Str, picture: Picture, next: Str) {
 }
 
 // A card may go back to a reference that it showed itself.
+pub spec fn is_repeat(state: State, card: DealKey, address: Str) -> Bool {
+  is_remembered(state, card.0, address)
+    and state.sighted.row((card.0, address)) != some(card.1)
+    and every key: (Text, Text) { older_picture(state, key, card.0, address) != some(card.1) }
+}
+
 pub fn would_repeat(state: State, card: DealKey, address: Str) -> Bool {
+  claim result == is_repeat(state, card, address)
+
   key = (card.0, copy address)
   remembers(state, card.0, address)
     and state.sighted.get(key) != some(card.1)

@@ -7,7 +7,7 @@ import server/saved_state { Tx }
 import server/store
 import ./allowance
 import ./pairs
-import ./references { address_of }
+import ./references { address_of, spec_address }
 import ./sightings
 import ./strikes
 import ./turns
@@ -90,9 +90,7 @@ pub data PictureIndexes {
   is_open: store.Index<Bool>,
   open_by: store.Index<Text>,
   posted: store.Index<(Text, Moment)>,
-  address: store.Index<Text>,
-  removed: store.Index<Text>,
-  removed_of: store.Index<(Text, Text)>,
+  address: store.Index<(Text, Bool)>,  // with whether it's removed
   credit_ends: store.Due,
 }
 
@@ -104,15 +102,9 @@ pub PictureIndexes is store.Indexes<Text, Picture> {
     if picture.is_open { @open_by.add(picture.photographer) }
     @posted.add((picture.photographer, picture.posted_at))
 
-    address = address_of(picture.reference)
-    if picture.is_removed {
-      @removed.add(address)
-      @removed_of.add((picture.photographer, address))
-    } else {
-      // A rule keeps a new picture's address to itself. The index isn't unique, since older rows
-      // may share one, and the server then wouldn't start.
-      @address.add(address)
-    }
+    // A rule keeps a new picture's address to itself. The index isn't unique, since older rows may
+    // share one, and the server then wouldn't start.
+    @address.add((address_of(picture.reference), picture.is_removed))
   }
 }
 
@@ -307,6 +299,8 @@ pub fn State.shown_on(self, card: DealKey) -> Reference {
 // The reference that a flag is about. If an older one doesn't say, it's the one that the picture
 // had when `replaced` began.
 pub fn State.flagged_reference(self, flag: Flag) -> Reference {
+  claim @reference_for(flag) == some(result)
+
   match flag.subject {
     :picture(id) => flag.shown else @replaced_in(id).first() else @picture(id).reference
     :critique(id) => {
@@ -316,11 +310,35 @@ pub fn State.flagged_reference(self, flag: Flag) -> Reference {
   }
 }
 
+pub fn State.removed_with(self, address: Str) -> List<Text> {
+  claim every id: Text {
+    result.has(id)
+      == (@pictures.row(id) is some(picture)
+        and picture.is_removed
+        and spec_address(picture.reference) == address)
+  }
+
+  @pictures.all_with_key(it => it.address, (address, true)).keys()
+}
+
 // Whether the reference is that of one of the member's removed pictures, or of a flag that was
 // upheld on one.
 pub fn State.is_barred(self, member: Str, reference: Str) -> Bool {
-  key = (copy member, address_of(reference))
-  @pictures.count_by(it => it.removed_of, key) > 0 or @bars.count_by(it => it.address, key) > 0
+  claim result == @spec_is_barred(member, spec_address(reference))
+
+  address = address_of(reference)
+  @bars.count_by(it => it.address, (member, address)) > 0
+    or @removed_with(address).any(id => @pictures.get(id)?.photographer == some(member))
+}
+
+pub spec fn State.spec_is_barred(self, member: Str, address: Str) -> Bool {
+  opaque
+  not @bars.rows_with(it => it.address, (member, address)).is_empty() or any id: Text {
+    @pictures.row(id) is some(picture)
+      and picture.is_removed
+      and spec_address(picture.reference) == address
+      and picture.photographer == member
+  }
 }
 
 pub fn State.deals_of(self, picture: Str) -> List<DealKey> {

@@ -9,7 +9,10 @@ pub spec fn is_recorded(
   next: Str,
 ) -> Bool {
   cards = every key: DealKey { is_card_updated(before, after, key, id, picture, next) }
-  cards and every key: (Text, Text) { is_sighted(before, after, key, id, picture) }
+  cards and every key: (Text, Text) {
+    had_it = key.0 == picture.photographer or has_followed(before, (key.0, id))
+    is_sighted(before, after, key, id, picture, had_it)
+  }
 }
 
 // The card follows or keeps its reference if it's for this picture, and is otherwise as it was.
@@ -24,9 +27,13 @@ spec fn is_card_updated(
   (was, new) = (before.kept_references.row(key), after.kept_references.row(key))
   deal = before.deals.row(key) else return new == was
   if key.1 != id { return new == was }
-  is_unseen = (before.sighted.row((key.0, spec_address(next))) else id) == id
+  is_unseen = not is_repeat(before, key, spec_address(next))
   new
     == if deal.outcome is :pending and is_unseen { none } else { some(was else picture.reference) }
+}
+
+spec fn has_followed(state: State, card: DealKey) -> Bool {
+  state.deals.row(card) is not none and state.kept_references.row(card) is none
 }
 
 // The row is added if it's missing and its member had the picture's reference.
@@ -36,11 +43,8 @@ spec fn is_sighted(
   key: (Text, Text),
   id: Text,
   picture: Picture,
+  had_it: Bool,
 ) -> Bool {
-  (member, address) = (key.0, key.1)
-  had_it = member == picture.photographer
-    or (before.deals.row((member, id)) is not none
-      and before.kept_references.row((member, id)) is none)
-  is_due = had_it and address == spec_address(picture.reference) and before.sighted.row(key) is none
+  is_due = had_it and key.1 == spec_address(picture.reference) and before.sighted.row(key) is none
   after.sighted.row(key) == if is_due { some(id) } else { before.sighted.row(key) }
 }

@@ -10,12 +10,18 @@ spec fn only_adds_deals(before: State, after: State, reviewer: Str) -> Bool {
 
   pictures = every id: Text {
     after.pictures.row(id)?.is_open == before.pictures.row(id)?.is_open
+      and after.pictures.row(id)?.is_removed == before.pictures.row(id)?.is_removed
+      and after.pictures.row(id)?.photographer == before.pictures.row(id)?.photographer
       and after.pictures.row(id)?.reference == before.pictures.row(id)?.reference
       and (after.deals.row((reviewer, id)) is not none
         or after.pictures.row(id) == before.pictures.row(id))
   }
 
-  deals and pictures and identical(after.sighted, before.sighted)
+  deals
+    and pictures
+    and identical(after.sighted, before.sighted)
+    and identical(after.older_sightings, before.older_sightings)
+    and identical(after.kept_references, before.kept_references)
 }
 
 spec fn new_deals_are_allowed(before: State, after: State, reviewer: Str, now: Moment) -> Bool {
@@ -46,5 +52,12 @@ spec fn new_deals_are_unseen(before: State, after: State, reviewer: Str) -> Bool
 spec fn reviews_only_grow(before: State, after: State, now: Moment) -> Bool {
   every a: Text, b: Text {
     pairs.reviews(before, a, b, now) <= pairs.reviews(after, a, b, now)
+  }
+}
+
+spec fn remembers_the_same(before: State, after: State, reviewer: Str) -> Bool {
+  every address: Text {
+    sightings.is_remembered(after, reviewer, address)
+      == sightings.is_remembered(before, reviewer, address)
   }
 }
