@@ -33,8 +33,10 @@ pub spec fn has_address(reference: Str, address: Str) -> Bool {
 fn standardize(reference: Str) -> Text? {
   // allow(may-not-terminate): what `url.repair` returns always parses.
   parts = url.parse(reference) else return standardize(try url.repair(reference))
-  codec.hex(sha256.sha256(try standard_text(parts)))
+  digest(try standard_text(parts))
 }
+
+pub fn digest(text: Str) -> Text { codec.hex(sha256.sha256(text)) }
 
 // No part can have a space, so one keeps a path such as `/.//a` from being read as a host.
 fn standard_text(parts: url.Parts) -> Text? {

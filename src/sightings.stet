@@ -5,7 +5,7 @@
 part proofs/correcting
 
 import ./references { address_of, has_address, spec_address }
-import ./state { DealKey, Picture, State }
+import ./state { DealKey, OlderKey, Picture, State }
 
 // Whether the member posted this reference or had it on a card, before it was freed.
 // promises.stet says why this has `returns`.
@@ -28,7 +28,7 @@ pub spec fn is_remembered(state: State, member: Str, address: Str) -> Bool {
   }
 
   state.sighted.row((member, address)) is not none
-    or (any key: (Text, Text) { older_picture(state, key, member, address) is not none })
+    or (any key: OlderKey { older_picture(state, key, member, address) is not none })
     or any id: Text { had_removed(state, id, member, address) }
 }
 
@@ -39,19 +39,15 @@ spec fn had_removed(state: State, id: Text, member: Str, address: Str) -> Bool {
     and (picture.photographer == member or has_followed(state, (member, id)))
 }
 
-spec fn older_picture(state: State, key: (Text, Text), member: Str, address: Str) -> Text? {
-  if key.0 == member and has_address(key.1, address) {
-    state.older_sightings.row(key)
-  } else {
-    none
-  }
+spec fn older_picture(state: State, key: OlderKey, member: Str, address: Str) -> Text? {
+  if key.0 == member and key.1 == address { state.older_sightings.row(key) } else { none }
 }
 
 fn remembers(state: State, member: Str, address: Str) -> Bool {
   claim result == is_remembered(state, member, address)
 
   state.sighted.has((member, address))
-    or state.older_sightings.count_by(it => it.address, (member, address)) > 0
+    or state.older_sightings.count_under((member, address)) > 0
     or state.removed_with(address).any(id => {
       state.pictures.get(id)?.photographer == some(member)
         or (state.deals.has((member, id)) and not state.kept_references.has((member, id)))
@@ -100,7 +96,7 @@ pub fn record(edit state: State, id: Str, picture: Picture, next: Str) {
 pub spec fn is_repeat(state: State, card: DealKey, address: Str) -> Bool {
   is_remembered(state, card.0, address)
     and state.sighted.row((card.0, address)) != some(card.1)
-    and every key: (Text, Text) { older_picture(state, key, card.0, address) != some(card.1) }
+    and every key: OlderKey { older_picture(state, key, card.0, address) != some(card.1) }
 }
 
 pub fn would_repeat(state: State, card: DealKey, address: Str) -> Bool {
@@ -109,7 +105,7 @@ pub fn would_repeat(state: State, card: DealKey, address: Str) -> Bool {
   key = (card.0, copy address)
   remembers(state, card.0, address)
     and state.sighted.get(key) != some(card.1)
-    and not state.older_sightings.all_with_key(it => it.address, key).values().has(card.1)
+    and not state.older_sightings.all().under(key).values().has(card.1)
 }
 
 fn remember(edit state: State, member: Str, address: Str, picture: Str) {

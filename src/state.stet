@@ -237,12 +237,20 @@ pub fn Wallet.balance(self) -> Int {
   @earned - @waiting - @held - @spent
 }
 
-// For a table whose key is a member and some spelling of a reference. Several of a member's rows
-// may have one address.
-pub data SpellingIndexes { address: store.Index<(Text, Text)> }
+pub data BarIndexes { address: store.Index<(Text, Text)> }
 
-pub SpellingIndexes is store.Indexes<(Text, Text), Text> {
-  fn add_keys(edit self, key: (Text, Text), _id: Text) { @address.add((key.0, address_of(key.1))) }
+pub BarIndexes is store.Indexes<(Text, Text), Text> {
+  fn add_keys(edit self, key: (Text, Text), _flag: Text) {
+    @address.add((key.0, address_of(key.1)))
+  }
+}
+
+// A member, an address, and a digest of the spelling that an earlier version saved in its place.
+// That keeps apart two spellings that are now one address.
+pub type OlderKey = (Text, Text, Text)
+
+fn upgrade_older_key(key: (Text, Text)) -> OlderKey? {
+  (key.0, address_of(key.1), references.digest(key.1))
 }
 
 pub type State {
@@ -262,15 +270,15 @@ pub type State {
   pub kept_references: store.Table<DealKey, Reference> = store.Table(),
 
   // By photographer and reference, an upheld flag that was about it. Only removals write these.
-  pub bars: store.Table<(Text, Text), Text, store.InMemory, SpellingIndexes> = store.Table(),
+  pub bars: store.Table<(Text, Text), Text, store.InMemory, BarIndexes> = store.Table(),
 
-  // The sightings that earlier versions saved, by a spelling in place of an address. Nothing writes
-  // these.
-  pub older_sightings: store.Table<(Text, Text), Text, store.InMemory, SpellingIndexes> =
-    store.Table(),
+  // The sightings that earlier versions saved. Nothing writes these.
+  pub older_sightings: store.Table<OlderKey, Text> = store.Table(),
 }
 
-pub State is store.Tables { older_sightings as "sightings" }
+pub State is store.Tables {
+  older_sightings as store.named("sightings").key_version(2, by: upgrade_older_key)
+}
 
 pub const database = saved_state.Database<State>.new()
 

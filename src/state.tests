@@ -686,7 +686,7 @@ fn reposted() -> State {
 // An earlier version recorded that Bo has had the heron's reference.
 fn seen_by_bo() -> State {
   var state = sample()
-  state.older_sightings.put(("bo", "./heron.jpg"), "gull")
+  state.older_sightings.put(("bo", address_of("heron.jpg"), ""), "gull")
   state
 }
 
@@ -705,7 +705,7 @@ test "a freed reference is remembered for good, for just those who had it" {
     expect broken_from(reposted(), "ann", s => s.sighted.put(untrue, "heron")) == rule
   }
 
-  older = ("bo", "./heron.jpg")
+  older = ("bo", address_of("heron.jpg"), "")
   expect broken_rule("ann", s => s.older_sightings.put(older, "gull")) == rule
   expect broken_from(seen_by_bo(), "ann", s => s.older_sightings.remove(older)) == rule
 }
