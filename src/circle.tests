@@ -122,7 +122,7 @@ pub fn try_flag(member: TestClient, kind: Str, id: Str, reason: Str = "Pasted") 
   member.post("/{kind}/{id}/flag", json.object().put("reason", reason).finish())
 }
 
-// Raises a raise_flag, and returns its id.
+// Raises a flag, and returns its id.
 pub fn raise_flag(member: TestClient, kind: Str, id: Str) -> Text {
   try_flag(member, kind, id).text_at("id")
 }

@@ -1,6 +1,4 @@
-// older_data/ was saved by the program as it was at commit b20d711, before the weekly limit and the
-// least length of a critique. Flo posted eight pictures within two seconds, and Bo's critique of
-// the first is "ok".
+// Opens and uses what earlier versions of the program saved.
 import server/scenarios { TestClient, as_user, start, write_file }
 import ./circle {
   cards_in, correct, post, credit_of, deal_to, is_refused, mark_useful, raise_flag,
@@ -11,36 +9,72 @@ import ./main
 
 with scenarios
 
+// Each is a folder in older_data/.
+table Version        | opened_at: Str {
+  // Commit b20d711, before the weekly limit and the least length of a critique. Flo posted eight
+  // pictures within two seconds, and Bo's critique of the first is "ok".
+  before_limits      | "2027-01-06T15:00:00Z"
+
+  // Commit bbfe338. Di's critique of Ann's picture was free, and Bo's was paid for. Cy holds the
+  // picture on a paid deal.
+  before_flags       | "2027-01-07T12:00:00Z"
+
+  // Commit a69a61e. Bo has critiqued Ann's `heron.jpg`, and Cy holds it.
+  before_corrections | "2027-01-07T12:00:00Z"
+
+  // Commit b661fb6, with every picture closed but Cy's two.
+  // - Ann's `/photos/124` was removed on Ed's flag.
+  // - Ann has `heron(1).jpg`, and Di `heron%281%29.jpg`.
+  // - Bo critiqued Cy's `egret(1).jpg` and `./stork%282%29.jpg`, and Cy then corrected each 6
+  //   times.
+  // - Gus holds Flo's `bad.jpg` and `owl-2.jpg`, and has flagged both. The second was `owl.jpg`
+  //   then, and has also been `owl(3).jpg` and `owl%283%29.jpg`.
+  // - Gus critiqued Flo's `wren.jpg`. She corrected it to `car.jpg`, and flagged his critique.
+  before_spellings   | "2027-01-07T18:00:00Z"
+}
+
+// A scene can't check a real password's hash, so it uses the sessions that are in the data.
+table token_of(version: Version, name: Str) -> Str {
+  :before_limits      | "bo"  => "s_5374879180ebc983e4fdf1505b9bcc3c"
+  :before_limits      | "flo" => "s_e74b512c12a45467a44b233edaad5ba3"
+  :before_flags       | "ann" => "s_89cdfd89e042d8ddc3cf1b517b589de7"
+  :before_flags       | "cy"  => "s_d5fe66a005548f70fbdbc29841c901ea"
+  :before_corrections | "ann" => "s_b419b4f6fefca5018471fd396543833b"
+  :before_corrections | "bo"  => "s_60dc9a6590215f5de3f6e7f553db9ba9"
+  :before_corrections | "cy"  => "s_b40b940d69e1054dd75eaebfba328dbf"
+  :before_spellings   | "ann" => "s_bc67b5cd161c9d4f156d0a9a8b2043ac"
+  :before_spellings   | "bo"  => "s_129691f70f684118dd853075176ffe47"
+  :before_spellings   | "cy"  => "s_b523e03e2e15ddfdf0831811218a312f"
+  :before_spellings   | "di"  => "s_fe4fe8a987b68a76f8b58a962e443c58"
+  :before_spellings   | "ed"  => "s_c281bb8037d88314852fcaddf56e64f1"
+  :before_spellings   | "flo" => "s_3e10c8be7c85cfa1ccf75de3353294ea"
+  :before_spellings   | "gus" => "s_896eba9dd159b0e31c8961be0b33a334"
+  _                   | _     => panic("that session isn't listed")
+}
+
 const saved = embed "older_data/"
 
-// This was saved at commit bbfe338. Di's critique of Ann's picture was free, and Bo's was paid for.
-// Cy holds the picture on a paid deal.
-const saved_before_flags = embed "data_before_flags/"
+// Starts the server on what that version saved.
+fn with_data(version: Version, scene: fn()) {
+  scenarios.run(main.main, autostart: false, () => {
+    for (path, bytes) in saved {
+      if path.strip_prefix("{version.name}/") is some(name) { write_file("data/{name}", bytes) }
+    }
 
-// This was saved at commit a69a61e. Bo has critiqued Ann's `heron.jpg`, and Cy holds it.
-const saved_before_corrections = embed "data_before_corrections/"
+    set_clock(version.opened_at)
+    start([])
+    scene()
+  })
+}
 
-// This was saved at commit b661fb6, with every picture closed but Cy's two.
-// - Ann's `/photos/124` was removed on Ed's flag.
-// - Ann has `heron(1).jpg`, and Di `heron%281%29.jpg`.
-// - Bo critiqued Cy's `egret(1).jpg` and `./stork%282%29.jpg`, and Cy then corrected each 6 times.
-// - Gus holds Flo's `bad.jpg` and `owl-2.jpg`, and has flagged both. The second was `owl.jpg` then,
-//   and has also been `owl(3).jpg` and `owl%283%29.jpg`.
-// - Gus critiqued Flo's `wren.jpg`. She corrected it to `car.jpg`, and flagged his critique.
-const saved_before_spellings = embed "data_before_spellings/"
-
-// A scene can't check a real password's hash, so these use the sessions that are in the data.
-fn in_session(name: Str, token: Str) -> TestClient {
-  as_user(name).with_header("authorization", "Bearer {token}")
+fn in_session(version: Version, name: Str) -> TestClient {
+  as_user(name).with_header("authorization", "Bearer {token_of(version, name)}")
 }
 
 test "older data opens with its short critique, and its eight pictures from one day" {
-  scenarios.run(main.main, autostart: false, () => {
-    for (name, bytes) in saved { write_file("data/{name}", bytes) }
-    set_clock("2027-01-06T15:00:00Z")
-    start([])
-    flo = in_session("flo", "s_e74b512c12a45467a44b233edaad5ba3")
-    bo = in_session("bo", "s_5374879180ebc983e4fdf1505b9bcc3c")
+  with_data(:before_limits, () => {
+    flo = in_session(:before_limits, "flo")
+    bo = in_session(:before_limits, "bo")
     listed = flo.get("/pictures")
     ids = List.filled_by(8, i => listed.text_at("items.{7 - i}.id"))
 
@@ -67,12 +101,10 @@ test "older data opens with its short critique, and its eight pictures from one 
 }
 
 test "a critique and a deal that were paid for before there were flags are refunded" {
-  scenarios.run(main.main, autostart: false, () => {
-    for (name, bytes) in saved_before_flags { write_file("data/{name}", bytes) }
-    set_clock("2027-01-07T12:00:00Z")
+  with_data(:before_flags, () => {
     (hal, _) = two_hosts()
-    ann = in_session("ann", "s_89cdfd89e042d8ddc3cf1b517b589de7")
-    cy = in_session("cy", "s_d5fe66a005548f70fbdbc29841c901ea")
+    ann = in_session(:before_flags, "ann")
+    cy = in_session(:before_flags, "cy")
     heron = cards_in(cy.get("/hand"))[0]
     critiques = ann.get("/pictures/{heron}/critiques")
     expect critiques.json_at("items.0.flag") == "null"
@@ -89,13 +121,10 @@ test "a critique and a deal that were paid for before there were flags are refun
 }
 
 test "a picture that was dealt before there were corrections is corrected, and isn't dealt twice" {
-  scenarios.run(main.main, autostart: false, () => {
-    for (name, bytes) in saved_before_corrections { write_file("data/{name}", bytes) }
-    set_clock("2027-01-07T12:00:00Z")
-    start([])
-    ann = in_session("ann", "s_b419b4f6fefca5018471fd396543833b")
-    bo = in_session("bo", "s_60dc9a6590215f5de3f6e7f553db9ba9")
-    cy = in_session("cy", "s_b40b940d69e1054dd75eaebfba328dbf")
+  with_data(:before_corrections, () => {
+    ann = in_session(:before_corrections, "ann")
+    bo = in_session(:before_corrections, "bo")
+    cy = in_session(:before_corrections, "cy")
     heron = cards_in(cy.get("/hand"))[0]
     correct(ann, heron, "moved.jpg")
     hand = cy.get("/hand")
@@ -108,20 +137,11 @@ test "a picture that was dealt before there were corrections is corrected, and i
   })
 }
 
-// Opens `saved_before_spellings`, and gives the scene its host.
-fn with_data_before_spellings(scene: fn(TestClient)) {
-  scenarios.run(main.main, autostart: false, () => {
-    for (name, bytes) in saved_before_spellings { write_file("data/{name}", bytes) }
-    set_clock("2027-01-07T18:00:00Z")
-    (hal, _) = two_hosts()
-    scene(hal)
-  })
-}
-
 test "an older flag shows what the data says it's about, and later corrections don't move that" {
-  with_data_before_spellings(hal => {
-    flo = in_session("flo", "s_3e10c8be7c85cfa1ccf75de3353294ea")
-    gus = in_session("gus", "s_896eba9dd159b0e31c8961be0b33a334")
+  with_data(:before_spellings, () => {
+    (hal, _) = two_hosts()
+    flo = in_session(:before_spellings, "flo")
+    gus = in_session(:before_spellings, "gus")
     on_wren: (Text, Text?) = ("wren.jpg", "car.jpg")
     expect references_flagged(hal) == [("bad.jpg", none), ("owl-2.jpg", none), on_wren]
 
@@ -132,11 +152,11 @@ test "an older flag shows what the data says it's about, and later corrections d
 }
 
 test "older data opens with two spellings of a picture, and recalls the spellings that were freed" {
-  with_data_before_spellings(_ => {
-    ann = in_session("ann", "s_bc67b5cd161c9d4f156d0a9a8b2043ac")
-    bo = in_session("bo", "s_129691f70f684118dd853075176ffe47")
-    cy = in_session("cy", "s_b523e03e2e15ddfdf0831811218a312f")
-    di = in_session("di", "s_fe4fe8a987b68a76f8b58a962e443c58")
+  with_data(:before_spellings, () => {
+    ann = in_session(:before_spellings, "ann")
+    bo = in_session(:before_spellings, "bo")
+    cy = in_session(:before_spellings, "cy")
+    di = in_session(:before_spellings, "di")
     expect ann.get("/pictures").text_at("items.0.reference") == "heron(1).jpg"
     expect di.get("/pictures").text_at("items.0.reference") == "heron%281%29.jpg"
 
@@ -151,10 +171,11 @@ test "older data opens with two spellings of a picture, and recalls the spelling
 }
 
 test "an older removal frees its reference, and an older flag bars its own" {
-  with_data_before_spellings(hal => {
-    ann = in_session("ann", "s_bc67b5cd161c9d4f156d0a9a8b2043ac")
-    ed = in_session("ed", "s_c281bb8037d88314852fcaddf56e64f1")
-    flo = in_session("flo", "s_3e10c8be7c85cfa1ccf75de3353294ea")
+  with_data(:before_spellings, () => {
+    (hal, _) = two_hosts()
+    ann = in_session(:before_spellings, "ann")
+    ed = in_session(:before_spellings, "ed")
+    flo = in_session(:before_spellings, "flo")
     expect is_refused(try_post(ann, "/photos/124"), "already_posted")
     freed = post(sign_up("jo"), "/photos/124")
     expect not deal_to(ann).has(freed) and not deal_to(ed).has(freed) and deal_to(flo).has(freed)
@@ -166,9 +187,9 @@ test "an older removal frees its reference, and an older flag bars its own" {
 }
 
 test "a card follows a correction to an older spelling only if it's the card that showed that" {
-  with_data_before_spellings(_ => {
-    flo = in_session("flo", "s_3e10c8be7c85cfa1ccf75de3353294ea")
-    gus = in_session("gus", "s_896eba9dd159b0e31c8961be0b33a334")
+  with_data(:before_spellings, () => {
+    flo = in_session(:before_spellings, "flo")
+    gus = in_session(:before_spellings, "gus")
     [bad, owl] = cards_in(gus.get("/hand")) else panic("he holds two")
     correct(flo, bad, "./owl(3%29.jpg")
     expect references_held_by(gus) == ["bad.jpg", "owl-2.jpg"]
