@@ -141,3 +141,16 @@ test "no reply, log or file shows the join code" {
       """)
   })
 }
+
+test "a restart doesn't change a host's password, and a second host doesn't replace the first" {
+  scenarios.run(main.main, settings: ["ADMIN_NAME=hal", "ADMIN_PASSWORD=hal password"], () => {
+    hal = circle.log_in("hal")
+    start(["ADMIN_NAME=hal", "ADMIN_PASSWORD=another password"])
+    for (password, status) in [("hal+password", 200), ("another+password", 401)] {
+      expect anonymous().post("/login", "name=hal&password={password}", :form).status() == status
+    }
+
+    start(["ADMIN_NAME=ida", "ADMIN_PASSWORD=ida password"])
+    for host in [hal, circle.log_in("ida")] { expect host.get("/flags").status() == 200 }
+  })
+}

@@ -2,8 +2,9 @@
 import tasks
 import server/scenarios { anonymous, kill, start }
 import ./circle {
-  correct, credit_of, critique, deal_to, is_refused, log_in, pass_time, post, raise_flag, sign_up,
-  sign_up_with_credit, spend, try_correct, try_critique, try_deciding, try_post, with_server,
+  correct, credit_of, critique, deal_to, is_refused, log_in, pass_time, post, raise_flag,
+  references_held_by, sign_up, sign_up_with_credit, spend, try_correct, try_critique, try_deciding,
+  try_post, with_server,
 }
 
 with scenarios
@@ -39,6 +40,19 @@ test "a correction frees the old reference, and takes the new one" {
     expect posted.status() == 201
     expect is_refused(try_post(cy, "/photos/123"), "already_posted")
     expect deal_to(bo) == [slip, posted.text_at("id")]
+  })
+}
+
+test "a mended reference isn't dealt again to those who let the picture lapse" {
+  with_server(() => {
+    (ann, bo, cy, di) = (sign_up("ann"), sign_up("bo"), sign_up("cy"), sign_up("di"))
+    heron = post(ann, "heron.jgp")
+    for idler in [bo, cy] { expect deal_to(idler) == [heron] }
+    pass_time(48h)
+    correct(ann, heron, "heron.jpg")
+    expect is_refused(try_post(ann, "heron.jpg"), "already_posted")
+    for idler in [bo, cy] { expect deal_to(idler) == [] }
+    expect deal_to(di) == [heron] and references_held_by(di) == ["heron.jpg"]
   })
 }
 

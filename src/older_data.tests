@@ -1,4 +1,5 @@
 // Opens and uses what earlier versions of the program saved.
+import arrays
 import server/scenarios { TestClient, as_user, start, write_file }
 import ./circle {
   cards_in, correct, post, credit_of, deal_to, is_refused, mark_useful, raise_flag,
@@ -31,6 +32,10 @@ table Version        | opened_at: Str {
   //   then, and has also been `owl(3).jpg` and `owl%283%29.jpg`.
   // - Gus critiqued Flo's `wren.jpg`. She corrected it to `car.jpg`, and flagged his critique.
   before_spellings   | "2027-01-07T18:00:00Z"
+
+  // Commit a0640fc. Bo critiqued Ann's `heron.jpg`, which she corrected to `moved.jpg`, and Cy
+  // holds it. Cy flagged Mal's `bad.jpg`, which he corrected to `nice.jpg` before it was removed.
+  before_tidying     | "2027-01-07T18:00:00Z"
 }
 
 // A scene can't check a real password's hash, so it uses the sessions that are in the data.
@@ -49,6 +54,10 @@ table token_of(version: Version, name: Str) -> Str {
   :before_spellings   | "ed"  => "s_c281bb8037d88314852fcaddf56e64f1"
   :before_spellings   | "flo" => "s_3e10c8be7c85cfa1ccf75de3353294ea"
   :before_spellings   | "gus" => "s_896eba9dd159b0e31c8961be0b33a334"
+  :before_tidying     | "ann" => "s_d1b397ced7684dbb49f7f6982baf514a"
+  :before_tidying     | "bo"  => "s_9a594896816c43dcffd68d5a50e09d7a"
+  :before_tidying     | "cy"  => "s_e76c936fe34701eb5867b9b1b850a8ab"
+  :before_tidying     | "mal" => "s_a720b35e645190422f3037ec909d298e"
   _                   | _     => panic("that session isn't listed")
 }
 
@@ -196,5 +205,37 @@ test "a card follows a correction to an older spelling only if it's the card tha
     correct(flo, bad, "nice.jpg")
     correct(flo, owl, "./owl(3%29.jpg")
     expect references_held_by(gus) == ["nice.jpg", "./owl(3%29.jpg"]
+  })
+}
+
+test "two older pictures that now share a reference are dealt as two pictures" {
+  with_data(:before_spellings, () => {
+    (ann, di) = (in_session(:before_spellings, "ann"), in_session(:before_spellings, "di"))
+    twins = [ann, di].map(member => {
+      id = member.get("/pictures").text_at("items.0.id")
+      expect member.post("/pictures/{id}/reopen", "").status() == 200
+      id
+    })
+
+    jo = sign_up("jo")
+    hand = deal_to(jo)
+    expect twins.all(id => hand.has(id)) and deal_to(ann).has(twins[1])
+    expect is_refused(try_post(jo, "./heron(1).jpg"), "already_posted")
+  })
+}
+
+test "what corrections and removals saved still keeps a reference from those who had it" {
+  with_data(:before_tidying, () => {
+    [ann, bo, cy, mal] =
+      arrays.map(["ann", "bo", "cy", "mal"], name => in_session(:before_tidying, name))
+    for reference in ["./bad.jpg", "./nice.jpg", "./moved.jpg"] {
+      expect is_refused(try_post(mal, reference), "already_posted")
+    }
+
+    di = sign_up("di")
+    [heron, bad, nice] = arrays.map(["./heron.jpg", "./bad.jpg", "./nice.jpg"], it => post(di, it))
+    moved = ann.get("/pictures").text_at("items.0.id")
+    for member in [ann, bo] { expect deal_to(member) == [bad, nice] }
+    for member in [cy, mal] { expect deal_to(member) == [moved, heron] }
   })
 }

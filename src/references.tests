@@ -180,3 +180,24 @@ test "references that only look alike are two pictures" with scenarios {
     expect try_post(sign_up("di"), second).status() == 201
   })
 }
+
+test "a pasted space is trimmed, but a no-break space or a dot after the host isn't"
+    with scenarios {
+  with_server(() => {
+    (ann, di) = (sign_up("ann"), sign_up("di"))
+    _ = post(ann, "https://example.com/h.jpg")
+    expect is_refused(try_post(di, "https://example.com/h.jpg "), "already_posted")
+    posted = try_post(di, "https://example.com/h.jpg\u{a0}")
+    expect posted.status() == 201
+    expect posted.text_at("reference") == "https://example.com/h.jpg%C2%A0"
+    expect try_post(di, "https://example.com./h.jpg").status() == 201
+  })
+}
+
+test "a file name with a colon needs a folder in front" with scenarios {
+  with_server(() => {
+    di = sign_up("di")
+    expect try_post(di, "2027-01-07T12:30.jpg").status() == 400
+    expect try_post(di, "photos/2027-01-07T12:30.jpg").status() == 201
+  })
+}

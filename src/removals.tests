@@ -1,4 +1,4 @@
-import server/scenarios
+import server/scenarios { kill, start }
 import ./circle {
   cards_in, correct, references_held_by, try_correct, credit_of, critique, deal_to, is_refused,
   log_in, mark_useful, pass_time, post, raise_flag, sign_up, sign_up_with_credit, spend,
@@ -166,6 +166,47 @@ test "a card doesn't follow a correction to a removed picture that its holder ha
     for holder in [ann, bo, cy] { expect deal_to(holder) == [gull] }
     correct(di, gull, "./heron")
     expect [ann, bo, cy].flat_map(references_held_by) == ["gull", "gull", "./heron"]
+  })
+}
+
+test "a reference that's removed twice is barred to both photographers, and new to neither" {
+  with_server(() => {
+    (ann, bo, cy, di) = (sign_up("ann"), sign_up("bo"), sign_up("cy"), sign_up("di"))
+    for (photographer, reviewer) in [(ann, bo), (bo, cy)] {
+      posted = try_post(photographer, "heron.jpg")
+      expect posted.status() == 201 and deal_to(reviewer) == [posted.text_at("id")]
+      flag = raise_flag(reviewer, "pictures", posted.text_at("id"))
+      expect try_deciding(log_in("host"), flag, "uphold").status() == 200
+    }
+
+    kill()
+    start([])
+    for member in [ann, bo] {
+      expect is_refused(try_post(member, "heron.jpg"), "already_posted")
+    }
+
+    third = try_post(di, "heron.jpg")
+    expect third.status() == 201
+    for member in [ann, bo, cy] { expect deal_to(member) == [] }
+    expect deal_to(sign_up("ed")) == [third.text_at("id")]
+  })
+}
+
+test "striking a critique doesn't bar the reference that it was about" {
+  with_server(() => {
+    (ann, bo, cy, host) = (sign_up("ann"), sign_up("bo"), sign_up("cy"), log_in("host"))
+    first = post(ann, "heron.jpg")
+    _ = deal_to(bo)
+    written = critique(bo, first)
+    correct(ann, first, "car.jpg")
+    expect deal_to(cy) == [first]
+    for flag in [raise_flag(ann, "critiques", written), raise_flag(cy, "pictures", first)] {
+      expect try_deciding(host, flag, "uphold").status() == 200
+    }
+
+    expect is_refused(try_post(ann, "car.jpg"), "already_posted")
+    second = try_post(ann, "heron.jpg")
+    expect second.status() == 201 and deal_to(bo) == [] and deal_to(cy) == [second.text_at("id")]
   })
 }
 

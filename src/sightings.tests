@@ -5,7 +5,7 @@ import ./pictures
 import ./state { Deal }
 import ./circle {
   correct, critique, deal_to, pass_time, post, references_held_by, sign_up, try_critique,
-  with_server,
+  with_server, cards_in, is_refused, log_in, raise_flag, references_flagged, try_deciding, try_post,
 }
 
 with scenarios
@@ -77,6 +77,30 @@ test "a card doesn't follow a correction to a reference that its holder has had"
 
     correct(di, second, "heron")
     expect try_critique(bo, second).status() == 201
+  })
+}
+
+test "two references that are swapped stay wrong on the cards of someone who holds both" {
+  with_server(() => {
+    (ann, bo, cy, host) = (sign_up("ann"), sign_up("bo"), sign_up("cy"), log_in("host"))
+    heron = try_post(ann, "egret.jpg", "Heron").text_at("id")
+    egret = try_post(ann, "heron.jpg", "Egret").text_at("id")
+    expect deal_to(bo) == [heron, egret]
+    correct(ann, heron, "tmp")
+    correct(ann, egret, "egret.jpg")
+    correct(ann, heron, "heron.jpg")
+    expect references_held_by(bo) == ["tmp", "heron.jpg"]
+    expect deal_to(cy) == [heron, egret] and references_held_by(cy) == ["heron.jpg", "egret.jpg"]
+
+    flag = raise_flag(bo, "pictures", heron)
+    expect references_flagged(host) == [("tmp", some("heron.jpg"))]
+    expect try_deciding(host, flag, "uphold").status() == 200
+    for reference in ["tmp", "heron.jpg"] {
+      expect is_refused(try_post(ann, reference), "already_posted")
+    }
+
+    for holder in [bo, cy] { expect cards_in(holder.get("/hand")) == [egret] }
+    expect references_held_by(bo) == ["heron.jpg"] and references_held_by(cy) == ["egret.jpg"]
   })
 }
 

@@ -1,0 +1,2 @@
+
+3351121328 12936 20 2 5107
