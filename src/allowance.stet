@@ -50,7 +50,7 @@ fn indexed_after(state: State, member: Str, since: Moment) -> List<Text> {
       ids.has(id)
     }
   } by {
-    // The prover needs this hint for an index whose `add_keys` works out an address too.
+    // The prover needs this hint for an index whose `add_keys` works out a fingerprint too.
     if state.pictures.row(id) is some(picture) {
       prove state.pictures
         .rows_with(it => it.posted, (picture.photographer, picture.posted_at))

@@ -1,5 +1,6 @@
 // A change that touches each of a picture's 10,000 holders has about a second, with its rules. So
-// it mustn't work out the picture's address once for each. slow/crowd.stet times the built program.
+// it mustn't work out the picture's fingerprint once for each. slow/crowd.stet times the built
+// program.
 import tasks
 import server/saved_state
 import ./decisions

@@ -73,8 +73,9 @@ pub fn next_picture(state: State, reviewer: Str, history: History) -> Text? {
     }
 
     place = row.read(picture => {
-      is_barred = picture.photographer == reviewer or history.is_resting_from(picture.photographer)
-      if is_barred { none } else { some(place_of(picture, history)) }
+      is_own_or_resting =
+        picture.photographer == reviewer or history.is_resting_from(picture.photographer)
+      if is_own_or_resting { none } else { some(place_of(picture, history)) }
     }) else continue
 
     if best is some((_, best_place)) and best_place <= place { continue }

@@ -182,7 +182,7 @@ pub fn withdraw(edit state: State, picture: Str, now: Moment) {
     end_unanswered(edit state, key, deal, if now < deal.due_at { :withdrawn } else { :ignored })
   }
 
-  // Saving a picture works out its address again, which is too slow to do for each hand.
+  // Saving a picture works out its fingerprint again, which is too slow to do for each hand.
   lower_pending(edit state, picture, keys.size)
 }
 

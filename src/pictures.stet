@@ -7,7 +7,7 @@ import ./access
 import ./allowance
 import ./credit
 import ./paging { Listing, Wanted }
-import ./references { address_of, spec_address }
+import ./references { fingerprint_of, spec_fingerprint }
 import ./sightings
 import ./state { Caption, database, max_corrections, Picture, Reference, Replaced, State }
 
@@ -74,7 +74,7 @@ fn read_reference(sent: Str) -> Reference {
 spec fn is_unused(state: State, reference: Str) -> Bool {
   every id: Text {
     if state.pictures.row(id) is some(picture) and not picture.is_removed {
-      spec_address(picture.reference) != spec_address(reference)
+      spec_fingerprint(picture.reference) != spec_fingerprint(reference)
     }
   }
 }
@@ -82,7 +82,7 @@ spec fn is_unused(state: State, reference: Str) -> Bool {
 fn check_unused(state: State, reference: Reference) {
   claim if succeeds { is_unused(state, reference) }
 
-  if state.pictures.count_by(it => it.address, (address_of(reference), false)) > 0 {
+  if state.pictures.count_by(it => it.in_use, fingerprint_of(reference)) > 0 {
     fail already_posted()
   }
 }
@@ -108,9 +108,7 @@ pub fn add_picture(
 ) -> PictureView {
   // A picture is refused only for one of these reasons.
   claim succeeds
-    == ((old state).pictures
-        .rows_with(it => it.address, (address_of(new.reference), false))
-        .is_empty()
+    == ((old state).pictures.rows_with(it => it.in_use, fingerprint_of(new.reference)).is_empty()
       and not (old state).is_barred(member, new.reference)
       and (old state).pictures.rows_with(it => it.photographer, member).size() < 10_000
       and allowance.posts_after(old state, member, now - 7 * 24h).size() < 5
@@ -200,10 +198,8 @@ pub fn set_reference(edit state: State, member: Str, id: Str, reference: Referen
     == ((old state).pictures.row(id) is some(own)
       and own.photographer == member
       and not own.is_removed
-      and (address_of(reference) == address_of(own.reference)
-        or (old state).pictures
-          .rows_with(it => it.address, (address_of(reference), false))
-          .is_empty())
+      and (fingerprint_of(reference) == fingerprint_of(own.reference)
+        or (old state).pictures.rows_with(it => it.in_use, fingerprint_of(reference)).is_empty())
       and (reference == own.reference
         or ((old state).replaced_in(id).size < 5 and not (old state).is_barred(member, reference))))
   claim if fails or (old state).pictures.row(id)?.reference == some(reference) {
@@ -217,9 +213,9 @@ pub fn set_reference(edit state: State, member: Str, id: Str, reference: Referen
 
   // The proofs of the store's rules need these two.
   claim if succeeds and (old state).pictures.row(id) is some(was) {
-    spec_address(was.reference) == spec_address(reference)
+    spec_fingerprint(was.reference) == spec_fingerprint(reference)
       or (is_unused(old state, reference)
-        and state.pictures.count_by(it => it.address, (address_of(reference), false)) <= 1)
+        and state.pictures.count_by(it => it.in_use, fingerprint_of(reference)) <= 1)
   }
 
   claim if succeeds and (old state).pictures.row(id) is some(was) and reference != was.reference {
@@ -239,7 +235,10 @@ pub fn set_reference(edit state: State, member: Str, id: Str, reference: Referen
   access.check_not_removed(picture)
   if reference == picture.reference { return view(id, picture) }
   if state.is_barred(member, reference) { fail already_posted() }
-  if address_of(reference) != address_of(picture.reference) { check_unused(state, reference) }
+  if fingerprint_of(reference) != fingerprint_of(picture.reference) {
+    check_unused(state, reference)
+  }
+
   replaced = Replaced.of(state.replaced_in(id) + [picture.reference]) else fail error.conflict(
     "A picture can be corrected {max_corrections} times.",
     code: "too_many_corrections",

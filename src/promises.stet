@@ -22,27 +22,31 @@ spec fn State.has_distinct_references(self) -> Bool {
   }
 }
 
-// A proof can't show that `address_of` has the memory to return, so these have to say `returns`.
+// A proof can't show that `fingerprint_of` has the memory to return, so these have to say
+// `returns`.
 spec fn differ(one: Reference, other: Reference) -> Bool {
-  if address_of(one) returns first {
-    if address_of(other) returns second { first != second }
+  if fingerprint_of(one) returns first {
+    if fingerprint_of(other) returns second { first != second }
   }
 }
 
 spec fn State.is_sighted_on(self, card: DealKey, reference: Reference) -> Bool {
-  if address_of(reference) returns address { @sighted.row((card.0, address)) == some(card.1) }
+  if fingerprint_of(reference) returns fingerprint {
+    @sighted.row((card.0, fingerprint)) == some(card.1)
+  }
 }
 
 spec fn State.is_unseen_elsewhere(self, card: DealKey, reference: Reference) -> Bool {
-  if address_of(reference) returns address {
-    (@sighted.row((card.0, address)) else card.1) == card.1
+  if fingerprint_of(reference) returns fingerprint {
+    (@sighted.row((card.0, fingerprint)) else card.1) == card.1
   }
 }
 
 // A member may post the reference of a removed picture that they were dealt, and then correct it.
 spec fn State.is_sighted_on_own(self, member: Str, reference: Reference) -> Bool {
-  if address_of(reference) returns address {
-    @sighted.row((member, address)) is some(id) and @pictures.row(id)?.photographer == some(member)
+  if fingerprint_of(reference) returns fingerprint {
+    @sighted.row((member, fingerprint)) is some(id)
+      and @pictures.row(id)?.photographer == some(member)
   }
 }
 
@@ -173,13 +177,13 @@ pub proof fn no_reference_is_dealt_to_who_posted_it(state: State, key: DealKey, 
 pub proof fn no_card_repeats_another(state: State, member: Text, one: Text, other: Text) {
   require state.is_sound(), one != other
   claim if state.reference_on((member, one)) is some(shown) {
-    state.sighted.row((member, address_of(shown))) != some(other)
+    state.sighted.row((member, fingerprint_of(shown))) != some(other)
       or (is_removed(state, one) and state.pictures.row(other)?.photographer == some(member))
   }
 
   claim if state.reference_on((member, one)) is some(first)
       and state.reference_on((member, other)) is some(second) {
-    address_of(first) != address_of(second)
+    fingerprint_of(first) != fingerprint_of(second)
   }
 }
 

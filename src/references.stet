@@ -8,24 +8,26 @@ import ./state { Reference }
 // would.
 pub fn read(text: Str) -> Reference? { Reference.of(text) else Reference.of(try url.repair(text)) }
 
-// Gives every spelling of a reference the same address, by the rule in README.md. It's a digest,
-// since a correction saves it for each member who has had the picture. Those can't be worked out
-// again, so a change to the rule has to keep a way to match them.
-pub fn address_of(reference: Str) -> Text {
-  claim result == spec_address(reference)
+// A digest that's the same for every spelling of a reference, by the rule in README.md. A
+// correction saves one for each member who has had the picture, which is why it's short. Those
+// can't be worked out again, so a change to the rule has to keep a way to match them.
+pub type Fingerprint = Text
+
+pub fn fingerprint_of(reference: Str) -> Fingerprint {
+  claim result == spec_fingerprint(reference)
 
   standardize(reference) else reference
 }
 
 // The same for claims. It's opaque, to keep the reading of URLs out of their proofs.
-pub spec fn spec_address(reference: Str) -> Text {
+pub spec fn spec_fingerprint(reference: Str) -> Fingerprint {
   opaque
   standardize(reference) else reference
 }
 
-// For the store's rules, whose proofs can't show that `address_of` has the memory to return.
-pub spec fn has_address(reference: Str, address: Str) -> Bool {
-  if address_of(reference) returns own { own == address }
+// For the store's rules, whose proofs can't show that `fingerprint_of` has the memory to return.
+pub spec fn has_fingerprint(reference: Str, fingerprint: Str) -> Bool {
+  if fingerprint_of(reference) returns own { own == fingerprint }
 }
 
 // A proof takes an optional to be none if its call doesn't return. It also can't look inside a

@@ -139,10 +139,10 @@ test "paths and ids that may differ are kept apart" {
   references = [
     "a", "A", "/a", "../a", "//a", "/.//a", ".//a", "a/", "a?", "a#", "a?%", "a?%4", "a?%é",
   ]
-  expect Set.of(references.map(reference => address_of(reference))).size == references.size
+  expect Set.of(references.map(reference => fingerprint_of(reference))).size == references.size
 }
 
-test "any text has an address" (text: Text) { _ = address_of(text) }
+test "any text has a fingerprint" (text: Text) { _ = fingerprint_of(text) }
 
 test "another spelling of a picture is refused, in a post or a correction" with scenarios {
   (first, second) = each(

@@ -265,9 +265,9 @@ inline fn references_differ(before: State, after: State) -> Bool {
   after.pictures.all_changes(before.pictures, (_, from, to) => {
     new = to else return true
     if from?.reference == some(new.reference) { return true }
-    address = address_of(new.reference)
-    (from is some(was) and address_of(was.reference) == address)
-      or after.pictures.count_by(it => it.address, (address, false)) <= 1
+    fingerprint = fingerprint_of(new.reference)
+    (from is some(was) and fingerprint_of(was.reference) == fingerprint)
+      or after.pictures.count_by(it => it.in_use, fingerprint) <= 1
   })
 }
 
@@ -678,12 +678,12 @@ inline fn bars_hold(before: State, after: State) -> Bool {
 // ## Freed references
 
 inline fn sightings_are_true(before: State, after: State) -> Bool {
-  caused = after.sighted.all_changes(before.sighted, ((member, address), from, to) => {
+  caused = after.sighted.all_changes(before.sighted, ((member, fingerprint), from, to) => {
     (none, some(id)) = (from, to) else return false
 
-    // The index has the address, which is too slow to work out for each member.
+    // The index has the fingerprint, which is too slow to work out for each member.
     before.pictures.get(id) is some(was)
-      and before.pictures.all_with_key(it => it.address, (address, false)).keys().has(id)
+      and before.pictures.all_with_key(it => it.in_use, fingerprint).keys().has(id)
       and (was.photographer == member
         or (before.deals.has((member, id)) and not before.kept_references.has((member, id))))
   })
@@ -691,9 +691,9 @@ inline fn sightings_are_true(before: State, after: State) -> Bool {
   whole = after.pictures.all_changes(before.pictures, (id, from, to) => {
     (some(was), some(new)) = (from, to) else return true
     if was.reference == new.reference { return true }
-    address = address_of(was.reference)
-    after.sighted.has((was.photographer, address)) and before.deals_of(id).all(key => {
-      before.kept_references.has(key) or after.sighted.has((key.0, address))
+    fingerprint = fingerprint_of(was.reference)
+    after.sighted.has((was.photographer, fingerprint)) and before.deals_of(id).all(key => {
+      before.kept_references.has(key) or after.sighted.has((key.0, fingerprint))
     })
   })
 
@@ -713,10 +713,10 @@ inline fn cards_follow_corrections(before: State, after: State) -> Bool {
   done = after.pictures.all_changes(before.pictures, (id, from, to) => {
     (some(was), some(new)) = (from, to) else return true
     if was.reference == new.reference { return true }
-    address = address_of(new.reference)
+    fingerprint = fingerprint_of(new.reference)
     after.deals_of(id).all(key => {
       follows = after.deals.get(key)?.outcome is some(:pending)
-        and not sightings.would_repeat(before, key, address)
+        and not sightings.would_repeat(before, key, fingerprint)
       shown = before.kept_references.get(key) else was.reference
       after.kept_references.get(key) == if follows { none } else { some(shown) }
     })

@@ -207,14 +207,14 @@ spec fn look_alike(one: State, other: State, member: Str) -> Bool {
   }
 
   // Anyone can learn that a reference has been posted, by trying to post it.
-  references = every address: Text {
-    one.pictures.rows_with(it => it.address, (address, false)).is_empty()
-      == other.pictures.rows_with(it => it.address, (address, false)).is_empty()
+  references = every fingerprint: Text {
+    one.pictures.rows_with(it => it.in_use, fingerprint).is_empty()
+      == other.pictures.rows_with(it => it.in_use, fingerprint).is_empty()
   }
 
   // A photographer learns which of their references a host has upheld a flag on, in the same way.
-  bars = every address: Text {
-    one.spec_is_barred(member, address) == other.spec_is_barred(member, address)
+  bars = every fingerprint: Text {
+    one.spec_is_barred(member, fingerprint) == other.spec_is_barred(member, fingerprint)
   }
 
   quotas = one.pictures.rows_with(it => it.photographer, member).size()

@@ -4,51 +4,51 @@
 // for good.
 part proofs/correcting
 
-import ./references { address_of, has_address, spec_address }
+import ./references { fingerprint_of, has_fingerprint, spec_fingerprint }
 import ./state { DealKey, OlderKey, Picture, State }
 
 // Whether the member posted this reference or had it on a card, before it was freed.
 // promises.stet says why this has `returns`.
 pub spec fn has_had(state: State, member: Str, reference: Str) -> Bool {
-  if address_of(reference) returns address { is_remembered(state, member, address) }
+  if fingerprint_of(reference) returns fingerprint { is_remembered(state, member, fingerprint) }
 }
 
 pub fn is_new_to(state: State, member: Str, reference: Str) -> Bool {
   claim result == not has_had(state, member, reference)
 
-  not remembers(state, member, address_of(reference))
+  not remembers(state, member, fingerprint_of(reference))
 }
 
-pub spec fn is_remembered(state: State, member: Str, address: Str) -> Bool {
+pub spec fn is_remembered(state: State, member: Str, fingerprint: Str) -> Bool {
   opaque
 
-  claim if state.sighted.row((member, address)) is not none { result }
+  claim if state.sighted.row((member, fingerprint)) is not none { result }
   claim every id: Text {
-    if had_removed(state, id, member, address) { result }
+    if had_removed(state, id, member, fingerprint) { result }
   }
 
-  state.sighted.row((member, address)) is not none
-    or (any key: OlderKey { older_picture(state, key, member, address) is not none })
-    or any id: Text { had_removed(state, id, member, address) }
+  state.sighted.row((member, fingerprint)) is not none
+    or (any key: OlderKey { older_picture(state, key, member, fingerprint) is not none })
+    or any id: Text { had_removed(state, id, member, fingerprint) }
 }
 
-spec fn had_removed(state: State, id: Text, member: Str, address: Str) -> Bool {
+spec fn had_removed(state: State, id: Text, member: Str, fingerprint: Str) -> Bool {
   state.pictures.row(id) is some(picture)
     and picture.is_removed
-    and has_address(picture.reference, address)
+    and has_fingerprint(picture.reference, fingerprint)
     and (picture.photographer == member or has_followed(state, (member, id)))
 }
 
-spec fn older_picture(state: State, key: OlderKey, member: Str, address: Str) -> Text? {
-  if key.0 == member and key.1 == address { state.older_sightings.row(key) } else { none }
+spec fn older_picture(state: State, key: OlderKey, member: Str, fingerprint: Str) -> Text? {
+  if key.0 == member and key.1 == fingerprint { state.older_sightings.row(key) } else { none }
 }
 
-fn remembers(state: State, member: Str, address: Str) -> Bool {
-  claim result == is_remembered(state, member, address)
+fn remembers(state: State, member: Str, fingerprint: Str) -> Bool {
+  claim result == is_remembered(state, member, fingerprint)
 
-  state.sighted.has((member, address))
-    or state.older_sightings.count_under((member, address)) > 0
-    or state.removed_with(address).any(id => {
+  state.sighted.has((member, fingerprint))
+    or state.older_sightings.count_under((member, fingerprint)) > 0
+    or state.removed_with(fingerprint).any(id => {
       state.pictures.get(id)?.photographer == some(member)
         or (state.deals.has((member, id)) and not state.kept_references.has((member, id)))
     })
@@ -58,7 +58,7 @@ fn remembers(state: State, member: Str, address: Str) -> Bool {
 pub fn record(edit state: State, id: Str, picture: Picture, next: Str) {
   claim is_recorded(old state, state, id, picture, next)
 
-  (address, next_address) = (address_of(picture.reference), address_of(next))
+  (fingerprint, next_fingerprint) = (fingerprint_of(picture.reference), fingerprint_of(next))
   keys = state.deals_of(id)
   for done, key in keys {
     invariant every other: DealKey {
@@ -77,11 +77,12 @@ pub fn record(edit state: State, id: Str, picture: Picture, next: Str) {
     deal = state.deal(key) else panic("a deal is never removed")
     is_kept = state.kept_references.has(key)
 
-    prove is_remembered(state, key.0, next_address) == is_remembered(old state, key.0, next_address)
+    prove is_remembered(state, key.0, next_fingerprint)
+      == is_remembered(old state, key.0, next_fingerprint)
 
     // A card in a hand follows the correction, unless it would then repeat another picture.
-    follows = deal.outcome is :pending and not would_repeat(state, key, next_address)
-    if not is_kept { remember(edit state, deal.reviewer, address, id) }
+    follows = deal.outcome is :pending and not would_repeat(state, key, next_fingerprint)
+    if not is_kept { remember(edit state, deal.reviewer, fingerprint, id) }
     if follows {
       state.kept_references.remove(key)
     } else if not is_kept {
@@ -89,25 +90,29 @@ pub fn record(edit state: State, id: Str, picture: Picture, next: Str) {
     }
   }
 
-  remember(edit state, picture.photographer, address, id)
+  remember(edit state, picture.photographer, fingerprint, id)
 }
 
 // A card may go back to a reference that it showed itself.
-pub spec fn is_repeat(state: State, card: DealKey, address: Str) -> Bool {
-  is_remembered(state, card.0, address)
-    and state.sighted.row((card.0, address)) != some(card.1)
-    and every key: OlderKey { older_picture(state, key, card.0, address) != some(card.1) }
+pub spec fn is_repeat(state: State, card: DealKey, fingerprint: Str) -> Bool {
+  is_remembered(state, card.0, fingerprint)
+    and state.sighted.row((card.0, fingerprint)) != some(card.1)
+    and every key: OlderKey {
+      older_picture(state, key, card.0, fingerprint) != some(card.1)
+    }
 }
 
-pub fn would_repeat(state: State, card: DealKey, address: Str) -> Bool {
-  claim result == is_repeat(state, card, address)
+pub fn would_repeat(state: State, card: DealKey, fingerprint: Str) -> Bool {
+  claim result == is_repeat(state, card, fingerprint)
 
-  key = (card.0, copy address)
-  remembers(state, card.0, address)
+  key = (card.0, copy fingerprint)
+  remembers(state, card.0, fingerprint)
     and state.sighted.get(key) != some(card.1)
     and not state.older_sightings.all().under(key).values().has(card.1)
 }
 
-fn remember(edit state: State, member: Str, address: Str, picture: Str) {
-  if not state.sighted.has((member, address)) { state.sighted.put((member, address), picture) }
+fn remember(edit state: State, member: Str, fingerprint: Str, picture: Str) {
+  if not state.sighted.has((member, fingerprint)) {
+    state.sighted.put((member, fingerprint), picture)
+  }
 }

@@ -131,7 +131,7 @@ test "an older picture is respelled while it's held by someone who has had its t
     due_at: now + 48h,
   })
 
-  before.older_sightings.put(("bo", address_of("h%281%29"), ""), "twin")
+  before.older_sightings.put(("bo", fingerprint_of("h%281%29"), ""), "twin")
 
   var after = copy before, tx = saved_state.fake_tx("ann", now)
   _ = pictures.set_reference(edit after, "ann", "heron", "./h(1)")

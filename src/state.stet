@@ -7,7 +7,7 @@ import server/saved_state { Tx }
 import server/store
 import ./allowance
 import ./pairs
-import ./references { address_of, spec_address }
+import ./references { Fingerprint, fingerprint_of, spec_fingerprint }
 import ./sightings
 import ./strikes
 import ./turns
@@ -90,7 +90,8 @@ pub data PictureIndexes {
   is_open: store.Index<Bool>,
   open_by: store.Index<Text>,
   posted: store.Index<(Text, Moment)>,
-  address: store.Index<(Text, Bool)>,  // with whether it's removed
+  in_use: store.Index<Fingerprint>,  // the pictures that aren't removed, open or closed
+  removed: store.Index<Fingerprint>,
   credit_ends: store.Due,
 }
 
@@ -102,9 +103,10 @@ pub PictureIndexes is store.Indexes<Text, Picture> {
     if picture.is_open { @open_by.add(picture.photographer) }
     @posted.add((picture.photographer, picture.posted_at))
 
-    // A rule keeps a new picture's address to itself. The index isn't unique, since older rows may
-    // share one, and the server then wouldn't start.
-    @address.add((address_of(picture.reference), picture.is_removed))
+    // A rule keeps a new picture's fingerprint to itself. The index isn't unique, since older rows
+    // may share one, and the server then wouldn't start.
+    fingerprint = fingerprint_of(picture.reference)
+    if picture.is_removed { @removed.add(fingerprint) } else { @in_use.add(fingerprint) }
   }
 }
 
@@ -237,20 +239,20 @@ pub fn Wallet.balance(self) -> Int {
   @earned - @waiting - @held - @spent
 }
 
-pub data BarIndexes { address: store.Index<(Text, Text)> }
+pub data BarIndexes { fingerprint: store.Index<(Text, Fingerprint)> }
 
 pub BarIndexes is store.Indexes<(Text, Text), Text> {
   fn add_keys(edit self, key: (Text, Text), _flag: Text) {
-    @address.add((key.0, address_of(key.1)))
+    @fingerprint.add((key.0, fingerprint_of(key.1)))
   }
 }
 
-// A member, an address, and a digest of the spelling that an earlier version saved in its place.
-// That keeps apart two spellings that are now one address.
-pub type OlderKey = (Text, Text, Text)
+// A member, a fingerprint, and a digest of the spelling that an earlier version saved in its place.
+// That keeps apart two spellings that are now one fingerprint.
+pub type OlderKey = (Text, Fingerprint, Text)
 
 fn upgrade_older_key(key: (Text, Text)) -> OlderKey? {
-  (key.0, address_of(key.1), references.digest(key.1))
+  (key.0, fingerprint_of(key.1), references.digest(key.1))
 }
 
 pub type State {
@@ -263,10 +265,10 @@ pub type State {
   // By picture. Corrections that were made before they were limited aren't in it.
   pub replaced: store.Table<Text, Replaced> = store.Table(),
 
-  // Only corrections write these two (sightings.stet). The first is by member and address, and has
-  // the picture by which they first had that reference. The second has what a card last showed, if
-  // it didn't follow a correction.
-  pub sighted: store.Table<(Text, Text), Text> = store.Table(),
+  // Only corrections write these two (sightings.stet). The first is by member and fingerprint, and
+  // has the picture by which they first had that reference. The second has what a card last showed,
+  // if it didn't follow a correction.
+  pub sighted: store.Table<(Text, Fingerprint), Text> = store.Table(),
   pub kept_references: store.Table<DealKey, Reference> = store.Table(),
 
   // By photographer and reference, an upheld flag that was about it. Only removals write these.
@@ -318,33 +320,33 @@ pub fn State.flagged_reference(self, flag: Flag) -> Reference {
   }
 }
 
-pub fn State.removed_with(self, address: Str) -> List<Text> {
+pub fn State.removed_with(self, fingerprint: Str) -> List<Text> {
   claim every id: Text {
     result.has(id)
       == (@pictures.row(id) is some(picture)
         and picture.is_removed
-        and spec_address(picture.reference) == address)
+        and spec_fingerprint(picture.reference) == fingerprint)
   }
 
-  @pictures.all_with_key(it => it.address, (address, true)).keys()
+  @pictures.all_with_key(it => it.removed, fingerprint).keys()
 }
 
 // Whether the reference is that of one of the member's removed pictures, or of a flag that was
 // upheld on one.
 pub fn State.is_barred(self, member: Str, reference: Str) -> Bool {
-  claim result == @spec_is_barred(member, spec_address(reference))
+  claim result == @spec_is_barred(member, spec_fingerprint(reference))
 
-  address = address_of(reference)
-  @bars.count_by(it => it.address, (member, address)) > 0
-    or @removed_with(address).any(id => @pictures.get(id)?.photographer == some(member))
+  fingerprint = fingerprint_of(reference)
+  @bars.count_by(it => it.fingerprint, (member, fingerprint)) > 0
+    or @removed_with(fingerprint).any(id => @pictures.get(id)?.photographer == some(member))
 }
 
-pub spec fn State.spec_is_barred(self, member: Str, address: Str) -> Bool {
+pub spec fn State.spec_is_barred(self, member: Str, fingerprint: Str) -> Bool {
   opaque
-  not @bars.rows_with(it => it.address, (member, address)).is_empty() or any id: Text {
+  not @bars.rows_with(it => it.fingerprint, (member, fingerprint)).is_empty() or any id: Text {
     @pictures.row(id) is some(picture)
       and picture.is_removed
-      and spec_address(picture.reference) == address
+      and spec_fingerprint(picture.reference) == fingerprint
       and picture.photographer == member
   }
 }

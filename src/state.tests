@@ -96,7 +96,7 @@ test "only its photographer edits a picture" {
 
 fn correct_heron(edit state: State, reference: Reference = "gull.jpg") {
   for member in ["ann", "di", "ed"] {
-    state.sighted.put((member, address_of("heron.jpg")), "heron")
+    state.sighted.put((member, fingerprint_of("heron.jpg")), "heron")
   }
 
   state.kept_references.put(("ed", "heron"), "heron.jpg")
@@ -671,7 +671,7 @@ test "nobody takes a reference that they're barred from" {
   expect broken_from(before, member, s => {
     s.pictures.put("tern", again)
     s.replaced.put("tern", ["tern.jpg"])
-    s.sighted.put((member, address_of("tern.jpg")), "tern")
+    s.sighted.put((member, fingerprint_of("tern.jpg")), "tern")
   }) == broken
 }
 
@@ -686,13 +686,13 @@ fn reposted() -> State {
 // An earlier version recorded that Bo has had the heron's reference.
 fn seen_by_bo() -> State {
   var state = sample()
-  state.older_sightings.put(("bo", address_of("heron.jpg"), ""), "gull")
+  state.older_sightings.put(("bo", fingerprint_of("heron.jpg"), ""), "gull")
   state
 }
 
 test "a freed reference is remembered for good, for just those who had it" {
   rule = "a freed reference is remembered for good, for just those who had it"
-  key = (each("ann", "di", "ed"), address_of("heron.jpg"))
+  key = (each("ann", "di", "ed"), fingerprint_of("heron.jpg"))
   expect broken_rule("ann", s => {
     correct_heron(edit s)
     s.sighted.remove(key)
@@ -701,11 +701,11 @@ test "a freed reference is remembered for good, for just those who had it" {
   expect broken_from(reposted(), "ann", s => s.sighted.remove(key)) == rule
   expect broken_from(reposted(), "ann", s => s.sighted.put(key, "again")) == rule
   for (member, reference) in [("bo", "gull.jpg"), ("ed", "gull.jpg"), ("di", "tern.jpg")] {
-    untrue = (member, address_of(reference))
+    untrue = (member, fingerprint_of(reference))
     expect broken_from(reposted(), "ann", s => s.sighted.put(untrue, "heron")) == rule
   }
 
-  older = ("bo", address_of("heron.jpg"), "")
+  older = ("bo", fingerprint_of("heron.jpg"), "")
   expect broken_rule("ann", s => s.older_sightings.put(older, "gull")) == rule
   expect broken_from(seen_by_bo(), "ann", s => s.older_sightings.remove(older)) == rule
 }
@@ -739,7 +739,10 @@ test "a card in a hand follows a correction, unless it would repeat another pict
 
   (is_repeat, kept) = (each(true, false), each(none, some("heron.jpg"), some("tern.jpg")))
   var before = sample()
-  before.sighted.put(("di", address_of("gull.jpg")), if is_repeat { "another" } else { "heron" })
+  before.sighted.put(
+    ("di", fingerprint_of("gull.jpg")),
+    if is_repeat { "another" } else { "heron" },
+  )
   is_right = kept == if is_repeat { some("heron.jpg") } else { none }
   expect broken_from(before, "ann", s => {
     correct_heron(edit s)

@@ -27,7 +27,7 @@ spec fn is_card_updated(
   (was, new) = (before.kept_references.row(key), after.kept_references.row(key))
   deal = before.deals.row(key) else return new == was
   if key.1 != id { return new == was }
-  is_unseen = not is_repeat(before, key, spec_address(next))
+  is_unseen = not is_repeat(before, key, spec_fingerprint(next))
   new
     == if deal.outcome is :pending and is_unseen { none } else { some(was else picture.reference) }
 }
@@ -45,6 +45,7 @@ spec fn is_sighted(
   picture: Picture,
   had_it: Bool,
 ) -> Bool {
-  is_due = had_it and key.1 == spec_address(picture.reference) and before.sighted.row(key) is none
+  is_due =
+    had_it and key.1 == spec_fingerprint(picture.reference) and before.sighted.row(key) is none
   after.sighted.row(key) == if is_due { some(id) } else { before.sighted.row(key) }
 }

@@ -56,8 +56,8 @@ spec fn reviews_only_grow(before: State, after: State, now: Moment) -> Bool {
 }
 
 spec fn remembers_the_same(before: State, after: State, reviewer: Str) -> Bool {
-  every address: Text {
-    sightings.is_remembered(after, reviewer, address)
-      == sightings.is_remembered(before, reviewer, address)
+  every fingerprint: Text {
+    sightings.is_remembered(after, reviewer, fingerprint)
+      == sightings.is_remembered(before, reviewer, fingerprint)
   }
 }
