@@ -12,7 +12,7 @@ import ./strikes
 import ./tally
 import ./turns
 import ./state {
-  database, Deal, DealKey, hand_size, Outcome, Picture, Reference, State, time_to_critique, Wallet,
+  database, Deal, DealKey, hand_size, Outcome, Picture, State, time_to_critique, Wallet,
 }
 
 pub fn add_routes(edit router: http.Router<Text>) {
@@ -32,26 +32,21 @@ data Card is Json { picture: Text, reference: Text, caption: Text, due_at: Momen
 data Hand is Json { cards: List<Card> }
 
 fn hand_of(state: State, reviewer: Str) -> Hand {
-  // It has a card for each pending deal, and nothing else. Each would be the same if no row said
-  // whose picture it is, or who paid.
+  // It has a card for each pending deal, and nothing else. This gives every field, so a card has
+  // nothing of whose picture it is, or who paid.
   claim result == Hand { cards: result.cards }
     and result.cards.size == held_by(state, reviewer).size
   claim every at, deal in held_by(state, reviewer) {
     state.pictures.row(deal.picture) is some(picture)
-      and result.cards.get(at) == some(
-        card_of(
-          Deal { ..deal, photographer: "", is_paid: false },
-          Picture { ..picture, photographer: "", credit: 0, credit_ends_at: none },
-          state.kept_references.row((reviewer, deal.picture)),
-        )
-      )
+      and result.cards.get(at) == some(Card {
+        picture: deal.picture,
+        reference: state.kept_references.row((reviewer, deal.picture)) else picture.reference,
+        caption: picture.caption,
+        due_at: deal.due_at,
+      })
   }
 
-  cards = held_by(state, reviewer).map(deal => {
-    card_of(deal, state.picture(deal.picture), state.kept_references.get((reviewer, deal.picture)))
-  })
-
-  Hand { cards }
+  Hand { cards: held_by(state, reviewer).map(deal => card_of(state, deal)) }
 }
 
 fn held_by(state: State, reviewer: Str) -> List<Deal> {
@@ -60,11 +55,11 @@ fn held_by(state: State, reviewer: Str) -> List<Deal> {
   state.deals.all_with_key(it => it.in_hand, reviewer).values()
 }
 
-fn card_of(deal: Deal, picture: Picture, kept: Reference?) -> Card {
+fn card_of(state: State, deal: Deal) -> Card {
   Card {
     picture: deal.picture,
-    reference: kept else picture.reference,
-    caption: picture.caption,
+    reference: state.shown_on((deal.reviewer, deal.picture)),
+    caption: state.picture(deal.picture).caption,
     due_at: deal.due_at,
   }
 }

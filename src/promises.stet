@@ -78,7 +78,7 @@ spec fn State.followed_by(self, card: DealKey) -> Picture? {
 }
 
 spec fn State.has_no_older_sightings(self) -> Bool {
-  every key: OlderKey { @older_sightings.row(key) is none }
+  every key: older_sightings.Key { @older_sightings.row(key) is none }
 }
 
 // What a card shows, or last showed.

@@ -1,57 +1,43 @@
 // A correction or a removal frees a reference, so another picture may come to have it. This
 // remembers who has had it already, so that they aren't dealt their own picture, or the same
-// picture twice. A removal has nothing to record, since its picture and cards keep the reference
-// for good.
+// picture twice.
 part proofs/correcting
 
+import ./older_sightings
 import ./references { fingerprint_of, has_fingerprint, spec_fingerprint }
-import ./state { DealKey, OlderKey, Picture, State }
+import ./state { DealKey, Picture, State }
 
-// Whether the member posted this reference or had it on a card, before it was freed.
-// promises.stet says why this has `returns`.
-pub spec fn has_had(state: State, member: Str, reference: Str) -> Bool {
-  if fingerprint_of(reference) returns fingerprint { is_remembered(state, member, fingerprint) }
+// The pictures on which the member had this reference before it was freed, whether they posted it
+// or had it on a card. A correction has to record that. A removal needn't, since its picture and
+// cards keep the reference for good.
+fn had_on(state: State, member: Str, fingerprint: Str) -> List<Text> {
+  claim every id: Text { result.has(id) == was_had_on(state, id, member, fingerprint) }
+  claim result.is_empty() == not is_remembered(state, member, fingerprint)
+
+  var pictures = older_sightings.had_on(state, member, fingerprint)
+  if state.sighted.get((member, fingerprint)) is some(corrected) { pictures.push(corrected) }
+  pictures + state.removed_with(fingerprint).filter(id => has_seen_latest(state, member, id))
+}
+
+// Whether the member posted the picture, or has a card with its latest reference.
+fn has_seen_latest(state: State, member: Str, id: Str) -> Bool {
+  state.pictures.get(id)?.photographer == some(member)
+    or (state.deals.has((member, id)) and not state.kept_references.has((member, id)))
 }
 
 pub fn is_new_to(state: State, member: Str, reference: Str) -> Bool {
   claim result == not has_had(state, member, reference)
 
-  not remembers(state, member, fingerprint_of(reference))
+  had_on(state, member, fingerprint_of(reference)).is_empty()
 }
 
-pub spec fn is_remembered(state: State, member: Str, fingerprint: Str) -> Bool {
-  opaque
+// A card may go back to a reference that it showed itself.
+pub fn would_repeat(state: State, card: DealKey, fingerprint: Str) -> Bool {
+  claim result == is_repeat(state, card, fingerprint)
 
-  claim if state.sighted.row((member, fingerprint)) is not none { result }
-  claim every id: Text {
-    if had_removed(state, id, member, fingerprint) { result }
-  }
-
-  state.sighted.row((member, fingerprint)) is not none
-    or (any key: OlderKey { older_picture(state, key, member, fingerprint) is not none })
-    or any id: Text { had_removed(state, id, member, fingerprint) }
-}
-
-spec fn had_removed(state: State, id: Text, member: Str, fingerprint: Str) -> Bool {
-  state.pictures.row(id) is some(picture)
-    and picture.is_removed
-    and has_fingerprint(picture.reference, fingerprint)
-    and (picture.photographer == member or has_followed(state, (member, id)))
-}
-
-spec fn older_picture(state: State, key: OlderKey, member: Str, fingerprint: Str) -> Text? {
-  if key.0 == member and key.1 == fingerprint { state.older_sightings.row(key) } else { none }
-}
-
-fn remembers(state: State, member: Str, fingerprint: Str) -> Bool {
-  claim result == is_remembered(state, member, fingerprint)
-
-  state.sighted.has((member, fingerprint))
-    or state.older_sightings.count_under((member, fingerprint)) > 0
-    or state.removed_with(fingerprint).any(id => {
-      state.pictures.get(id)?.photographer == some(member)
-        or (state.deals.has((member, id)) and not state.kept_references.has((member, id)))
-    })
+  (member, picture) = card
+  pictures = had_on(state, member, fingerprint)
+  not pictures.is_empty() and not pictures.has(picture)
 }
 
 // Call this when a picture's reference changes to `next`. `picture` is the row as it was.
@@ -93,26 +79,46 @@ pub fn record(edit state: State, id: Str, picture: Picture, next: Str) {
   remember(edit state, picture.photographer, fingerprint, id)
 }
 
-// A card may go back to a reference that it showed itself.
-pub spec fn is_repeat(state: State, card: DealKey, fingerprint: Str) -> Bool {
-  is_remembered(state, card.0, fingerprint)
-    and state.sighted.row((card.0, fingerprint)) != some(card.1)
-    and every key: OlderKey {
-      older_picture(state, key, card.0, fingerprint) != some(card.1)
-    }
-}
-
-pub fn would_repeat(state: State, card: DealKey, fingerprint: Str) -> Bool {
-  claim result == is_repeat(state, card, fingerprint)
-
-  key = (card.0, copy fingerprint)
-  remembers(state, card.0, fingerprint)
-    and state.sighted.get(key) != some(card.1)
-    and not state.older_sightings.all().under(key).values().has(card.1)
-}
-
 fn remember(edit state: State, member: Str, fingerprint: Str, picture: Str) {
   if not state.sighted.has((member, fingerprint)) {
     state.sighted.put((member, fingerprint), picture)
   }
+}
+
+// ## The same, for claims
+
+// promises.stet says why this has `returns`.
+pub spec fn has_had(state: State, member: Str, reference: Str) -> Bool {
+  if fingerprint_of(reference) returns fingerprint { is_remembered(state, member, fingerprint) }
+}
+
+pub spec fn is_remembered(state: State, member: Str, fingerprint: Str) -> Bool {
+  opaque
+
+  claim if state.sighted.row((member, fingerprint)) is some(id) {
+    was_had_on(state, id, member, fingerprint) and result
+  }
+
+  claim every id: Text {
+    if had_removed(state, id, member, fingerprint) { result }
+  }
+
+  any id: Text { was_had_on(state, id, member, fingerprint) }
+}
+
+spec fn was_had_on(state: State, id: Text, member: Str, fingerprint: Str) -> Bool {
+  state.sighted.row((member, fingerprint)) == some(id)
+    or older_sightings.records(state, id, member, fingerprint)
+    or had_removed(state, id, member, fingerprint)
+}
+
+spec fn had_removed(state: State, id: Text, member: Str, fingerprint: Str) -> Bool {
+  state.pictures.row(id) is some(picture)
+    and picture.is_removed
+    and has_fingerprint(picture.reference, fingerprint)
+    and (picture.photographer == member or has_followed(state, (member, id)))
+}
+
+pub spec fn is_repeat(state: State, card: DealKey, fingerprint: Str) -> Bool {
+  is_remembered(state, card.0, fingerprint) and not was_had_on(state, card.1, card.0, fingerprint)
 }

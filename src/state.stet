@@ -6,6 +6,7 @@ import url
 import server/saved_state { Tx }
 import server/store
 import ./allowance
+import ./older_sightings
 import ./pairs
 import ./references { Fingerprint, fingerprint_of, spec_fingerprint }
 import ./sightings
@@ -247,14 +248,6 @@ pub BarIndexes is store.Indexes<(Text, Text), Text> {
   }
 }
 
-// A member, a fingerprint, and a digest of the spelling that an earlier version saved in its place.
-// That keeps apart two spellings that are now one fingerprint.
-pub type OlderKey = (Text, Fingerprint, Text)
-
-fn upgrade_older_key(key: (Text, Text)) -> OlderKey? {
-  (key.0, fingerprint_of(key.1), references.digest(key.1))
-}
-
 pub type State {
   pub pictures: store.Table<Text, Picture, store.InMemory, PictureIndexes> = store.Table(),
   pub deals: store.Table<DealKey, Deal, store.InMemory, DealIndexes> = store.Table(),
@@ -275,11 +268,11 @@ pub type State {
   pub bars: store.Table<(Text, Text), Text, store.InMemory, BarIndexes> = store.Table(),
 
   // The sightings that earlier versions saved. Nothing writes these.
-  pub older_sightings: store.Table<OlderKey, Text> = store.Table(),
+  pub older_sightings: store.Table<older_sightings.Key, Text> = store.Table(),
 }
 
 pub State is store.Tables {
-  older_sightings as store.named("sightings").key_version(2, by: upgrade_older_key)
+  older_sightings as store.named("sightings").key_version(2, by: older_sightings.upgrade_key)
 }
 
 pub const database = saved_state.Database<State>.new()
