@@ -292,7 +292,8 @@ inline fn dates_are_true(before: State, after: State, now: Moment) -> Bool {
 // This is only about adding a picture, since older data may have more than 5 in a week.
 inline fn posts_are_paced(before: State, after: State, now: Moment) -> Bool {
   after.pictures.all_changes(before.pictures, (_, from, to) => match (from, to) {
-    (none, some(new)) => allowance.ids_after(after, new.photographer, now - 7 * 24h).size <= 5
+    (none, some(new)) =>
+      periods.ids_after(after.pictures, it => it.posted, new.photographer, now - 7 * 24h).size <= 5
     else => true
   })
 }
@@ -349,7 +350,8 @@ inline fn pairs_rest(before: State, after: State, member: Str, now: Moment) -> B
 
 inline fn pauses_hold(before: State, after: State, member: Str, now: Moment) -> Bool {
   deals_nothing = after.deals.all_changes(before.deals, (_, from, _) => from is not none)
-  deals_nothing or strikes.ids_after(before, member, now - 30 * 24h).size < 3
+  deals_nothing
+    or periods.ids_after(before.critiques, it => it.strikes, member, now - 30 * 24h).size < 3
 }
 
 // `deals_stay` keeps both times from changing afterward.

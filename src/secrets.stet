@@ -32,8 +32,7 @@ pub fn posting_tells_nothing(
 
   spec alike = look_alike(a, b, member)
   prove if alike {
-    allowance.fifth_newest_after(a, member, now - 7 * 24h)
-      == allowance.fifth_newest_after(b, member, now - 7 * 24h)
+    allowance.fifth_newest(a, member, now) == allowance.fifth_newest(b, member, now)
   }
 
   first = answer(() => pictures.add_picture(edit a, member, id, new, now))

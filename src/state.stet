@@ -5,12 +5,11 @@ import unicode
 import url
 import server/saved_state { Tx }
 import server/store
-import ./allowance
 import ./older_sightings
 import ./pairs
+import ./periods
 import ./references { Fingerprint, fingerprint_of, spec_fingerprint }
 import ./sightings
-import ./strikes
 import ./turns
 
 pub const host_role = 1

@@ -4,7 +4,7 @@ import ./circle {
   try_critique, try_deciding, try_post, two_hosts,
 }
 import ./main
-import ./state { FlagStatus }
+import ./state { Critique, FlagStatus }
 
 with scenarios
 

@@ -41,31 +41,3 @@ pub proof fn same_keys_same_size<K: Key, V>(a: SpecMap<K, V>, b: SpecMap<K, V>) 
     prove b.has(key)  // `a` is empty, so there's no such key.
   }
 }
-
-// A limit of `n` in a period is reached for as long as this date is in the period.
-pub fn nth_latest(dates: [Moment], n: Int) -> Moment? {
-  require n >= 1
-  claim if result is some(nth) { dates.has(nth) }
-  claim every later: Moment {
-    (dates.count(date => date > later) >= n) == (result is some(nth) and nth > later)
-  }
-
-  sorted = dates.sorted()
-  at = sorted.size - n
-  if at < 0 { return none }
-  prove every later: Moment {
-    (sorted.count(date => date > later) >= n) == (sorted[at] > later)
-  } by {
-    later_dates_come_last(sorted, at, later)
-  }
-
-  sorted[at]
-}
-
-proof fn later_dates_come_last(dates: [Moment], at: Int, later: Moment) {
-  require dates.is_sorted(), 0 <= at < dates.size
-  claim (dates.count(date => date > later) >= dates.size - at) == (dates[at] > later)
-  decreases dates.size
-
-  if at < dates.size - 1 { later_dates_come_last(dates[..dates.size - 1], at, later) }
-}
