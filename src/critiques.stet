@@ -5,7 +5,8 @@ import server/http { Created, Reply, Request, Response, SignedIn }
 import server/verbs { Verbs }
 import ./access
 import ./paging { Listing, Wanted }
-import ./state { Critique, database, NewCritiqueText, State }
+import ./state { Critique, database, State }
+import ./texts { NewCritiqueText }
 
 pub fn add_routes(edit router: http.Router<Text>) {
   router.write("POST /pictures/:id/critiques", create)

@@ -5,7 +5,8 @@ import tasks
 import server/saved_state
 import ./decisions
 import ./pictures
-import ./state { Deal, Flag, Picture, Reference, State }
+import ./references { Reference }
+import ./state { Deal, Flag, Picture, State }
 
 const now = Moment.epoch()
 

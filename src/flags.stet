@@ -4,7 +4,8 @@ import json { Json }
 import server/http { Created, Reply, Request, Response, SignedIn }
 import server/verbs { Verbs }
 import ./access
-import ./state { database, Flag, Reason, State }
+import ./state { database, Flag, State }
+import ./texts { Reason }
 
 pub fn add_routes(edit router: http.Router<Text>) {
   router.write("POST /critiques/:id/flag", flag_critique)

@@ -7,9 +7,10 @@ import ./access
 import ./allowance
 import ./credit
 import ./paging { Listing, Wanted }
-import ./references { fingerprint_of, spec_fingerprint }
+import ./references { fingerprint_of, Reference, spec_fingerprint }
 import ./sightings
-import ./state { Caption, database, max_corrections, Picture, Reference, Replaced, State }
+import ./state { database, max_corrections, Picture, Replaced, State }
+import ./texts { Caption }
 
 pub fn add_routes(edit router: http.Router<Text>) {
   router.write("POST /pictures", create)

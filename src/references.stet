@@ -1,8 +1,18 @@
-// How a reference is read, and when two of them name the same picture.
+// Which references are valid, how one is read, and when two of them name the same picture.
 import codec
 import sha256
 import url
-import ./state { Reference }
+
+pub type Reference = Text
+  where is_reference(it), "must be an http or https URL, a path or an id, of up to 2,000 bytes"
+
+// A reviewer's browser will follow a reference, so schemes such as javascript: are refused.
+fn is_reference(text: Str) -> Bool {
+  if text.is_empty() or text.size > 2_000 { return false }
+  parts = url.parse(text) else return false
+  scheme = parts.normalized_scheme() else return true
+  scheme == "http" or scheme == "https"
+}
 
 // A reference that isn't valid as it's written, such as `héron 2.jpg`, is escaped as a browser
 // would.

@@ -8,9 +8,9 @@ import ./critiques { CritiqueView }
 import ./decisions { Verdict }
 import ./flags
 import ./pictures { NewPicture, PictureView }
-import ./state {
-  Critique, Deal, FlagStatus, is_impartial, NewCritiqueText, Picture, Reason, Reference, State,
-}
+import ./references { Reference }
+import ./state { Critique, Deal, FlagStatus, is_impartial, Picture, State }
+import ./texts { NewCritiqueText, Reason }
 
 type Answer<T> = reply(T) | refusal(error.Error)
 

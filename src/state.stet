@@ -1,15 +1,14 @@
 // The stored data. rules.stet says how it may change.
 part rules, promises
 
-import unicode
-import url
 import server/saved_state { Tx }
 import server/store
 import ./older_sightings
 import ./pairs
 import ./periods
-import ./references { Fingerprint, fingerprint_of, spec_fingerprint }
+import ./references { Fingerprint, fingerprint_of, Reference, spec_fingerprint }
 import ./sightings
+import ./texts { Caption, CritiqueText, letter_count, Reason }
 import ./turns
 
 pub const host_role = 1
@@ -20,47 +19,6 @@ pub const time_to_wait = 7 * 24h  // how long credit waits on a picture for a re
 
 pub const max_credit = 3
 pub type Credit = Int where 0 <= it <= max_credit
-
-pub type Caption = Text
-  where not unicode.trim(it).is_empty() and it.char_count() <= 500, "must be 1 to 500 characters"
-
-pub type Reason = Caption  // why something was flagged
-
-// What's saved may be shorter than a new critique has to be.
-pub type CritiqueText = Text
-  where not unicode.trim(it).is_empty() and it.char_count() <= 4_000,
-    "must be 1 to 4,000 characters"
-
-pub type NewCritiqueText = Text
-  where letter_count(it) >= 10, "must have at least 10 letters or digits",
-    it.char_count() <= 4_000, "must be at most 4,000 characters"
-
-// Counts the letters and digits, in any script.
-fn letter_count(text: Str) -> Int {
-  text.char_list()
-    .count(c => (unicode.is_letter(c) or unicode.is_digit(c)) and not is_false_letter(c))
-}
-
-// Unicode calls some of these letters, but a reader wouldn't.
-fn is_false_letter(c: Char) -> Bool {
-  match c {
-    '\u{13441}' | '\u{13442}' => true  // blank hieroglyphs
-    '\u{ff9e}' | '\u{ff9f}' => true  // half-width marks, which combine with the kana before them
-    '\u{2139}' => true  // the emoji for information
-    else => unicode.is_default_ignorable(c)  // invisible, as the Hangul fillers are
-  }
-}
-
-pub type Reference = Text
-  where is_reference(it), "must be an http or https URL, a path or an id, of up to 2,000 bytes"
-
-// A reviewer's browser will follow a reference, so schemes such as javascript: are refused.
-fn is_reference(text: Str) -> Bool {
-  if text.is_empty() or text.size > 2_000 { return false }
-  parts = url.parse(text) else return false
-  scheme = parts.normalized_scheme() else return true
-  scheme == "http" or scheme == "https"
-}
 
 pub data Picture {
   photographer: Text,
