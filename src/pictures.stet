@@ -5,6 +5,7 @@ import server/http { Created, Reply, Request, Response, SignedIn }
 import server/verbs { Verbs }
 import ./access
 import ./allowance
+import ./bars
 import ./credit
 import ./paging { Listing, Wanted }
 import ./references { fingerprint_of, Reference, spec_fingerprint }
@@ -72,24 +73,36 @@ fn read_reference(sent: Str) -> Reference {
   )
 }
 
-spec fn is_unused(state: State, reference: Str) -> Bool {
+// Refuses a reference that another picture has, or that the member is barred from. A correction
+// passes the picture's `own` reference, which it may respell.
+pub fn check_available(state: State, member: Str, reference: Reference, own: Reference? = none) {
+  claim succeeds == is_available(state, member, reference, own)
+  claim if succeeds { is_respelling(reference, own) or is_unused(state, reference) }
+
+  fingerprint = fingerprint_of(reference)
+  is_own = own is some(present) and fingerprint_of(present) == fingerprint
+  is_taken = not is_own and state.pictures.count_by(it => it.in_use, fingerprint) > 0
+  if is_taken or bars.is_barred(state, member, reference) {
+    fail error.conflict("That picture has already been posted.", code: "already_posted")
+  }
+}
+
+pub spec fn is_available(state: State, member: Str, reference: Str, own: Reference?) -> Bool {
+  fingerprint = spec_fingerprint(reference)
+  is_free = state.pictures.rows_with(it => it.in_use, fingerprint).is_empty()
+  (is_free or is_respelling(reference, own)) and not bars.spec_is_barred(state, member, fingerprint)
+}
+
+pub spec fn is_respelling(reference: Str, own: Reference?) -> Bool {
+  own is some(present) and spec_fingerprint(present) == spec_fingerprint(reference)
+}
+
+pub spec fn is_unused(state: State, reference: Str) -> Bool {
   every id: Text {
     if state.pictures.row(id) is some(picture) and not picture.is_removed {
       spec_fingerprint(picture.reference) != spec_fingerprint(reference)
     }
   }
-}
-
-fn check_unused(state: State, reference: Reference) {
-  claim if succeeds { is_unused(state, reference) }
-
-  if state.pictures.count_by(it => it.in_use, fingerprint_of(reference)) > 0 {
-    fail already_posted()
-  }
-}
-
-fn already_posted() -> error.Error {
-  error.conflict("That picture has already been posted.", code: "already_posted")
 }
 
 fn create(caller: SignedIn<Text>, request: Request, sent: Posting) -> Response {
@@ -109,14 +122,12 @@ pub fn add_picture(
 ) -> PictureView {
   // A picture is refused only for one of these reasons.
   claim succeeds
-    == ((old state).pictures.rows_with(it => it.in_use, fingerprint_of(new.reference)).is_empty()
-      and not (old state).is_barred(member, new.reference)
+    == (is_available(old state, member, new.reference, none)
       and (old state).pictures.rows_with(it => it.photographer, member).size() < 10_000
       and allowance.posts_after(old state, member, now - 7 * 24h).size() < 5
       and (old state).pictures.rows_with(it => it.open_by, member).size() < 20)
 
-  if state.is_barred(member, new.reference) { fail already_posted() }
-  check_unused(state, new.reference)
+  check_available(state, member, new.reference)
   if state.pictures.count_by(it => it.photographer, member) >= max_pictures {
     fail error.conflict("A member can post {max_pictures} pictures.", code: "too_many_pictures")
   }
@@ -199,10 +210,9 @@ pub fn set_reference(edit state: State, member: Str, id: Str, reference: Referen
     == ((old state).pictures.row(id) is some(own)
       and own.photographer == member
       and not own.is_removed
-      and (fingerprint_of(reference) == fingerprint_of(own.reference)
-        or (old state).pictures.rows_with(it => it.in_use, fingerprint_of(reference)).is_empty())
       and (reference == own.reference
-        or ((old state).replaced_in(id).size < 5 and not (old state).is_barred(member, reference))))
+        or ((old state).replaced_in(id).size < 5
+          and is_available(old state, member, reference, own.reference))))
   claim if fails or (old state).pictures.row(id)?.reference == some(reference) {
     identical(state, old state)
   }
@@ -235,11 +245,7 @@ pub fn set_reference(edit state: State, member: Str, id: Str, reference: Referen
   picture = access.own_picture(state, member, id)
   access.check_not_removed(picture)
   if reference == picture.reference { return view(id, picture) }
-  if state.is_barred(member, reference) { fail already_posted() }
-  if fingerprint_of(reference) != fingerprint_of(picture.reference) {
-    check_unused(state, reference)
-  }
-
+  check_available(state, member, reference, own: picture.reference)
   replaced = Replaced.of(state.replaced_in(id) + [picture.reference]) else fail error.conflict(
     "A picture can be corrected {max_corrections} times.",
     code: "too_many_corrections",

@@ -1,6 +1,5 @@
 // Removing a picture, which upholding its flag does.
-part proofs/barring
-
+import ./bars
 import ./credit
 import ./hands
 import ./state { Flag, State }
@@ -15,27 +14,8 @@ pub fn remove(edit state: State, id: Str, now: Moment) {
   state.pictures.put(id, picture)
 
   hands.withdraw(edit state, id, now)
-  bar_flagged(edit state, id, picture.photographer)
+  bars.bar_flagged(edit state, id, picture.photographer)
   uphold_flags_on(edit state, id, now)
-}
-
-// The picture may have been corrected since it was flagged, so its own reference isn't enough.
-fn bar_flagged(edit state: State, picture: Str, photographer: Str) {
-  claim every id: Text { is_barred_for(old state, state, id, picture, photographer) }
-  claim only_adds_bars(old state, state, picture, photographer)
-
-  ids = state.flags.all_with_key(it => it.open_on, picture).keys()
-  for done, id in ids {
-    invariant every other in ids[..done] {
-      is_barred_for(old state, state, other, picture, photographer)
-    }
-
-    invariant only_adds_bars(old state, state, picture, photographer)
-
-    flag = state.flags.get(id) else panic("an index finds only rows that exist")
-    key: (Text, Text) = (photographer, state.flagged_reference(flag))
-    if not state.bars.has(key) { state.bars.put(key, id) }
-  }
 }
 
 fn uphold_flags_on(edit state: State, picture: Str, now: Moment) {

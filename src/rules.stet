@@ -673,7 +673,8 @@ inline fn bars_follow_flags(before: State, after: State) -> Bool {
 inline fn bars_hold(before: State, after: State) -> Bool {
   after.pictures.all_changes(before.pictures, (_, from, to) => {
     new = to else return true
-    from?.reference == some(new.reference) or not before.is_barred(new.photographer, new.reference)
+    from?.reference == some(new.reference)
+      or not bars.is_barred(before, new.photographer, new.reference)
   })
 }
 

@@ -3,6 +3,7 @@
 // decisions.stet have claims of their own.
 import error
 import ./allowance
+import ./bars
 import ./credit { Amount, Statement }
 import ./critiques { CritiqueView }
 import ./decisions { Verdict }
@@ -212,8 +213,8 @@ spec fn look_alike(one: State, other: State, member: Str) -> Bool {
   }
 
   // A photographer learns which of their references a host has upheld a flag on, in the same way.
-  bars = every fingerprint: Text {
-    one.spec_is_barred(member, fingerprint) == other.spec_is_barred(member, fingerprint)
+  barred = every fingerprint: Text {
+    bars.spec_is_barred(one, member, fingerprint) == bars.spec_is_barred(other, member, fingerprint)
   }
 
   quotas = one.pictures.rows_with(it => it.photographer, member).size()
@@ -229,7 +230,7 @@ spec fn look_alike(one: State, other: State, member: Str) -> Bool {
 
   rows
     and references
-    and bars
+    and barred
     and quotas
     and dates
     and one.wallets.row(member) == other.wallets.row(member)

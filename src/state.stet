@@ -3,6 +3,7 @@ part rules, promises
 
 import server/saved_state { Tx }
 import server/store
+import ./bars
 import ./older_sightings
 import ./pairs
 import ./periods
@@ -279,26 +280,6 @@ pub fn State.removed_with(self, fingerprint: Str) -> List<Text> {
   }
 
   @pictures.all_with_key(it => it.removed, fingerprint).keys()
-}
-
-// Whether the reference is that of one of the member's removed pictures, or of a flag that was
-// upheld on one.
-pub fn State.is_barred(self, member: Str, reference: Str) -> Bool {
-  claim result == @spec_is_barred(member, spec_fingerprint(reference))
-
-  fingerprint = fingerprint_of(reference)
-  @bars.count_by(it => it.fingerprint, (member, fingerprint)) > 0
-    or @removed_with(fingerprint).any(id => @pictures.get(id)?.photographer == some(member))
-}
-
-pub spec fn State.spec_is_barred(self, member: Str, fingerprint: Str) -> Bool {
-  opaque
-  not @bars.rows_with(it => it.fingerprint, (member, fingerprint)).is_empty() or any id: Text {
-    @pictures.row(id) is some(picture)
-      and picture.is_removed
-      and spec_fingerprint(picture.reference) == fingerprint
-      and picture.photographer == member
-  }
 }
 
 pub fn State.deals_of(self, picture: Str) -> List<DealKey> {

@@ -1,5 +1,5 @@
 // What a removal bars its photographer from, for the proofs that pass through `bar_flagged`'s loop.
-part of removals
+part of bars
 
 // The reference that a flag is about, if it's an open one on this picture.
 spec fn open_flag_about(state: State, id: Str, picture: Str) -> Text? {
