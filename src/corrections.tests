@@ -1,4 +1,3 @@
-// Correcting a picture's reference.
 import tasks
 import server/scenarios { anonymous, kill, start }
 import ./circle {
@@ -192,4 +191,19 @@ test "a picture is corrected 5 times in all, however requests race" {
     expect try_deciding(log_in("host"), raise_flag(bo, "pictures", own), "uphold").status() == 200
     expect is_refused(try_correct(ann, own, "w.jpg"), "removed")
   })
+}
+
+test "older pictures that share a reference may each keep it" {
+  var state = State {}
+  for (id, reference) in [("ann", "heron"), ("bo", "%68eron")] {
+    picture = Picture { photographer: id, reference, caption: "At dawn", posted_at: Moment.epoch() }
+    state.pictures.insert(id, picture)
+  }
+
+  expect set_reference(edit state, "bo", "bo", "h%65ron").reference == "h%65ron"
+  expect set_reference(edit state, "bo", "bo", "gull") succeeds
+  expect set_reference(edit state, "bo", "bo", "heron") fails error.Error {
+    code: "already_posted",
+    ..,
+  }
 }

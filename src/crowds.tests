@@ -4,7 +4,7 @@
 import tasks
 import server/saved_state
 import ./decisions
-import ./pictures
+import ./corrections
 import ./references { Reference }
 import ./state { Deal, Flag, Picture, State }
 
@@ -76,6 +76,6 @@ test "a widely held picture is corrected in time, whatever its references" {
   set_time_limit(120s)
   filler = each(fillers)
   expect is_quick(crowded(longest("a", filler)), "mal", 0, 1s, state => {
-    _ = pictures.set_reference(edit state, "mal", "picture", longest("b", filler))
+    _ = corrections.set_reference(edit state, "mal", "picture", longest("b", filler))
   })
 }

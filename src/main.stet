@@ -11,6 +11,7 @@ import server/http
 import server/members
 import server/saved_state
 import ./accounts
+import ./corrections
 import ./credit
 import ./critiques
 import ./decisions
@@ -27,6 +28,7 @@ claim before members.sign_up_by_name(request, _) { accounts.check_invited(reques
 fn add_routes(edit router: http.Router<Text>) {
   accounts.add_routes(edit router)
   pictures.add_routes(edit router)
+  corrections.add_routes(edit router)
   hands.add_routes(edit router)
   critiques.add_routes(edit router)
   credit.add_routes(edit router)

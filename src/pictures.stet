@@ -9,8 +9,7 @@ import ./bars
 import ./credit
 import ./paging { Listing, Wanted }
 import ./references { fingerprint_of, Reference, spec_fingerprint }
-import ./sightings
-import ./state { database, max_corrections, Picture, Replaced, State }
+import ./state { database, Picture, State }
 import ./texts { Caption }
 
 pub fn add_routes(edit router: http.Router<Text>) {
@@ -19,7 +18,6 @@ pub fn add_routes(edit router: http.Router<Text>) {
   router.read("GET /pictures/:id", show)
   router.write("POST /pictures/:id/close", close)
   router.write("POST /pictures/:id/reopen", reopen)
-  router.write("POST /pictures/:id/reference", correct)
 }
 
 // What a picture's photographer sees of it.
@@ -35,7 +33,7 @@ pub data PictureView is Json {
   credit: Int,
 }
 
-fn view(id: Str, picture: Picture) -> PictureView {
+pub fn view(id: Str, picture: Picture) -> PictureView {
   PictureView {
     id,
     reference: picture.reference,
@@ -65,7 +63,7 @@ fn check_room_to_open(state: State, member: Str) {
 data Posting is Json { reference: Text, caption: Caption }
 pub data NewPicture { reference: Reference, caption: Caption }
 
-fn read_reference(sent: Str) -> Reference {
+pub fn read_reference(sent: Str) -> Reference {
   error.check_field(
     "reference",
     references.read(sent),
@@ -192,68 +190,4 @@ pub fn resume_dealing(edit state: State, member: Str, id: Str) -> PictureView {
   picture.is_open = true
   state.pictures.put(id, picture)
   view(id, picture)
-}
-
-data Correction is Json { reference: Text }
-
-fn correct(caller: SignedIn<Text>, request: Request, id: Str, sent: Correction) -> Response {
-  reference = read_reference(sent.reference)
-  database.write(request, caller, (state, tx) => {
-    http.json_of(200, set_reference(edit state, tx.user_id, id, reference))
-  })
-}
-
-pub fn set_reference(edit state: State, member: Str, id: Str, reference: Reference) -> PictureView {
-  // Its photographer can correct it 5 times, to its own reference or to a free one, unless they're
-  // barred from that. Sending what's already saved isn't a correction.
-  claim succeeds
-    == ((old state).pictures.row(id) is some(own)
-      and own.photographer == member
-      and not own.is_removed
-      and (reference == own.reference
-        or ((old state).replaced_in(id).size < 5
-          and is_available(old state, member, reference, own.reference))))
-  claim if fails or (old state).pictures.row(id)?.reference == some(reference) {
-    identical(state, old state)
-  }
-
-  claim if succeeds and (old state).pictures.row(id) is some(was) {
-    state.pictures.row(id) == some(Picture { ..was, reference })
-      and result == view(id, Picture { ..was, reference })
-  }
-
-  // The proofs of the store's rules need these two.
-  claim if succeeds and (old state).pictures.row(id) is some(was) {
-    spec_fingerprint(was.reference) == spec_fingerprint(reference)
-      or (is_unused(old state, reference)
-        and state.pictures.count_by(it => it.in_use, fingerprint_of(reference)) <= 1)
-  }
-
-  claim if succeeds and (old state).pictures.row(id) is some(was) and reference != was.reference {
-    sightings.is_recorded(old state, state, id, was, reference)
-      and state.replaced.differs_only_at((old state).replaced, id)
-      and state.replaced_in(id) == (old state).replaced_in(id) + [was.reference]
-  }
-
-  // No count, credit or deadline changes, for anyone.
-  claim state.pictures.differs_only_at((old state).pictures, id)
-    and identical(state.deals, (old state).deals)
-    and identical(state.critiques, (old state).critiques)
-    and identical(state.wallets, (old state).wallets)
-    and identical(state.flags, (old state).flags)
-
-  picture = access.own_picture(state, member, id)
-  access.check_not_removed(picture)
-  if reference == picture.reference { return view(id, picture) }
-  check_available(state, member, reference, own: picture.reference)
-  replaced = Replaced.of(state.replaced_in(id) + [picture.reference]) else fail error.conflict(
-    "A picture can be corrected {max_corrections} times.",
-    code: "too_many_corrections",
-  )
-
-  corrected = Picture { ..picture, reference }
-  state.pictures.put(id, corrected)
-  state.replaced.put(id, replaced)
-  sightings.record(edit state, id, picture, reference)
-  view(id, corrected)
 }

@@ -161,18 +161,3 @@ test "a member has at most 10,000 pictures, counting the closed ones" {
 
   expect add_picture(edit state, "bo", "extra", extra, now) succeeds
 }
-
-test "older pictures that share a reference may each keep it" {
-  var state = State {}
-  for (id, reference) in [("ann", "heron"), ("bo", "%68eron")] {
-    picture = Picture { photographer: id, reference, caption: "At dawn", posted_at: Moment.epoch() }
-    state.pictures.insert(id, picture)
-  }
-
-  expect set_reference(edit state, "bo", "bo", "h%65ron").reference == "h%65ron"
-  expect set_reference(edit state, "bo", "bo", "gull") succeeds
-  expect set_reference(edit state, "bo", "bo", "heron") fails error.Error {
-    code: "already_posted",
-    ..,
-  }
-}

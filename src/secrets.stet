@@ -4,6 +4,7 @@
 import error
 import ./allowance
 import ./bars
+import ./corrections
 import ./credit { Amount, Statement }
 import ./critiques { CritiqueView }
 import ./decisions { Verdict }
@@ -85,8 +86,8 @@ pub fn correcting_tells_nothing(
   claim result
 
   spec alike = look_alike(a, b, member)
-  first = answer(() => pictures.set_reference(edit a, member, id, reference))
-  second = answer(() => pictures.set_reference(edit b, member, id, reference))
+  first = answer(() => corrections.set_reference(edit a, member, id, reference))
+  second = answer(() => corrections.set_reference(edit b, member, id, reference))
   proof_only(not alike or identical(first, second))
 }
 

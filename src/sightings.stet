@@ -1,7 +1,7 @@
 // A correction or a removal frees a reference, so another picture may come to have it. This
 // remembers who has had it already, so that they aren't dealt their own picture, or the same
 // picture twice.
-part proofs/correcting
+part proofs/recording
 
 import ./older_sightings
 import ./references { fingerprint_of, has_fingerprint, spec_fingerprint }
@@ -40,7 +40,7 @@ pub fn would_repeat(state: State, card: DealKey, fingerprint: Str) -> Bool {
   not pictures.is_empty() and not pictures.has(picture)
 }
 
-// Call this when a picture's reference changes to `next`. `picture` is the row as it was.
+// Call this before a picture's reference changes to `next`.
 pub fn record(edit state: State, id: Str, picture: Picture, next: Str) {
   claim is_recorded(old state, state, id, picture, next)
 

@@ -1,7 +1,7 @@
 import tasks
 import server/saved_state
 import server/scenarios { kill, start }
-import ./pictures
+import ./corrections
 import ./state { Deal }
 import ./circle {
   correct, critique, deal_to, pass_time, post, references_held_by, sign_up, try_critique,
@@ -134,7 +134,7 @@ test "an older picture is respelled while it's held by someone who has had its t
   before.older_sightings.put(("bo", fingerprint_of("h%281%29"), ""), "twin")
 
   var after = copy before, tx = saved_state.fake_tx("ann", now)
-  _ = pictures.set_reference(edit after, "ann", "heron", "./h(1)")
+  _ = corrections.set_reference(edit after, "ann", "heron", "./h(1)")
   saved_state.run_rules(before, after, edit tx)
   expect tx.broken_rule is none and after.shown_on(card) == "h(1)"
 }
