@@ -14,9 +14,11 @@ pub fn own_picture(state: State, member: Str, id: Str) -> Picture {
 }
 
 pub fn check_not_removed(picture: Picture) {
-  if picture.is_removed {
-    fail error.conflict("A host has removed that picture.", code: "removed")
-  }
+  if picture.is_removed { fail removed() }
+}
+
+pub fn removed() -> error.Error {
+  error.conflict("A host has removed that picture.", code: "removed")
 }
 
 pub fn may_read(member: Str, critique: Critique) -> Bool {

@@ -7,7 +7,7 @@ import server/http { Request, Response, SignedIn }
 import server/verbs { Verbs }
 import ./access
 import ./pictures { check_available, is_available, PictureView, read_reference, view }
-import ./references { Reference, spec_fingerprint }
+import ./references { fingerprint_of, Reference, spec_fingerprint }
 import ./sightings
 import ./state { database, max_corrections, Picture, Replaced, State }
 
@@ -34,6 +34,7 @@ pub fn set_reference(edit state: State, member: Str, id: Str, reference: Referen
   access.check_not_removed(picture)
   if reference == picture.reference { return view(id, picture) }
   check_available(state, member, reference, own: picture.reference)
+  prove has_fingerprints(picture.reference, reference)
   replaced = Replaced.of(state.replaced_in(id) + [picture.reference]) else fail error.conflict(
     "A picture can be corrected {max_corrections} times.",
     code: "too_many_corrections",

@@ -80,7 +80,7 @@ pub fn write(
     :pending if now < deal.due_at => {}
     :pending | :ignored =>
       fail error.conflict("The time for that critique is up.", code: "too_late")
-    :withdrawn => fail error.conflict("A host has removed that picture.", code: "removed")
+    :withdrawn => fail access.removed()
     :critiqued(_) =>
       fail error.conflict("You've critiqued that picture.", code: "already_critiqued")
   }

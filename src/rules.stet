@@ -1,5 +1,5 @@
 // The rules that every change has to follow. Each is proved for every route and job, including any
-// that's added later, and all but the last four are also tested on every write. The helpers are
+// that's added later, and all but the last group are also tested on every write. The helpers are
 // `inline`, which lets a proof follow them through a loop. They spell out their numbers, so that a
 // slip in one of the routes' constants can't change a rule too.
 part of state
@@ -204,13 +204,16 @@ pub State is saved_state.Stored {
     )
     proved require followed
 
-    // These four are only proved. To test them, each write would have to read rows that it doesn't
+    // These are only proved. To test them, each write would have to read rows that it doesn't
     // touch.
     if not tx.skips_proof {
       proved require turns.are_kept(before, after, tx.now)
       proved require moves_no_flag(before, after)
-      proved require if before.is_sound() { after.is_sound() }
-      proved require if before.is_sound() { forgets_no_card(before, after) }
+      proved require if before.has_limited_waits() { after.has_limited_waits() }
+      proved require if before.has_true_deals() { after.has_true_deals() }
+      proved require if before.has_distinct_references() { after.has_distinct_references() }
+      proved require if before.has_unrepeated_cards() { after.has_unrepeated_cards() }
+      proved require if before.has_unrepeated_cards() { forgets_no_card(before, after) }
     }
   }
 }

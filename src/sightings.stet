@@ -87,7 +87,7 @@ fn remember(edit state: State, member: Str, fingerprint: Str, picture: Str) {
 
 // ## The same, for claims
 
-// promises.stet says why this has `returns`.
+// A proof can't show that `fingerprint_of` has the memory to return, so this has to say `returns`.
 pub spec fn has_had(state: State, member: Str, reference: Str) -> Bool {
   if fingerprint_of(reference) returns fingerprint { is_remembered(state, member, fingerprint) }
 }

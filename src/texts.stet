@@ -11,8 +11,11 @@ pub type CritiqueText = Text
   where not unicode.trim(it).is_empty() and it.char_count() <= 4_000,
     "must be 1 to 4,000 characters"
 
+// A text with 10 letters isn't blank, but the compiler can't see that. Saying so lets this be saved
+// as a `CritiqueText` without a second check.
 pub type NewCritiqueText = Text
-  where letter_count(it) >= 10, "must have at least 10 letters or digits",
+  where letter_count(it) >= 10 and not unicode.trim(it).is_empty(),
+    "must have at least 10 letters or digits",
     it.char_count() <= 4_000, "must be at most 4,000 characters"
 
 // Counts the letters and digits, in any script.

@@ -13,5 +13,13 @@ spec fn is_ready_for_rules(before: State, after: State, id: Text, reference: Ref
     and after.replaced.row(id) is some(replaced)
     and replaced == (before.replaced.row(id) else []) + [was.reference]
 
-  is_alone and is_counted and sightings.is_recorded(before, after, id, was, reference)
+  has_fingerprints(was.reference, reference)
+    and is_alone
+    and is_counted
+    and sightings.is_recorded(before, after, id, was, reference)
+}
+
+// The facts in promises.stet say nothing of a reference unless its fingerprint has been worked out.
+spec fn has_fingerprints(one: Reference, other: Reference) -> Bool {
+  fingerprint_of(one) returns _ and fingerprint_of(other) returns _
 }
