@@ -1,5 +1,6 @@
 import time
 import ./pictures { NewPicture, add_picture }
+import ./samples { picture_by }
 
 fn moment(text: Str) -> Moment { time.parse(text) else panic("that isn't a time") }
 
@@ -41,8 +42,7 @@ test "a refusal gives the first moment when a picture is accepted" (days: [u8; 1
   var state = State {}
   for at, posted_at in dates {
     id = "old-{at}"
-    picture = Picture { photographer: "flo", reference: id, caption: "At dawn", posted_at }
-    state.pictures.insert(id, Picture { ..picture, is_open: at % 2 == 0 })
+    state.pictures.insert(id, Picture { ..picture_by("flo", id), posted_at, is_open: at % 2 == 0 })
   }
 
   var next = now

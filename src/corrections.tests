@@ -5,6 +5,7 @@ import ./circle {
   references_held_by, sign_up, sign_up_with_credit, spend, try_correct, try_critique, try_deciding,
   try_post, with_server,
 }
+import ./samples { picture_by }
 
 with scenarios
 
@@ -196,8 +197,7 @@ test "a picture is corrected 5 times in all, however requests race" {
 test "older pictures that share a reference may each keep it" {
   var state = State {}
   for (id, reference) in [("ann", "heron"), ("bo", "%68eron")] {
-    picture = Picture { photographer: id, reference, caption: "At dawn", posted_at: Moment.epoch() }
-    state.pictures.insert(id, picture)
+    state.pictures.insert(id, picture_by(id, reference))
   }
 
   expect set_reference(edit state, "bo", "bo", "h%65ron").reference == "h%65ron"

@@ -3,33 +3,24 @@
 // program.
 import tasks
 import server/saved_state
-import ./decisions
 import ./corrections
+import ./decisions
 import ./references { Reference }
-import ./state { Deal, Flag, Picture, State }
-
-const now = Moment.epoch()
+import ./samples { deal_of, noon, picture_by }
+import ./state { Flag, Picture, State }
 
 // Each of 10,000 members holds Mal's picture, and has flagged it.
 fn crowded(reference: Reference) -> State {
   var state = State {}
-  picture = Picture { photographer: "mal", reference, caption: "At dawn", posted_at: now }
-  state.pictures.insert("picture", Picture { ..picture, pending: 10_000 })
+  state.pictures.insert("picture", Picture { ..picture_by("mal", reference), pending: 10_000 })
   for i in 0..10_000 {
     reviewer = "holder-{i}"
-    state.deals.insert((reviewer, "picture"), Deal {
-      reviewer,
-      picture: "picture",
-      photographer: "mal",
-      dealt_at: now,
-      due_at: now + 48h,
-    })
-
+    state.deals.insert((reviewer, "picture"), deal_of("picture", "mal", reviewer))
     state.flags.insert("flag-{i}", Flag {
       raised_by: reviewer,
       subject: :picture("picture"),
       reason: "Bad",
-      flagged_at: now,
+      flagged_at: noon,
       shown: reference,
     })
   }
@@ -46,7 +37,7 @@ fn is_quick<E: Copy>(
   change: fn(edit State) fails E,
 ) -> Bool {
   tasks.isolated(limits: tasks.Limits { cpu: :total(cpu) }, () => {
-    var after = copy before, tx = saved_state.fake_tx(member, now, role)
+    var after = copy before, tx = saved_state.fake_tx(member, noon, role)
     change(edit after)
     saved_state.run_rules(before, after, edit tx)
     tx.broken_rule is none
@@ -67,7 +58,7 @@ test "a widely held picture is removed in time, whatever its reference" {
 
   // In steps, the store takes over 1 s to write this many cards, even if the reference is `a`.
   expect is_quick(crowded(longest("a", each(fillers))), "hal", 1, 2s, state => {
-    _ = decisions.decide(edit state, "hal", 1, "flag-0", :upheld(now))
+    _ = decisions.decide(edit state, "hal", 1, "flag-0", :upheld(noon))
     expect state.deals.count_by(it => it.withdrawn, "picture") == 10_000
   })
 }

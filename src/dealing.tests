@@ -1,17 +1,11 @@
+import ./samples { picture_by }
 import ./state { Credit }
 
 // Which of two pictures is dealt first, given each one's critiques and credit. "a" is the older.
 fn first_of(a: (Size, Credit), b: (Size, Credit)) -> Text? {
   var state = State {}
   for (id, (finished, credit)) in [("a", a), ("b", b)] {
-    state.pictures.insert(id, Picture {
-      photographer: id,
-      reference: id,
-      caption: "At dawn",
-      posted_at: Moment.epoch(),
-      finished,
-      credit,
-    })
+    state.pictures.insert(id, Picture { ..picture_by(id, id), finished, credit })
   }
 
   next_picture(state, "reviewer", History {})

@@ -4,7 +4,7 @@ import ./circle {
   critique, deal_to, is_refused, log_in, mark_useful, post, sign_up, try_critique, try_deciding,
   try_flag, with_server,
 }
-import ./state { Deal, Picture }
+import ./samples { add_deal, noon, picture_by }
 
 with scenarios
 
@@ -86,23 +86,9 @@ test "only a reviewer who holds a picture flags it, once, and they keep the card
 
 test "a card can't be flagged from its deadline on, even before it's taken back" {
   var state = State {}
-  due_at = Moment.epoch() + 48h
-  deal = Deal {
-    reviewer: "bo",
-    picture: "heron",
-    photographer: "ann",
-    dealt_at: Moment.epoch(),
-    due_at,
-  }
-
-  state.deals.insert(("bo", "heron"), deal)
-  state.pictures.insert("heron", Picture {
-    photographer: "ann",
-    reference: "heron",
-    caption: "At dawn",
-    posted_at: deal.dealt_at,
-  })
-
+  state.pictures.insert("heron", picture_by("ann", "heron"))
+  add_deal(edit state, "bo")
+  due_at = noon + 48h
   expect raise_on_picture(
     edit state,
     "bo",

@@ -4,7 +4,8 @@ import ./circle {
   log_in, mark_useful, pass_time, post, raise_flag, sign_up, sign_up_with_credit, spend,
   try_critique, try_deciding, try_flag, try_post, two_hosts, with_server,
 }
-import ./state { Deal, Outcome, Picture, Wallet }
+import ./samples { add_deal, noon, picture_by }
+import ./state { Outcome, Wallet }
 
 with scenarios
 
@@ -212,22 +213,14 @@ test "striking a critique doesn't bar the reference that it was about" {
 
 test "a card that's overdue when its picture is removed was ignored, and not withdrawn" {
   var state = State {}
-  (posted_at, now) = (Moment.epoch(), Moment.epoch() + 49h)
-  picture = Picture { photographer: "ann", reference: "heron", caption: "At dawn", posted_at }
-  state.pictures.insert("heron", Picture { ..picture, pending: 2 })
+  state.pictures.insert("heron", picture_by("ann", "heron"))
   state.wallets.put("ann", Wallet { earned: 2, held: 2 })
-  for (reviewer, due_at) in [("bo", now), ("cy", now + 1ms)] {
-    state.deals.insert((reviewer, "heron"), Deal {
-      reviewer,
-      picture: "heron",
-      photographer: "ann",
-      dealt_at: due_at - 48h,
-      due_at,
-      is_paid: true,
-    })
+  for (reviewer, dealt_at) in [("bo", noon), ("cy", noon + 1ms)] {
+    add_deal(edit state, reviewer, "heron", dealt_at)
+    expect state.deals.update((reviewer, "heron"), it => { it.is_paid = true })
   }
 
-  remove(edit state, "heron", now)
+  remove(edit state, "heron", noon + 48h)
   expect state.deals.all().values().map(deal => deal.outcome) == [Outcome.ignored, :withdrawn]
   expect state.wallet("ann").balance() == 2
 }

@@ -1,24 +1,8 @@
 // These tests break each rule on purpose. The routes never do, so nothing else would notice if a
 // rule were weakened.
+import ./samples { add_deal, noon, picture_by }
 
-const noon = Moment.from_ms(1_800_000_000_000)
 const next_week = noon + 7 * 24h
-
-fn picture_by(photographer: Str, reference: Reference) -> Picture {
-  Picture { photographer, reference, caption: "At dawn", posted_at: noon }
-}
-
-fn add_deal(edit state: State, reviewer: Str, id: Str = "heron") {
-  state.deals.put((reviewer, id), Deal {
-    reviewer,
-    picture: id,
-    photographer: state.picture(id).photographer,
-    dealt_at: noon,
-    due_at: noon + 48h,
-  })
-
-  expect state.pictures.update(id, it => { it.pending += 1 })
-}
 
 // Each critique has its writer's name for an id.
 fn critique_by(reviewer: Str) -> Critique {

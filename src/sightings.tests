@@ -1,12 +1,12 @@
 import tasks
 import server/saved_state
 import server/scenarios { kill, start }
-import ./corrections
-import ./state { Deal }
 import ./circle {
   correct, critique, deal_to, pass_time, post, references_held_by, sign_up, try_critique,
   with_server, cards_in, is_refused, log_in, raise_flag, references_flagged, try_deciding, try_post,
 }
+import ./corrections
+import ./samples { add_deal, noon, picture_by }
 
 with scenarios
 
@@ -118,23 +118,13 @@ test "a draw that races a correction doesn't show one reference twice" {
 }
 
 test "an older picture is respelled while it's held by someone who has had its twin" {
-  now = Moment.epoch()
-  card: DealKey = ("bo", "heron")
   var before = State {}
-  picture = Picture { photographer: "ann", reference: "h(1)", caption: "At dawn", posted_at: now }
-  before.pictures.insert("heron", Picture { ..picture, pending: 1 })
-  before.deals.insert(card, Deal {
-    reviewer: "bo",
-    picture: "heron",
-    photographer: "ann",
-    dealt_at: now,
-    due_at: now + 48h,
-  })
-
+  before.pictures.insert("heron", picture_by("ann", "h(1)"))
+  add_deal(edit before, "bo")
   before.older_sightings.put(("bo", fingerprint_of("h%281%29"), ""), "twin")
 
-  var after = copy before, tx = saved_state.fake_tx("ann", now)
+  var after = copy before, tx = saved_state.fake_tx("ann", noon)
   _ = corrections.set_reference(edit after, "ann", "heron", "./h(1)")
   saved_state.run_rules(before, after, edit tx)
-  expect tx.broken_rule is none and after.shown_on(card) == "h(1)"
+  expect tx.broken_rule is none and after.shown_on(("bo", "heron")) == "h(1)"
 }
