@@ -1,56 +1,19 @@
 // Runs a busy circle on the built server, with every text at its largest, and then kills it.
-// The program's path is in PROGRAM, and its address in URL.
 import exec
 import json { Json }
-import settings
 import tasks
 import unix
 import web
+import ./live { Correction, Deals, enter, Hand, NewFlag, NewPicture, Report, Saved, start }
 
-data Login is Json { name: Text, password: Text }
-data Joined is Json { token: Text }
-data NewPicture is Json { reference: Text, caption: Text }
-data Correction is Json { reference: Text }
 data NewCritique is Json { text: Text }
-data NewFlag is Json { reason: Text }
-data Saved is Json { id: Text }
 data Listing is Json { items: List<Saved> }
-data Card is Json { picture: Text, reference: Text }
-data Hand is Json { cards: List<Card> }
 data Picture is Json { finished: Int }
 data Pictures is Json { items: List<Picture> }
-data Deals is Json { pending: Int, struck: Int, withdrawn: Int }
-data Report is Json { deals: Deals }
 
 const members = 120
 const pictures_each = 5
 const rounds = 3
-
-// Starts the server, and waits until it says that it's ready.
-fn start() -> exec.Child {
-  program = settings.program("PROGRAM") else panic("PROGRAM isn't set")
-  options = exec.Start {
-    output: :pipe,
-    overrides: exec.any_environment(),
-    settings: [
-      exec.EnvVar { name: "ADMIN_NAME", value: "host" },
-      exec.EnvVar { name: "ADMIN_PASSWORD", value: "a long password" },
-    ],
-  }
-
-  :started(server) = exec.start(program, options) else panic("the server didn't start")
-  if Exec.stream(server, :output)?.next() is none { panic("the server didn't start") }
-  server
-}
-
-fn enter(route: Str, name: Str) -> web.Client {
-  url = settings.url("URL") else panic("URL isn't set")
-  var api = web.Client { site: web.site(url) }
-  login = Login { name, password: "a long password" }
-  api.auth =
-    web.bearer_from_secret(copy api.post_json<Joined>("/{route}", json.encode(login)).token, url)
-  api
-}
 
 fn post_pictures(member: web.Client, number: Int) {
   for i in 0..pictures_each {
