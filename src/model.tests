@@ -247,115 +247,174 @@ fn Model.correct(edit self, photo: Int, reference: Text) {
   }
 }
 
-// Takes one random step on both.
-fn step(edit model: Model, edit clients: List<TestClient>, edit rng: random.Rng, has_flags: Bool) {
-  member = rng.below(names.size)
-  own = List.filled_by(model.photos.size, at => at).filter(at => model.photos[at].owner == member)
-  match rng.below(if has_flags { 25 } else { 20 }) {
-    0..=2 => if own.size < 20 {
-      // Half of the time, this tries one that a removal has barred somebody from.
-      freed = model.freed_references()
-      barred = freed.filter(it => model.photos.any(photo => photo.barred.has(it)))
-      choices = if not barred.is_empty() and rng.chance(0.5) { barred } else { freed }
-      reference: Text = rng.choice(choices) else "bird-{model.photos.size}"
-      reply = try_post(clients[member], reference)
-      if not model.may_use(member, reference) {
-        expect is_refused(reply, "already_posted")
-      } else if own.count(at => model.hour - model.photos[at].hour < 7 * 24) >= 5 {
-        expect is_refused(reply, "too_many_this_week")
-      } else {
-        id = reply.text_at("id")
-        model.photos.push(Photo { id, owner: member, hour: model.hour, references: [reference] })
-      }
-    }
-    3..=7 if model.is_paused(member) => {
-      expect is_refused(clients[member].post("/hand", ""), "paused")
-    }
-    3..=7 => {
-      model.draw(member)
-      expect deal_to(clients[member]) == model.hand(member)
-    }
-    8..=12 => for at, edit turn in model.turns {
-      if turn.reviewer != member or rng.below(3) == 0 { continue }
-      photo = model.photos[turn.photo]
-      if turn.status is :written(id) {
-        reply = mark_useful(clients[photo.owner], id)
-        if model.flags.any(flag => flag.turn == at and flag.is_on_critique and flag.is_open) {
-          expect is_refused(reply, "flagged")
-          continue
-        }
+fn Model.photos_of(self, member: Int) -> List<Int> {
+  List.filled_by(@photos.size, at => at).filter(at => @photos[at].owner == member)
+}
 
-        expect reply.status() == 200
-        turn.status = :useful
-        model.balances[member] += 1
-      } else if turn.status is :pending {
-        turn.status = :written(critique(clients[member], photo.id))
-      }
-    }
-    13..=16 => {
-      edit photo = model.photos[rng.choice(own) else return]
-      amount = 1 + rng.below(3)
-      is_allowed = photo.is_open and photo.credit + amount <= 3 and amount <= model.balances[member]
-      reply = spend(clients[member], photo.id, amount)
-      expect reply.status() == if is_allowed { 200 } else { 409 }
-      expect is_refused(reply, "removed") == photo.is_removed
-      if not is_allowed { return }
-      photo.credit += amount
-      photo.funded_hour = model.hour
-      model.balances[member] -= amount
-    }
-    17 => {
-      edit photo = model.photos[rng.choice(own) else return]
-      action = if photo.is_open { "close" } else { "reopen" }
-      reply = clients[member].post("/pictures/{photo.id}/{action}", "")
-      if photo.is_removed {
-        expect is_refused(reply, "removed")
-        return
+// Posts a freed reference if there is one, and otherwise a new one.
+fn post_photo(edit model: Model, clients: [TestClient], member: Int, edit rng: random.Rng) {
+  own = model.photos_of(member)
+  if own.size >= 20 { return }
+
+  // Half of the time, this tries one that a removal has barred somebody from.
+  freed = model.freed_references()
+  barred = freed.filter(it => model.photos.any(photo => photo.barred.has(it)))
+  choices = if not barred.is_empty() and rng.chance(0.5) { barred } else { freed }
+  reference: Text = rng.choice(choices) else "bird-{model.photos.size}"
+  reply = try_post(clients[member], reference)
+  if not model.may_use(member, reference) {
+    expect is_refused(reply, "already_posted")
+  } else if own.count(at => model.hour - model.photos[at].hour < 7 * 24) >= 5 {
+    expect is_refused(reply, "too_many_this_week")
+  } else {
+    id = reply.text_at("id")
+    model.photos.push(Photo { id, owner: member, hour: model.hour, references: [reference] })
+  }
+}
+
+fn draw_hand(edit model: Model, clients: [TestClient], member: Int) {
+  if model.is_paused(member) {
+    expect is_refused(clients[member].post("/hand", ""), "paused")
+    return
+  }
+
+  model.draw(member)
+  expect deal_to(clients[member]) == model.hand(member)
+}
+
+// Moves most of the member's turns on: a card is critiqued, and a critique is found useful.
+fn review_turns(edit model: Model, clients: [TestClient], member: Int, edit rng: random.Rng) {
+  for at, edit turn in model.turns {
+    if turn.reviewer != member or rng.below(3) == 0 { continue }
+    photo = model.photos[turn.photo]
+    if turn.status is :written(id) {
+      reply = mark_useful(clients[photo.owner], id)
+      if model.flags.any(flag => flag.turn == at and flag.is_on_critique and flag.is_open) {
+        expect is_refused(reply, "flagged")
+        continue
       }
 
       expect reply.status() == 200
-      photo.is_open = not photo.is_open
-      model.balances[member] += replace(edit photo.credit, 0)
-    }
-    20..=22 => for at in max(model.turns.size - 8, 0)..model.turns.size {
-      // Paid deals are the fewest, so all of those are flagged.
-      odds = if model.turns[at].status is :written(_) { 3 } else { 12 }
-      if model.turns[at].cost > 0 or rng.below(odds) == 0 { flag_turn(edit model, clients, at) }
-    }
-    23..=24 => {
-      host = log_in("host")
-      for at in max(model.flags.size - 8, 0)..model.flags.size {
-        if rng.below(4) > 0 {
-          decide_flag(edit model, host, at, is_upheld: rng.below(3) > 0)
-        }
-      }
-    }
-    else => {
-      // No number of these comes within an hour of a deadline, so the seconds in between can't
-      // matter.
-      hours = if rng.below(3) == 0 { 125 } else { 25 }
-      if rng.below(4) == 0 {
-        kill()
-        start([])
-      }
-
-      pass_time(1h * hours)
-      model.pass(hours)
-      clients = names.map(name => log_in(name))  // A game can outlast a session.
+      turn.status = :useful
+      model.balances[member] += 1
+    } else if turn.status is :pending {
+      turn.status = :written(critique(clients[member], photo.id))
     }
   }
 }
 
-fn play(seed: u64, has_flags: Bool, has_corrections: Bool = false) {
-  // With flags, less is found useful, so members begin with credit to spend.
-  start_credit = if has_flags { 3 } else { 0 }
+fn spend_credit(edit model: Model, clients: [TestClient], member: Int, edit rng: random.Rng) {
+  at = rng.choice(model.photos_of(member)) else return
+  edit photo = model.photos[at]
+  amount = 1 + rng.below(3)
+  is_allowed = photo.is_open and photo.credit + amount <= 3 and amount <= model.balances[member]
+  reply = spend(clients[member], photo.id, amount)
+  expect reply.status() == if is_allowed { 200 } else { 409 }
+  expect is_refused(reply, "removed") == photo.is_removed
+  if not is_allowed { return }
+  photo.credit += amount
+  photo.funded_hour = model.hour
+  model.balances[member] -= amount
+}
+
+fn close_or_reopen(edit model: Model, clients: [TestClient], member: Int, edit rng: random.Rng) {
+  at = rng.choice(model.photos_of(member)) else return
+  edit photo = model.photos[at]
+  action = if photo.is_open { "close" } else { "reopen" }
+  reply = clients[member].post("/pictures/{photo.id}/{action}", "")
+  if photo.is_removed {
+    expect is_refused(reply, "removed")
+    return
+  }
+
+  expect reply.status() == 200
+  photo.is_open = not photo.is_open
+  model.balances[member] += replace(edit photo.credit, 0)
+}
+
+// Lets a day or five pass, sometimes after a crash.
+fn wait_days(edit model: Model, edit clients: List<TestClient>, edit rng: random.Rng) {
+  // No number of these comes within an hour of a deadline, so the seconds in between can't matter.
+  hours = if rng.below(3) == 0 { 125 } else { 25 }
+  if rng.below(4) == 0 {
+    kill()
+    start([])
+  }
+
+  pass_time(1h * hours)
+  model.pass(hours)
+  clients = names.map(name => log_in(name))  // A game can outlast a session.
+}
+
+fn flag_recent_turns(edit model: Model, clients: [TestClient], edit rng: random.Rng) {
+  for at in max(model.turns.size - 8, 0)..model.turns.size {
+    // Paid deals are the fewest, so all of those are flagged.
+    odds = if model.turns[at].status is :written(_) { 3 } else { 12 }
+    if model.turns[at].cost > 0 or rng.below(odds) == 0 { flag_turn(edit model, clients, at) }
+  }
+}
+
+fn decide_recent_flags(edit model: Model, edit rng: random.Rng) {
+  host = log_in("host")
+  for at in max(model.flags.size - 8, 0)..model.flags.size {
+    if rng.below(4) > 0 {
+      decide_flag(edit model, host, at, is_upheld: rng.below(3) > 0)
+    }
+  }
+}
+
+// With flags, less is found useful, so members begin with credit to spend. Where half of the steps
+// are corrections, a round has twice as many.
+table Game         | start_credit: Int | steps_per_round: Int {
+  plain            | 0                 | 10
+  with_flags       | 3                 | 10
+  with_corrections | 3                 | 20
+}
+
+// Each action's odds in each game, as a share of the column's total.
+table Action      | plain: Int | with_flags: Int | with_corrections: Int {
+  post            | 3          | 3               | 3
+  draw            | 5          | 5               | 5
+  review          | 5          | 5               | 5
+  spend           | 4          | 4               | 4
+  close_or_reopen | 1          | 1               | 1
+  wait            | 2          | 2               | 2
+  flag            | 0          | 3               | 3
+  decide          | 0          | 2               | 2
+  correct         | 0          | 0               | 25
+}
+
+fn Game.odds_of(self, action: Action) -> Int {
+  match self {
+    :plain => action.plain
+    :with_flags => action.with_flags
+    :with_corrections => action.with_corrections
+  }
+}
+
+// Takes one random step on both.
+fn step(game: Game, edit model: Model, edit clients: List<TestClient>, edit rng: random.Rng) {
+  member = rng.below(names.size)
+  lots = Action.all.flat_map(action => List.filled(game.odds_of(action), action))
+  match lots[rng.below(lots.size)] {
+    :post => post_photo(edit model, clients, member, edit rng)
+    :draw => draw_hand(edit model, clients, member)
+    :review => review_turns(edit model, clients, member, edit rng)
+    :spend => spend_credit(edit model, clients, member, edit rng)
+    :close_or_reopen => close_or_reopen(edit model, clients, member, edit rng)
+    :wait => wait_days(edit model, edit clients, edit rng)
+    :flag => flag_recent_turns(edit model, clients, edit rng)
+    :decide => decide_recent_flags(edit model, edit rng)
+    :correct => correct_photo(edit model, clients, edit rng)
+  }
+}
+
+fn play(game: Game, seed: u64) {
+  start_credit = game.start_credit
   var model = Model { balances: List.filled(names.size, start_credit) }, rng = random.new(seed)
   var clients = names.map(name => sign_up_with_credit(name, start_credit))
   for _ in 0..20 {
-    for _ in 0..10 {
-      step(edit model, edit clients, edit rng, has_flags)
-      if has_corrections { correct_photo(edit model, clients, edit rng) }
-    }
+    for _ in 0..game.steps_per_round { step(game, edit model, edit clients, edit rng) }
 
     for member, client in clients {
       expect client.get("/credit").int_at("balance") == model.balances[member]
@@ -397,17 +456,17 @@ fn play(seed: u64, has_flags: Bool, has_corrections: Bool = false) {
 test "the server agrees with a plain model" {
   set_time_limit(120s)
   seed = each(0..12)
-  with_server(() => play(u64(seed), has_flags: false))
+  with_server(() => play(:plain, u64(seed)))
 }
 
 test "the server agrees with a plain model when members raise flags" {
   set_time_limit(120s)
   seed = each(0..24)
-  with_server(() => play(u64(seed), has_flags: true))
+  with_server(() => play(:with_flags, u64(seed)))
 }
 
 test "the server agrees with a plain model when members correct references" {
   set_time_limit(120s)
   seed = each(0..12)
-  with_server(() => play(u64(seed), has_flags: true, has_corrections: true))
+  with_server(() => play(:with_corrections, u64(seed)))
 }
