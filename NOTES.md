@@ -15,7 +15,7 @@
 5. I earn one credit for each critique that its recipient finds useful, and in no other way. Nobody
    else can spend it, I can't spend it twice, and no flag takes it away.
 6. If a reviewer ignores my picture, it's dealt again, to someone whom rule 1 allows. If every
-   member has had it, it waits until someone joins.
+   other member has been dealt it, it waits until someone joins.
 7. A critique is read only by its writer and its recipient, and by a host while its flag is open.
    It's never lost or rewritten.
 8. I'm not told whose picture I hold, or who reviews mine, even by a refusal. No reply tells anyone

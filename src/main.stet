@@ -1,6 +1,6 @@
 // Fair Turns for Critique: a service that deals photographs to reviewers, so that newcomers get as
-// fair a hearing as favorites. NOTES.md lists what must never happen, and README.md says what stops
-// each of those things. Start reading at state.stet, rules.stet and dealing.stet.
+// fair a hearing as favorites. NOTES.md lists what must always hold, and README.md says how much of
+// that is proved. Start reading at state.stet, rules.stet and dealing.stet.
 
 import cores
 import settings
