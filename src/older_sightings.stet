@@ -15,7 +15,10 @@ pub fn upgrade_key(key: (Text, Text)) -> Key? {
 pub fn had_on(state: State, member: Str, fingerprint: Str) -> List<Text> {
   claim every id: Text { result.has(id) == records(state, id, member, fingerprint) }
 
-  state.older_sightings.all().under((member, fingerprint)).values()
+  if state.older_sightings.size() == 0 { return [] }  // Most circles have none.
+  pictures = state.older_sightings.all().under((member, fingerprint)).values()
+  prove every id in pictures { records(state, id, member, fingerprint) }
+  pictures
 }
 
 pub spec fn records(state: State, picture: Text, member: Str, fingerprint: Str) -> Bool {

@@ -35,7 +35,10 @@ pub fn is_new_to(state: State, member: Str, reference: Str) -> Bool {
 pub fn would_repeat(state: State, card: DealKey, fingerprint: Str) -> Bool {
   claim result == is_repeat(state, card, fingerprint)
 
+  // This shortcut is for speed, since a correction asks about each of a picture's holders.
   (member, picture) = card
+  if state.sighted.get((member, fingerprint)) == some(picture) { return false }
+
   pictures = had_on(state, member, fingerprint)
   not pictures.is_empty() and not pictures.has(picture)
 }
