@@ -1,5 +1,4 @@
 // Opens and uses what earlier versions of the program saved.
-import arrays
 import server/scenarios { TestClient, as_user, start, write_file }
 import ./circle {
   cards_in, correct, post, credit_of, deal_to, is_refused, mark_useful, raise_flag,
@@ -226,14 +225,16 @@ test "two older pictures that now share a reference are dealt as two pictures" {
 
 test "what corrections and removals saved still keeps a reference from those who had it" {
   with_data(:before_tidying, () => {
-    [ann, bo, cy, mal] =
-      arrays.map(["ann", "bo", "cy", "mal"], name => in_session(:before_tidying, name))
+    ann = in_session(:before_tidying, "ann")
+    bo = in_session(:before_tidying, "bo")
+    cy = in_session(:before_tidying, "cy")
+    mal = in_session(:before_tidying, "mal")
     for reference in ["./bad.jpg", "./nice.jpg", "./moved.jpg"] {
       expect is_refused(try_post(mal, reference), "already_posted")
     }
 
     di = sign_up("di")
-    [heron, bad, nice] = arrays.map(["./heron.jpg", "./bad.jpg", "./nice.jpg"], it => post(di, it))
+    (heron, bad, nice) = (post(di, "./heron.jpg"), post(di, "./bad.jpg"), post(di, "./nice.jpg"))
     moved = ann.get("/pictures").text_at("items.0.id")
     for member in [ann, bo] { expect deal_to(member) == [bad, nice] }
     for member in [cy, mal] { expect deal_to(member) == [moved, heron] }
